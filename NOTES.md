@@ -1,0 +1,14 @@
+# Notes
+
+## Open questions
+- **What if the sun alone leaves a night too short?** The spec says that every crop gets its dark period, but the planner can't draw a blackout screen. It lights no lamp in that night's sunless hours, plans the rest, and reports the night.
+- **What is a night?** It's taken to run from noon to noon, and each one holds its own dark period. So a dark period can cross midnight but not noon, even on a day with no sun.
+- **Who goes short when two days need the same night's hours?** The shortfall, added up over a crop's days, is made as small as it can be, and cost decides among such schedules. So two days may each fall a little short where one could have taken it all.
+- **Should lamps burn past the target when the price is negative?** The spec asks for the cheapest schedule and gives no upper limit on light, so they do, outside the dark period.
+
+## Rules that must always hold
+1. Every night, my crop gets its hours of darkness in one unbroken stretch, with no sun and no lamp. If the sun doesn't allow that, no lamp makes it worse.
+2. My crop is never left short of light that the lamps could have given it without breaking its darkness.
+3. I never pay more than I have to: no schedule that keeps the darkness and falls no further short costs less.
+4. The light, the shortfall and the cost that I'm shown are those of the lamp hours that I'm shown, and no shortfall is hidden.
+5. If my files have a gap, a repeat or a number that makes no sense, I'm told where, and I get no plan built on a guess.
