@@ -1,0 +1,65 @@
+// Chooses one day's lamp hours, once it's settled which hours have to stay dark.
+import ./greenhouse { Crop, Day, Hours }
+
+// What some lamp hours come to. Light is in millionths, and money in millionths of millionths.
+pub data Tally { shortfall: i128 = 0, cost: i128 = 0, lamp_hours: Int = 0 }
+
+pub fn Tally.plus(self, other: Tally) -> Tally {
+  Tally {
+    shortfall: @shortfall + other.shortfall,
+    cost: @cost + other.cost,
+    lamp_hours: @lamp_hours + other.lamp_hours,
+  }
+}
+
+// Light comes before money. Fewer hours settle a tie, so that free power isn't burned for nothing.
+pub fn Tally.is_better_than(self, other: Tally) -> Bool {
+  (@shortfall, @cost, @lamp_hours) < (other.shortfall, other.cost, other.lamp_hours)
+}
+
+pub fn sunlight(day: Day) -> Int { day.sun.sum(light => light.units) }
+
+pub fn lamplight(crop: Crop, lamp_hours: Int) -> Int { lamp_hours * crop.lamp_output.units }
+
+fn hour_cost(day: Day, crop: Crop, hour: Int) -> i128 {
+  i128(day.prices[hour].units) * crop.lamp_kw.units
+}
+
+pub fn tally(day: Day, crop: Crop, lamps: Hours) -> Tally {
+  var cost: i128 = 0, lamp_hours = 0
+  for hour in 0..24 {
+    if lamps[hour] {
+      cost += hour_cost(day, crop, hour)
+      lamp_hours += 1
+    }
+  }
+
+  shortfall = max(crop.target.units - sunlight(day) - lamplight(crop, lamp_hours), 0)
+  Tally { shortfall, cost, lamp_hours }
+}
+
+// Returns the cheapest allowed hour that isn't lit yet, and the earliest if several cost the same.
+fn cheapest_unlit(day: Day, allowed: Hours, lamps: Hours) -> Int? {
+  var best: Int? = none
+  for hour in 0..24 {
+    if not allowed[hour] or lamps[hour] { continue }
+    if best is some(other) and day.prices[other] <= day.prices[hour] { continue }
+    best = hour
+  }
+
+  best
+}
+
+// Every lamp hour gives the same light, so the best schedule takes the cheapest hours until the
+// target is met, along with any that the grower is paid to take.
+pub fn best_lamps(day: Day, crop: Crop, allowed: Hours) -> Hours {
+  var lamps = [false; 24], missing = crop.target.units - sunlight(day)
+  while cheapest_unlit(day, allowed, lamps) is some(hour) {
+    is_needed = missing > 0 and crop.lamp_output > 0
+    if not is_needed and hour_cost(day, crop, hour) >= 0 { break }
+    lamps[hour] = true
+    missing -= crop.lamp_output.units
+  }
+
+  lamps
+}

@@ -1,0 +1,28 @@
+// What the grower tells the planner: the forecast and the crops.
+import time
+
+// Every number is exact, so rounding never decides whether a target is met. The ranges are far
+// beyond any greenhouse's, and are only there so that the arithmetic can't overflow.
+pub type Amount = Decimal(6)
+pub type Light = Amount where 0 <= it <= 1_000_000_000
+pub type Price = Amount where -1_000_000_000 <= it <= 1_000_000_000
+pub type Power = Amount where 0 <= it <= 1_000_000
+
+pub type HourCount = Int where 0 <= it <= 24
+pub type EveningHours = Int where 0 <= it <= 12
+
+// Some of the hours of a day, or of a night.
+pub type Hours = [Bool; 24]
+
+// One calendar day of the forecast, hour by hour from midnight.
+pub data Day { date: time.Date, sun: [Light; 24], prices: [Price; 24] }
+
+pub data Crop {
+  name: Text,
+  target: Light,          // for each day
+  dark_hours: HourCount,  // for each night
+  lamp_output: Light,     // in one hour
+  lamp_kw: Power,
+  // of the first night's dark period, before the forecast begins
+  dark_before: EveningHours? = none,
+}
