@@ -19,3 +19,9 @@ pub fn hours(chosen: [Int]) -> Hours {
   for hour in chosen { all[hour] = true }
   all
 }
+
+pub fn span(start: Int, end: Int) -> Hours {
+  var all = [false; 24]
+  for hour in start..end { all[hour] = true }
+  all
+}

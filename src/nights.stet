@@ -1,0 +1,78 @@
+// Finds where in a night the dark period can go.
+//
+// A night runs from noon to noon, so its hour 0 begins at noon and its hour 12 at midnight. Night n
+// is the one that ends on day n, and one more follows the last day.
+import ./greenhouse { Crop, Day, Hours }
+
+pub const midnight = 12
+
+// One way to keep a night dark. The stretch from `start` up to `end` is shorter than the crop needs
+// only if the night has no room for a whole one.
+pub data Darkness { start: Int, end: Int, lamps_off: Hours }
+
+pub fn Darkness.length(self) -> Int { @end - @start }
+
+// Returns the hours of a night that are free of sun. Of the evening before the forecast, only those
+// that the grower vouches for count. The morning after it is taken to be like the last morning.
+pub fn sunless_hours(days: [Day], crop: Crop, night: Int) -> Hours {
+  require days.size > 0 and 0 <= night <= days.size
+
+  var sunless = [false; 24]
+  for hour in 0..24 {
+    sunless[hour] = if hour >= midnight {
+      days[min(night, days.size - 1)].sun[hour - 12] == 0
+    } else if night > 0 {
+      days[night - 1].sun[hour + 12] == 0
+    } else {
+      midnight - hour <= (crop.dark_before else 0)
+    }
+  }
+
+  sunless
+}
+
+// Returns the earliest first, and always at least one.
+pub fn choices(sunless: Hours, dark_hours: Int) -> List<Darkness> {
+  require 0 <= dark_hours <= 24
+
+  var found = List<Darkness>()
+  for start in 0..25 - dark_hours {
+    end = start + dark_hours
+    if every hour in start..end { sunless[hour] } { found.push(stretch(start, end)) }
+  }
+
+  if found.is_empty() { found.push(all_there_is(sunless)) }
+  found
+}
+
+fn stretch(start: Int, end: Int) -> Darkness {
+  var lamps_off = [false; 24]
+  for hour in 0..24 { lamps_off[hour] = start <= hour < end }
+  Darkness { start, end, lamps_off }
+}
+
+// When a night is too short, all of its sunless hours stay dark, and the longest run is reported.
+fn all_there_is(sunless: Hours) -> Darkness {
+  var start = 0, end = 0, run_start = 0
+  for hour in 0..24 {
+    if not sunless[hour] {
+      run_start = hour + 1
+    } else if hour + 1 - run_start > end - start {
+      start = run_start
+      end = hour + 1
+    }
+  }
+
+  Darkness { start, end, lamps_off: sunless }
+}
+
+// Returns the hours of a day in which the nights on either side of it let the lamps burn.
+pub fn allowed_between(before: Darkness, after: Darkness) -> Hours {
+  var allowed = [false; 24]
+  for hour in 0..24 {
+    is_off = if hour < 12 { before.lamps_off[hour + 12] } else { after.lamps_off[hour - 12] }
+    allowed[hour] = not is_off
+  }
+
+  allowed
+}

@@ -1,0 +1,36 @@
+import ./samples { crop, day, hours, span }
+
+test "a night joins one day's evening to the next day's morning" {
+  expect sunless_hours([day(8, 16), day(7, 18)], crop(0), 1) == span(4, 19)
+}
+
+test "the evening before the forecast is dark only if the grower says so" {
+  expect sunless_hours([day(8, 16)], crop(0), 0) == span(12, 20)
+  expect sunless_hours([day(8, 16)], Crop { ..crop(0), dark_before: 3 }, 0) == span(9, 20)
+}
+
+test "the morning after the forecast is like the last one" {
+  expect sunless_hours([day(8, 16), day(7, 18)], crop(0), 2) == span(6, 19)
+}
+
+test "the faintest sun isn't darkness" {
+  var dim = day(0, 0)
+  dim.sun[2] = 0.000001
+  expect not sunless_hours([dim], crop(0), 1)[14]
+}
+
+test "the dark period can go wherever it fits whole" {
+  expect choices(span(4, 19), 13).map(dark => (dark.start, dark.end)) == [(4, 17), (5, 18), (6, 19)]
+  expect choices(span(0, 24), 24) == [Darkness { start: 0, end: 24, lamps_off: span(0, 24) }]
+  expect choices(hours([]), 0).all(dark => dark.lamps_off == hours([]))
+}
+
+test "a night that's too short keeps every sunless hour, and two runs don't add up" {
+  broken = hours([8, 9, 11, 12, 13])
+  expect choices(broken, 4) == [Darkness { start: 11, end: 14, lamps_off: broken }]
+  expect choices(hours([]), 1).map(dark => dark.length()) == [0]
+}
+
+test "a day's lamps burn between the two dark periods" {
+  expect allowed_between(stretch(10, 16), stretch(8, 14)) == span(4, 20)
+}
