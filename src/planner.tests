@@ -1,4 +1,6 @@
-import ./samples { crop, day, hours, span }
+import random
+import ./model
+import ./samples { crop, day, hours, random_crop, random_days, span }
 
 fn stretches(planned: Plan) -> List<(Int, Int)> {
   planned.nights.map(dark => (dark.start, dark.end))
@@ -46,4 +48,20 @@ test "with no sun at all, every night still has a dark period of its own" {
   expect planned.total.lamp_hours == 4 + 4 + 4
   expect plan([day(0, 0)], crop(24, dark_hours: 24)).lamps == [hours([])]
   expect plan([day(0, 0)], crop(24, dark_hours: 0)).lamps == [span(0, 24)]
+}
+
+test "the plan keeps the darkness, and scores as well as the model's best" (seed: u64) {
+  var rng = random.new(seed)
+  days = random_days(edit rng)
+  basil = random_crop(edit rng)
+  planned = plan(days, basil)
+  score = (planned.total.shortfall, planned.total.cost, planned.total.lamp_hours)
+  expect model.best_score(days, basil, only: planned.lamps) == score
+  expect model.best_score(days, basil) == score
+}
+
+test "the model refuses a schedule that splits the darkness" {
+  days = [day(8, 16), day(8, 16)]
+  expect model.best_score(days, crop(0, 8), only: [hours([23]), hours([0])]) is none
+  expect model.best_score(days, crop(0, 8), only: [hours([23]), hours([])]) is not none
 }

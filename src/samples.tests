@@ -1,6 +1,7 @@
-// Short ways for the tests to write days, crops and hours.
+// Short ways for the tests to write days, crops and hours, or to make them up.
+import random
 import time
-import ./greenhouse { Crop, Day, HourCount, Hours, Light, Price }
+import ./greenhouse { Amount, Crop, Day, HourCount, Hours, Light, Price }
 
 // A day with one unit of sun in each hour from sunrise until sunset, and power at one price.
 pub fn day(sunrise: Int, sunset: Int, price: Price = 1) -> Day {
@@ -24,4 +25,36 @@ pub fn span(start: Int, end: Int) -> Hours {
   var all = [false; 24]
   for hour in start..end { all[hour] = true }
   all
+}
+
+fn tenths(count: Int) -> Amount { Amount.units(count * 100_000) }
+
+// Up to four days, with a few different prices so that ties are common. The days may have no sun
+// or nothing but sun, and an odd hour may be dark by day or light by night.
+pub fn random_days(edit rng: random.Rng) -> List<Day> {
+  lowest_price = [-3, 0, 1][rng.below(3)]
+  var days = List<Day>()
+  for at in 0..1 + rng.below(4) {
+    var today = if rng.below(5) == 0 { day(0, 0) } else { day(rng.below(12), 13 + rng.below(12)) }
+    today.date = today.date.plus_days(at) else panic("the date is in 2027")
+    for hour in 0..24 {
+      today.prices[hour] = tenths(lowest_price + rng.below(9))
+      if rng.below(30) == 0 { today.sun[hour] = tenths(rng.below(2)) }
+    }
+
+    days.push(today)
+  }
+
+  days
+}
+
+pub fn random_crop(edit rng: random.Rng) -> Crop {
+  Crop {
+    name: "Basil",
+    target: tenths(rng.below(350)),
+    dark_hours: if rng.below(3) == 0 { rng.below(25) } else { rng.below(11) },
+    lamp_output: tenths(rng.below(20)),
+    lamp_kw: tenths(rng.below(20)),
+    dark_before: if rng.below(2) == 0 { none } else { rng.below(13) },
+  }
 }
