@@ -4,9 +4,12 @@ import time
 // Every number is exact, so rounding never decides whether a target is met. The ranges are far
 // beyond any greenhouse's, and are only there so that the arithmetic can't overflow.
 pub type Amount = Decimal(6)
-pub type Light = Amount where 0 <= it <= 1_000_000_000
-pub type Price = Amount where -1_000_000_000 <= it <= 1_000_000_000
-pub type Power = Amount where 0 <= it <= 1_000_000
+pub type Light = Amount where 0 <= it <= max_amount
+pub type Price = Amount where -max_amount <= it <= max_amount
+pub type Power = Amount where 0 <= it <= max_kw
+
+pub const max_amount: Amount = 1_000_000_000
+pub const max_kw: Amount = 1_000_000
 
 pub type HourCount = Int where 0 <= it <= 24
 pub type EveningHours = Int where 0 <= it <= 12

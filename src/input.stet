@@ -1,0 +1,120 @@
+// Reads the forecast and the crops from CSV.
+import csv
+import time
+import unicode
+import ./greenhouse { Amount, Crop, Day, Light, Price, max_amount, max_kw }
+
+// What's wrong with a file, in words for the grower.
+pub data Invalid { message: Text }
+
+fn open(text: Str, columns: [Str]) -> csv.Reader {
+  var rows = csv.named_reader(text, ',') catch e { fail Invalid { message: "{e}" } }
+  rows.rename_columns(name => name.trim().lower_ascii()) catch e { fail Invalid { message: "{e}" } }
+  for column in columns {
+    if not rows.names.any(name => name == column) {
+      fail Invalid { message: "the first line has no column named {column}" }
+    }
+  }
+
+  rows
+}
+
+fn next_row(edit rows: csv.Reader) -> Bool {
+  rows.next() catch e { fail Invalid { message: "{e}" } }
+}
+
+// A column that the file leaves out reads as blank.
+fn cell(row: csv.Reader, column: Str) -> Str { unicode.trim(row.get(column) else "") }
+
+fn invalid_row(row: csv.Reader, problem: Str) -> Invalid {
+  Invalid { message: "line {row.line}: {problem}" }
+}
+
+fn read_amount(row: csv.Reader, column: Str, low: Amount, high: Amount) -> Amount {
+  if Amount.read(cell(row, column)) is some(amount) and low <= amount <= high { return amount }
+
+  range = "from {low.text().without_trailing_zeros()} to {high.text().without_trailing_zeros()}"
+  fail invalid_row(row, "{column} has to be a number {range}, with at most 6 decimal places")
+}
+
+fn read_whole_number(row: csv.Reader, column: Str, high: Int) -> Int {
+  if cell(row, column).to_int() is some(number) and 0 <= number <= high { return number }
+  fail invalid_row(row, "{column} has to be a whole number from 0 to {high}")
+}
+
+data Reading { sun: Light, price: Price }
+
+// Returns at least one day. The rows may be in any order, but every hour of every date from the
+// first to the last has to be there exactly once.
+pub fn read_forecast(text: Str) -> List<Day> {
+  var rows = open(text, ["date", "hour", "sun", "price"])
+  var readings = Map<(time.Date, Int), Reading>()
+  while next_row(edit rows) {
+    date = time.Date.parse(cell(rows, "date"))
+      else fail invalid_row(rows, "date has to be a real date, written like 2027-01-06")
+    hour = read_whole_number(rows, "hour", 23)
+    if readings.has((date, hour)) {
+      fail invalid_row(rows, "hour {hour} of {date} was already given")
+    }
+
+    readings[(date, hour)] = Reading {
+      sun: read_amount(rows, "sun", 0, max_amount),
+      price: read_amount(rows, "price", -max_amount, max_amount),
+    }
+  }
+
+  dates = readings.map(((date, _), _) => date)
+  (some(first), some(last)) = (dates.min(), dates.max())
+    else fail Invalid { message: "there are no hours in it" }
+  var days = List<Day>()
+  for number in first.day_number()..=last.day_number() {
+    days.push(whole_day(readings, time.Date.from_day_number(number)))
+  }
+
+  days
+}
+
+fn whole_day(readings: Map<(time.Date, Int), Reading>, date: time.Date) -> Day {
+  var day = Day { date, sun: [0; 24], prices: [0; 24] }
+  for hour in 0..24 {
+    reading = readings.get((date, hour))
+      else fail Invalid { message: "hour {hour} of {date} is missing" }
+    day.sun[hour] = reading.sun
+    day.prices[hour] = reading.price
+  }
+
+  day
+}
+
+// Returns at least one crop, in the file's order.
+pub fn read_crops(text: Str) -> List<Crop> {
+  var rows = open(text, ["name", "target", "dark_hours", "lamp_output", "lamp_kw"])
+  var crops = List<Crop>(), names = Set<Text>()
+  while next_row(edit rows) {
+    crop = read_crop(rows)
+    if names.has(crop.name) { fail invalid_row(rows, "an earlier crop has the same name") }
+    names.add(crop.name)
+    crops.push(crop)
+  }
+
+  if crops.is_empty() { fail Invalid { message: "there are no crops in it" } }
+  crops
+}
+
+fn read_crop(row: csv.Reader) -> Crop {
+  name = cell(row, "name")
+  if name.is_empty() { fail invalid_row(row, "name can't be blank") }
+
+  Crop {
+    name,
+    target: read_amount(row, "target", 0, max_amount),
+    dark_hours: read_whole_number(row, "dark_hours", 24),
+    lamp_output: read_amount(row, "lamp_output", 0, max_amount),
+    lamp_kw: read_amount(row, "lamp_kw", 0, max_kw),
+    dark_before: if cell(row, "dark_before").is_empty() {
+      none
+    } else {
+      read_whole_number(row, "dark_before", 12)
+    },
+  }
+}
