@@ -1,0 +1,161 @@
+// Writes the plans out for the grower.
+import printf
+import time
+import unicode
+import ./daily
+import ./greenhouse { Amount, Crop, Day, Hours }
+import ./nights { Darkness, midnight }
+import ./planner { Plan }
+
+// A warning says that a crop goes short of light or of darkness.
+pub data Report { text: Text, warning_count: Int }
+
+pub fn of_plans(days: [Day], plans: [(Crop, Plan)]) -> Report {
+  var text = "", warning_count = 0, cost: i128 = 0
+  for (crop, plan) in plans {
+    text.add(heading(crop))
+    text.add(schedule(days, crop, plan))
+    for warning in warnings(days, crop, plan) {
+      text.add("Warning: {warning}\n")
+      warning_count += 1
+    }
+
+    for note in notes(days, crop, plan) { text.add("Note: {note}\n") }
+    text.add("\n")
+    cost += plan.total.cost
+  }
+
+  text.add("Total cost: {money(cost)}\n")
+  if warning_count > 0 {
+    text.add("See the {warning_count.with_noun("warning", "warnings")} above.\n")
+  }
+
+  Report { text, warning_count }
+}
+
+fn heading(crop: Crop) -> Text {
+  name = printf.replace_control_chars(crop.name)
+  darkness = crop.dark_hours.with_noun("dark hour", "dark hours")
+  "{name}: a light target of {light(crop.target.units)} a day, and {darkness} a night\n"
+}
+
+fn schedule(days: [Day], crop: Crop, plan: Plan) -> Text {
+  var rows: List<List<Text>> = [
+    ["Date", "Lamps on", "Dark that night", "Sun", "Lamps", "Short", "Cost"],
+    ["Night before", "", dark_period(days, plan, 0)],
+  ]
+  for at, day in days {
+    tally = daily.tally(day, crop, plan.lamps[at])
+    rows.push([
+      date_name(day.date),
+      lamp_times(plan.lamps[at]),
+      dark_period(days, plan, at + 1),
+      light(daily.sunlight(day)),
+      light(daily.lamplight(crop, tally.lamp_hours)),
+      light(Int(tally.shortfall)),
+      money(tally.cost),
+    ])
+  }
+
+  rows.push([
+    "Total",
+    plan.total.lamp_hours.with_noun("hour", "hours"),
+    "",
+    "",
+    "",
+    "",
+    money(plan.total.cost),
+  ])
+  unicode.format_table(rows, [:left, :left, :left, :right, :right, :right, :right])
+}
+
+fn warnings(days: [Day], crop: Crop, plan: Plan) -> List<Text> {
+  var found = List<Text>()
+  if crop.dark_before is not none and plan.nights[0].length() < crop.dark_hours {
+    found.push("the night before {date_name(days[0].date)} has {too_few(crop, plan.nights[0])}.")
+  }
+
+  for at, day in days {
+    shortfall = Int(daily.tally(day, crop, plan.lamps[at]).shortfall)
+    if shortfall > 0 {
+      found.push("{date_name(day.date)} is {light(shortfall)} short of the light target.")
+    }
+
+    night = plan.nights[at + 1]
+    if night.length() < crop.dark_hours {
+      found.push("the sun leaves the night of {date_name(day.date)} {too_few(crop, night)}.")
+    }
+  }
+
+  found
+}
+
+// Says where the darkness depends on hours that the forecast doesn't cover.
+fn notes(days: [Day], crop: Crop, plan: Plan) -> List<Text> {
+  var found = List<Text>()
+  first = plan.nights[0]
+  if crop.dark_before is none and first.length() < crop.dark_hours {
+    found.push(
+      "the first morning has {too_few(crop, first)}, so the evening before has to be dark too."
+    )
+  }
+
+  last = plan.nights[days.size]
+  if last.length() > 0 and last.end > midnight {
+    until = night_time(days, days.size, last.end)
+    found.push(
+      "the last dark period ends after the forecast, and needs no sun or lamps until {until}."
+    )
+  }
+
+  found
+}
+
+fn too_few(crop: Crop, night: Darkness) -> Text {
+  "only {night.length()} of the {crop.dark_hours.with_noun("dark hour", "dark hours")}"
+}
+
+fn lamp_times(lamps: Hours) -> Text {
+  var runs = List<Text>(), start = 0
+  for hour in 0..24 {
+    if not lamps[hour] {
+      start = hour + 1
+    } else if hour == 23 or not lamps[hour + 1] {
+      runs.push("{clock(start)}-{clock(hour + 1)}")
+    }
+  }
+
+  if runs.is_empty() { "none" } else { runs.join(", ") }
+}
+
+fn dark_period(days: [Day], plan: Plan, night: Int) -> Text {
+  dark = plan.nights[night]
+  if dark.length() == 0 { return "none" }
+  "{night_time(days, night, dark.start)} to {night_time(days, night, dark.end)}"
+}
+
+fn night_time(days: [Day], night: Int, hour: Int) -> Text {
+  morning = days[0].date.weekday() + night
+  if hour < midnight {
+    "{weekday_name(morning - 1)} {clock(hour + 12)}"
+  } else {
+    "{weekday_name(morning)} {clock(hour - 12)}"
+  }
+}
+
+const weekday_names = ["Sun", "Mon", "Tue", "Wed", "Thu", "Fri", "Sat"]
+
+// Monday is 1, and the count may run on into the next week.
+fn weekday_name(weekday: Int) -> Str { weekday_names[weekday % 7] }
+
+fn date_name(date: time.Date) -> Text { "{weekday_name(date.weekday())} {date}" }
+
+fn clock(hour: Int) -> Text { "{hour.zero_pad(2)}:00" }
+
+// Light is never rounded, so that a small shortfall can't look like none.
+fn light(millionths: Int) -> Text { Amount.units(millionths).text().without_trailing_zeros() }
+
+fn money(cost: i128) -> Text {
+  cents = cost.div_round(10_000_000_000, :half_up) else panic("the divisor is positive")
+  "{if cents < 0 { "-" } else { "" }}{cents.abs() / 100}.{Int(cents.abs() % 100).zero_pad(2)}"
+}

@@ -1,0 +1,62 @@
+import ./samples { crop, day, hours, span }
+
+fn report_for(days: [Day], basil: Crop) -> Report {
+  of_plans(days, [(basil, planner.plan(days, basil))])
+}
+
+fn remarks(report: Report) -> List<Str> {
+  report.text.lines().filter(line => line.starts_with("Warning") or line.starts_with("Note"))
+}
+
+test "hours that follow one another are shown as one run" {
+  expect lamp_times(hours([])) == "none"
+  expect lamp_times(hours([0, 5, 6, 7, 23])) == "00:00-01:00, 05:00-08:00, 23:00-24:00"
+  expect lamp_times(span(0, 24)) == "00:00-24:00"
+}
+
+test "a night's hours carry the right weekday, from one week into the next" {
+  wednesday = [day(8, 16)]
+  expect night_time(wednesday, 0, 0) == "Tue 12:00"
+  expect night_time(wednesday, 0, 12) == "Wed 00:00"
+  expect night_time(wednesday, 5, 11) == "Sun 23:00"
+  expect night_time(wednesday, 5, 24) == "Mon 12:00"
+}
+
+test "money is rounded to the nearest hundredth, on either side of zero" {
+  expect money(12_045_000_000_000) == "12.05"
+  expect money(12_044_999_999_999) == "12.04"
+  expect money(-45_000_000_000) == "-0.05"
+  expect money(-1) == "0.00"
+}
+
+test "the smallest shortfall is a warning" {
+  report = report_for([day(8, 16)], crop(32.000001))
+  expect remarks(report) == ["Warning: Wed 2027-01-06 is 0.000001 short of the light target."]
+  expect report.warning_count == 1
+  expect report_for([day(8, 16)], crop(32)).warning_count == 0
+}
+
+test "a night that the sun cuts short is a warning" {
+  report = report_for([day(4, 22)], Crop { ..crop(0, dark_hours: 7), dark_before: 2 })
+  expect remarks(report) == [
+    "Warning: the night before Wed 2027-01-06 has only 6 of the 7 dark hours.",
+    "Warning: the sun leaves the night of Wed 2027-01-06 only 6 of the 7 dark hours.",
+    "Note: the last dark period ends after the forecast, and needs no sun or lamps until Thu 04:00.",
+  ]
+  expect report.warning_count == 2
+}
+
+test "darkness outside the forecast is a note" {
+  report = report_for([day(8, 16)], crop(0, dark_hours: 9))
+  expect remarks(report) == [
+    "Note: the first morning has only 8 of the 9 dark hours, so the evening before has to be dark too.",
+    "Note: the last dark period ends after the forecast, and needs no sun or lamps until Thu 01:00.",
+  ]
+  expect report.warning_count == 0
+  expect remarks(report_for([day(8, 16)], crop(0, dark_hours: 8))).is_empty()
+}
+
+test "a crop's name can't control the terminal" {
+  expect heading(Crop { ..crop(1.5, dark_hours: 1), name: "a\u{1b}[2J\nb" })
+    == "a\u{fffd}[2J\u{fffd}b: a light target of 1.5 a day, and 1 dark hour a night\n"
+}
