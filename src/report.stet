@@ -41,7 +41,7 @@ fn heading(crop: Crop) -> Text {
 
 fn schedule(days: [Day], crop: Crop, plan: Plan) -> Text {
   var rows: List<List<Text>> = [
-    ["Date", "Lamps on", "Dark that night", "Sun", "Lamps", "Short", "Cost"],
+    ["Date", "Lamps on", "Dark that night", "Sunlight", "Lamplight", "Short", "Cost"],
     ["Night before", "", dark_period(days, plan, 0)],
   ]
   for at, day in days {

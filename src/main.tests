@@ -1,0 +1,152 @@
+// These tests run the real main on a simulated machine.
+import random
+import server/scenarios { CommandResult, run_command, start_command, write_file }
+import ./greenhouse { Amount, Crop, Day, Hours }
+import ./model
+import ./samples { crop, day, random_crop, random_days }
+
+fn forecast_csv(days: [Day]) -> Text {
+  var text = "date,hour,sun,price\n"
+  for today in days {
+    for hour in 0..24 {
+      text.add("{today.date},{hour},{today.sun[hour]},{today.prices[hour]}\n")
+    }
+  }
+
+  text
+}
+
+fn crops_csv(crops: [Crop]) -> Text {
+  var text = "name,target,dark_hours,lamp_output,lamp_kw,dark_before\n"
+  for c in crops {
+    before = c.dark_before.map(count => "{count}") else ""
+    text.add("{c.name},{c.target},{c.dark_hours},{c.lamp_output},{c.lamp_kw},{before}\n")
+  }
+
+  text
+}
+
+fn with_tool(days: [Day], crops: [Crop], scene: fn()) {
+  scenarios.run(main, autostart: false, () => {
+    write_file("forecast", forecast_csv(days))
+    write_file("crops", crops_csv(crops))
+    scene()
+  })
+}
+
+test "two crops get their own schedules, and a shortfall exits with 1" with scenarios {
+  var today = day(8, 16, price: 0.3)
+  today.prices[17] = 0.1
+  kale = Crop { ..crop(30, dark_hours: 14), name: "Kale", lamp_kw: 2, dark_before: 7 }
+  expected = """
+    Basil: a light target of 9 a day, and 6 dark hours a night
+    Date            Lamps on     Dark that night         Sunlight  Lamplight  Short  Cost
+    Night before                 Wed 00:00 to Wed 06:00
+    Wed 2027-01-06  17:00-18:00  Wed 18:00 to Thu 00:00         8          1      0  0.10
+    Total           1 hour                                                           0.10
+
+    Kale: a light target of 30 a day, and 14 dark hours a night
+    Date            Lamps on     Dark that night         Sunlight  Lamplight  Short  Cost
+    Night before                 Tue 17:00 to Wed 07:00
+    Wed 2027-01-06  07:00-18:00  Wed 18:00 to Thu 08:00         8         11     11  6.20
+    Total           11 hours                                                         6.20
+    Warning: Wed 2027-01-06 is 11 short of the light target.
+    Note: the last dark period ends after the forecast, and needs no sun or lamps until Thu 08:00.
+
+    Total cost: 6.30
+    See the 1 warning above.
+
+    """
+  with_tool([today], [crop(9, dark_hours: 6), kale], () => {
+    expect run_command("forecast crops") == CommandResult { exit_code: 1, stdout: expected }
+  })
+}
+
+test "a bad file is named, and no plan is printed" with scenarios {
+  with_tool([day(8, 16)], [crop(1), crop(2)], () => {
+    expect run_command("x crops")
+      == CommandResult { exit_code: 2, stderr: "lightplan: x: no such file or folder\n" }
+    expect run_command("forecast crops") == CommandResult {
+      exit_code: 2,
+      stderr: "lightplan: crops: line 3: an earlier crop has the same name\n",
+    }
+
+    expect run_command("forecast").exit_code == 2
+  })
+}
+
+test "a plan that couldn't be printed exits with 3" with scenarios {
+  with_tool([day(8, 16)], [crop(1)], () => {
+    process = start_command("forecast crops")
+    process.close_output()
+    expect process.wait_for_exit(1m) == 3
+  })
+}
+
+fn read_lamp_times(cell: Str) -> Hours {
+  var lamps = [false; 24]
+  if cell == "none" { return lamps }
+  for run in cell.split_text(", ") {
+    (some(start), some(end)) = (run[..2].to_int(), run[6..8].to_int()) else panic("not a run")
+    for hour in start..end { lamps[hour] = true }
+  }
+
+  lamps
+}
+
+fn units(cell: Str) -> i128 { (Amount.read(cell) else panic("not a number")).units }
+
+// The cost is shown to the nearest hundredth.
+fn is_near(shown: Str, cost: i128) -> Bool {
+  (units(shown) * 1_000_000 - cost).abs() <= 5_000_000_000
+}
+
+test "what's printed is the model's best schedule, with its own figures" (seed: u64)
+    with scenarios {
+  var rng = random.new(seed)
+  days = random_days(edit rng)
+  basil = random_crop(edit rng)
+  best = model.best_score(days, basil) else panic("lamps that stay off keep the darkness")
+  with_tool(days, [basil], () => {
+    printed = run_command("forecast crops")
+    lines = printed.stdout.lines()
+    var schedule = List<Hours>()
+    for at, today in days {
+      [_, times, _, sun, lamplight, short, cost] = lines[3 + at].split_text("  ")
+          .map(cell => cell.trim())
+          .filter(cell => not cell.is_empty())
+        else panic("a day has seven cells")
+      lamps = read_lamp_times(times)
+      lit = List.filled_by(24, hour => hour).filter(hour => lamps[hour])
+      expect units(sun) == today.sun.sum(light => light.units)
+      expect units(lamplight) == lit.size * basil.lamp_output.units
+      expect units(short) == max(basil.target.units - units(sun) - units(lamplight), 0)
+      expect is_near(cost, lit.sum(hour => today.prices[hour].units) * basil.lamp_kw.units)
+      expect printed.stdout.contains("{today.date} is {short} short") == (short != "0")
+      schedule.push(lamps)
+    }
+
+    expect model.best_score(days, basil, only: schedule) == best
+    total = lines.filter_map(line => line.strip_prefix("Total cost: "))
+    expect is_near(total[0], best.1)
+    expect printed.exit_code == if printed.stdout.contains("Warning") { 1 } else { 0 }
+  })
+}
+
+test "a damaged file is planned or refused, and never crashes" (
+  position: u16,
+  byte: u8?,
+  is_forecast: Bool,
+) with scenarios {
+  days = [day(8, 16)]
+  crops = [Crop { ..crop(12, dark_hours: 8), dark_before: 2 }]
+  var damaged = (if is_forecast { forecast_csv(days) } else { crops_csv(crops) }).into_bytes()
+  at = Int(position) % damaged.size
+  if byte is some(new) { damaged[at] = new } else { damaged.truncate(at) }
+  with_tool(days, crops, () => {
+    write_file(if is_forecast { "forecast" } else { "crops" }, damaged)
+    printed = run_command("forecast crops")
+    expect printed.exit_code <= 2
+    expect printed.stdout.is_empty() == (printed.exit_code == 2)
+  })
+}
