@@ -1,0 +1,30 @@
+#!/bin/sh
+# Runs the built program, $PROGRAM, on a year's forecast for 20 crops. With no sun and a short dark
+# period, every night has many places for its darkness, which is the planner's slowest case.
+set -e
+
+awk 'BEGIN {
+  split("31 28 31 30 31 30 31 31 30 31 30 31", month_days)
+  print "date,hour,sun,price"
+  for (month = 1; month <= 12; month++)
+    for (day = 1; day <= month_days[month]; day++)
+      for (hour = 0; hour < 24; hour++)
+        printf "2027-%02d-%02d,%d,0,%s\n", month, day, hour, (hour < 4 ? "0.5" : "0.1")
+}' > forecast.csv
+
+awk 'BEGIN {
+  print "name,target,dark_hours,lamp_output,lamp_kw"
+  for (crop = 1; crop <= 20; crop++) print "crop " crop ",20,4,1,1"
+}' > crops.csv
+
+# Each crop is dark for the 4 dear hours and lit for the other 20, which costs 2 a day.
+"$PROGRAM" forecast.csv crops.csv > plan
+test "$(grep -c ' 04:00-24:00 ' plan)" = 7300
+test "$(tail -n 1 plan)" = "Total cost: 14600.00"
+
+# One more unit of light is out of reach on every day, and the darkness stays where it was.
+printf 'name,target,dark_hours,lamp_output,lamp_kw\nhungry,25,4,1,1\n' > crops.csv
+code=0
+"$PROGRAM" forecast.csv crops.csv > plan || code=$?
+test "$code" = 1
+test "$(tail -n 1 plan)" = "See the 365 warnings above."
