@@ -1,5 +1,8 @@
 // Chooses one day's lamp hours, once it's settled which hours have to stay dark.
 import ./greenhouse { Crop, Day, Hours }
+import ./rules { cost_of_hour, day_cost, day_light, day_shortfall, is_no_worse, lamp_count }
+
+part proofs/daily
 
 // What some lamp hours come to. Light is in millionths, and money in millionths of millionths.
 pub data Tally { shortfall: i128 = 0, cost: i128 = 0, lamp_hours: Int = 0 }
@@ -26,8 +29,15 @@ fn hour_cost(day: Day, crop: Crop, hour: Int) -> i128 {
 }
 
 pub fn tally(day: Day, crop: Crop, lamps: Hours) -> Tally {
+  claim result.shortfall == day_shortfall(day, crop, lamps)
+  claim result.cost == day_cost(day, crop, lamps)
+  claim result.lamp_hours == lamp_count(lamps)
+
   var cost: i128 = 0, lamp_hours = 0
   for hour in 0..24 {
+    invariant lamp_hours == count_until(lamps, hour)
+    invariant cost == cost_until(day, crop, lamps, hour)
+
     if lamps[hour] {
       cost += hour_cost(day, crop, hour)
       lamp_hours += 1
@@ -40,8 +50,22 @@ pub fn tally(day: Day, crop: Crop, lamps: Hours) -> Tally {
 
 // Returns the cheapest allowed hour that isn't lit yet, and the earliest if several cost the same.
 fn cheapest_unlit(day: Day, allowed: Hours, lamps: Hours) -> Int? {
+  claim if result is some(hour) { 0 <= hour < 24 and allowed[hour] and not lamps[hour] }
+  claim every other in 0..24 {
+    if allowed[other] and not lamps[other] {
+      result is some(hour) and day.prices[hour] <= day.prices[other]
+    }
+  }
+
   var best: Int? = none
   for hour in 0..24 {
+    invariant if best is some(at) { 0 <= at < 24 and allowed[at] and not lamps[at] }
+    invariant every other in 0..hour {
+      if allowed[other] and not lamps[other] {
+        best is some(at) and day.prices[at] <= day.prices[other]
+      }
+    }
+
     if not allowed[hour] or lamps[hour] { continue }
     if best is some(other) and day.prices[other] <= day.prices[hour] { continue }
     best = hour
@@ -50,15 +74,50 @@ fn cheapest_unlit(day: Day, allowed: Hours, lamps: Hours) -> Int? {
   best
 }
 
+pub spec fn is_within(lamps: Hours, allowed: Hours) -> Bool {
+  every hour in 0..24 {
+    if lamps[hour] { allowed[hour] }
+  }
+}
+
+pub spec fn does_as_well(day: Day, crop: Crop, lamps: Hours, other: Hours) -> Bool {
+  is_no_worse(
+    day_shortfall(day, crop, lamps),
+    day_cost(day, crop, lamps),
+    day_shortfall(day, crop, other),
+    day_cost(day, crop, other),
+  )
+}
+
 // Every lamp hour gives the same light, so the best schedule takes the cheapest hours until the
 // target is met, along with any that the grower is paid to take.
 pub fn best_lamps(day: Day, crop: Crop, allowed: Hours) -> Hours {
+  claim is_within(result, allowed)
+  claim every other: Hours {
+    if is_within(other, allowed) { does_as_well(day, crop, result, other) }
+  }
+
   var lamps = [false; 24], missing = crop.target.units - sunlight(day)
+  spec var dearest = 0
   while cheapest_unlit(day, allowed, lamps) is some(hour) {
+    invariant missing == crop.target.units - day_light(day, crop, lamps)
+    invariant took_cheapest(day, crop, allowed, lamps, dearest)
+
+    proof costs_follow_prices(day, crop, hour)
     is_needed = missing > 0 and crop.lamp_output > 0
     if not is_needed and hour_cost(day, crop, hour) >= 0 { break }
+    spec before = lamps
     lamps[hour] = true
+    proof one_more_lamp(before, lamps, hour, 24)
     missing -= crop.lamp_output.units
+    spec dearest = max(dearest, cost_of_hour(day, crop, hour))
+  }
+
+  prove is_finished(day, crop, allowed, lamps)
+  prove every other: Hours {
+    if is_within(other, allowed) { does_as_well(day, crop, lamps, other) }
+  } by {
+    cheapest_is_best(day, crop, allowed, lamps, dearest, other)
   }
 
   lamps

@@ -1,0 +1,98 @@
+// Why taking the cheapest hours first is the best that a day can do.
+part of daily
+
+spec fn count_until(lamps: Hours, end: Int) -> Int {
+  if 0 <= end <= 24 { range_list(0, end).count(hour => lamps[hour]) } else { 0 }
+}
+
+spec fn cost_until(day: Day, crop: Crop, lamps: Hours, end: Int) -> Int {
+  if not 0 <= end <= 24 { return 0 }
+  range_list(0, end).sum(hour => if lamps[hour] { cost_of_hour(day, crop, hour) } else { 0 })
+}
+
+// No lit hour costs more than `dearest`. If that's above 0, no hour that was passed over costs
+// less, and the target would be missed with one lamp hour fewer.
+spec fn took_cheapest(day: Day, crop: Crop, allowed: Hours, lamps: Hours, dearest: Int) -> Bool {
+  dearest >= 0
+    and is_within(lamps, allowed)
+    and every hour in 0..24 {
+      if lamps[hour] { cost_of_hour(day, crop, hour) <= dearest }
+    }
+    and if dearest > 0 {
+      crop.lamp_output > 0
+        and day_light(day, crop, lamps) - crop.lamp_output.units < crop.target.units
+        and every hour in 0..24 {
+          if allowed[hour] and not lamps[hour] { cost_of_hour(day, crop, hour) >= dearest }
+        }
+    }
+}
+
+// No hour that's left would help the crop or save money.
+spec fn is_finished(day: Day, crop: Crop, allowed: Hours, lamps: Hours) -> Bool {
+  is_within(allowed, lamps)
+    or ((day_shortfall(day, crop, lamps) == 0 or crop.lamp_output == 0) and every hour in 0..24 {
+      if allowed[hour] and not lamps[hour] { cost_of_hour(day, crop, hour) >= 0 }
+    })
+}
+
+proof fn costs_follow_prices(day: Day, crop: Crop, hour: Int) {
+  require 0 <= hour < 24
+  claim every other in 0..24 {
+    if day.prices[hour] <= day.prices[other] {
+      cost_of_hour(day, crop, hour) <= cost_of_hour(day, crop, other)
+    }
+  }
+}
+
+proof fn one_more_lamp(before: Hours, after: Hours, added: Int, end: Int) {
+  require 0 <= added < 24 and 0 <= end <= 24 and not before[added]
+  require every hour in 0..24 { after[hour] == (before[hour] or hour == added) }
+  claim count_until(after, end) == count_until(before, end) + if added < end { 1 } else { 0 }
+
+  if end > 0 { one_more_lamp(before, after, added, end - 1) }
+}
+
+proof fn fewer_lamps(lamps: Hours, other: Hours, end: Int) {
+  require 0 <= end <= 24 and is_within(other, lamps)
+  claim count_until(other, end) <= count_until(lamps, end)
+
+  if end > 0 { fewer_lamps(lamps, other, end - 1) }
+}
+
+// Each hour that's dropped saves at most `line`, and each one that's added costs at least that.
+proof fn swapping_hours(day: Day, crop: Crop, lamps: Hours, other: Hours, line: Int, end: Int) {
+  require 0 <= end <= 24
+  require every hour in 0..24 {
+    if lamps[hour] { cost_of_hour(day, crop, hour) <= line }
+  }
+
+  require every hour in 0..24 {
+    if other[hour] and not lamps[hour] { cost_of_hour(day, crop, hour) >= line }
+  }
+
+  claim cost_until(day, crop, other, end) - cost_until(day, crop, lamps, end)
+    >= line * (count_until(other, end) - count_until(lamps, end))
+
+  if end > 0 { swapping_hours(day, crop, lamps, other, line, end - 1) }
+}
+
+proof fn cheapest_is_best(
+  day: Day,
+  crop: Crop,
+  allowed: Hours,
+  lamps: Hours,
+  dearest: Int,
+  other: Hours,
+) {
+  require took_cheapest(day, crop, allowed, lamps, dearest)
+    and is_finished(day, crop, allowed, lamps)
+  require is_within(other, allowed)
+  claim does_as_well(day, crop, lamps, other)
+
+  if is_within(allowed, lamps) { fewer_lamps(lamps, other, 24) }
+  swapping_hours(day, crop, lamps, other, dearest, 24)
+  prove day_shortfall(day, crop, lamps) <= day_shortfall(day, crop, other)
+  prove if dearest > 0 and lamp_count(other) < lamp_count(lamps) {
+    day_shortfall(day, crop, lamps) < day_shortfall(day, crop, other)
+  }
+}

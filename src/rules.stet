@@ -1,0 +1,80 @@
+// The grower's rules, as the planner's claims use them. Nothing here runs, and nothing here calls
+// the planner's code.
+import ./greenhouse { Crop, Day, Hours }
+
+// Counts hours from the start of the forecast. A night begins at the noon before its day.
+spec fn time_of(night: Int, hour: Int) -> Int { 24 * night - 12 + hour }
+
+pub spec fn is_sunless(days: [Day], crop: Crop, night: Int, hour: Int) -> Bool {
+  time = time_of(night, hour)
+  if time < 0 { return crop.dark_before is some(hours) and time >= -hours }
+  days.size > 0 and days[min(time / 24, days.size - 1)].sun[time % 24] == 0
+}
+
+pub spec fn is_lit(lamps: [Hours], night: Int, hour: Int) -> Bool {
+  time = time_of(night, hour)
+  0 <= time < 24 * lamps.size and lamps[time / 24][time % 24]
+}
+
+pub spec fn is_sunless_from(days: [Day], crop: Crop, night: Int, start: Int, end: Int) -> Bool {
+  every hour in start..end { is_sunless(days, crop, night, hour) }
+}
+
+pub spec fn is_dark(
+  days: [Day],
+  crop: Crop,
+  lamps: [Hours],
+  night: Int,
+  start: Int,
+  end: Int,
+) -> Bool {
+  is_sunless_from(days, crop, night, start, end)
+    and every hour in start..end { not is_lit(lamps, night, hour) }
+}
+
+// Whether the sun leaves room for the crop's dark period.
+pub spec fn has_room(days: [Day], crop: Crop, night: Int) -> Bool {
+  any start in 0..25 - crop.dark_hours {
+    is_sunless_from(days, crop, night, start, start + crop.dark_hours)
+  }
+}
+
+pub spec fn keeps_night(days: [Day], crop: Crop, lamps: [Hours], night: Int) -> Bool {
+  if has_room(days, crop, night) {
+    any start in 0..25 - crop.dark_hours {
+      is_dark(days, crop, lamps, night, start, start + crop.dark_hours)
+    }
+  } else {
+    every hour in 0..24 {
+      not (is_sunless(days, crop, night, hour) and is_lit(lamps, night, hour))
+    }
+  }
+}
+
+pub spec fn keeps_darkness(days: [Day], crop: Crop, lamps: [Hours]) -> Bool {
+  lamps.size == days.size
+    and every night in 0..days.size + 1 { keeps_night(days, crop, lamps, night) }
+}
+
+pub spec fn lamp_count(lamps: Hours) -> Int { range_list(0, 24).count(hour => lamps[hour]) }
+
+pub spec fn day_light(day: Day, crop: Crop, lamps: Hours) -> Int {
+  day.sun.sum(light => light.units) + lamp_count(lamps) * crop.lamp_output.units
+}
+
+pub spec fn day_shortfall(day: Day, crop: Crop, lamps: Hours) -> Int {
+  max(crop.target.units - day_light(day, crop, lamps), 0)
+}
+
+pub spec fn cost_of_hour(day: Day, crop: Crop, hour: Int) -> Int {
+  if 0 <= hour < 24 { day.prices[hour].units * crop.lamp_kw.units } else { 0 }
+}
+
+pub spec fn day_cost(day: Day, crop: Crop, lamps: Hours) -> Int {
+  range_list(0, 24).sum(hour => if lamps[hour] { cost_of_hour(day, crop, hour) } else { 0 })
+}
+
+// A smaller shortfall is better at any price.
+pub spec fn is_no_worse(shortfall: Int, cost: Int, other_shortfall: Int, other_cost: Int) -> Bool {
+  shortfall < other_shortfall or (shortfall == other_shortfall and cost <= other_cost)
+}
