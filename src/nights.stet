@@ -3,6 +3,7 @@
 // A night runs from noon to noon, so its hour 0 begins at noon and its hour 12 at midnight. Night n
 // is the one that ends on day n, and one more follows the last day.
 import ./greenhouse { Crop, Day, Hours }
+import ./rules
 
 pub const midnight = 12
 
@@ -16,9 +17,12 @@ pub fn Darkness.length(self) -> Int { @end - @start }
 // that the grower vouches for count. The morning after it is taken to be like the last morning.
 pub fn sunless_hours(days: [Day], crop: Crop, night: Int) -> Hours {
   require days.size > 0 and 0 <= night <= days.size
+  claim every hour in 0..24 { result[hour] == rules.is_sunless(days, crop, night, hour) }
 
   var sunless = [false; 24]
   for hour in 0..24 {
+    invariant every done in 0..hour { sunless[done] == rules.is_sunless(days, crop, night, done) }
+
     sunless[hour] = if hour >= midnight {
       days[min(night, days.size - 1)].sun[hour - 12] == 0
     } else if night > 0 {
@@ -31,12 +35,47 @@ pub fn sunless_hours(days: [Day], crop: Crop, night: Int) -> Hours {
   sunless
 }
 
+pub spec fn fits(sunless: Hours, start: Int, end: Int) -> Bool {
+  0 <= start <= end <= 24 and every hour in start..end { sunless[hour] }
+}
+
+pub spec fn is_stretch(dark: Darkness, start: Int, end: Int) -> Bool {
+  dark.start == start
+    and dark.end == end
+    and every hour in 0..24 { dark.lamps_off[hour] == (start <= hour < end) }
+}
+
+pub spec fn is_choice(sunless: Hours, dark_hours: Int, dark: Darkness) -> Bool {
+  fits(sunless, dark.start, dark.end)
+    and if any start in 0..25 - dark_hours { fits(sunless, start, start + dark_hours) } {
+      is_stretch(dark, dark.start, dark.start + dark_hours)
+    } else {
+      dark.lamps_off == sunless
+    }
+}
+
 // Returns the earliest first, and always at least one.
 pub fn choices(sunless: Hours, dark_hours: Int) -> List<Darkness> {
   require 0 <= dark_hours <= 24
+  claim result.size > 0 and every dark in result { is_choice(sunless, dark_hours, dark) }
+  claim every start in 0..25 - dark_hours {
+    if fits(sunless, start, start + dark_hours) {
+      any dark in result { dark.start == start }
+    }
+  }
 
   var found = List<Darkness>()
   for start in 0..25 - dark_hours {
+    invariant every dark in found {
+      fits(sunless, dark.start, dark.end) and is_stretch(dark, dark.start, dark.start + dark_hours)
+    }
+
+    invariant every done in 0..start {
+      if fits(sunless, done, done + dark_hours) {
+        any dark in found { dark.start == done }
+      }
+    }
+
     end = start + dark_hours
     if every hour in start..end { sunless[hour] } { found.push(stretch(start, end)) }
   }
@@ -46,6 +85,8 @@ pub fn choices(sunless: Hours, dark_hours: Int) -> List<Darkness> {
 }
 
 fn stretch(start: Int, end: Int) -> Darkness {
+  claim is_stretch(result, start, end)
+
   var lamps_off = [false; 24]
   for hour in 0..24 { lamps_off[hour] = start <= hour < end }
   Darkness { start, end, lamps_off }
@@ -53,8 +94,12 @@ fn stretch(start: Int, end: Int) -> Darkness {
 
 // When a night is too short, all of its sunless hours stay dark, and the longest run is reported.
 fn all_there_is(sunless: Hours) -> Darkness {
+  claim fits(sunless, result.start, result.end) and result.lamps_off == sunless
+
   var start = 0, end = 0, run_start = 0
   for hour in 0..24 {
+    invariant fits(sunless, start, end) and fits(sunless, run_start, hour)
+
     if not sunless[hour] {
       run_start = hour + 1
     } else if hour + 1 - run_start > end - start {
@@ -66,8 +111,15 @@ fn all_there_is(sunless: Hours) -> Darkness {
   Darkness { start, end, lamps_off: sunless }
 }
 
+pub spec fn is_allowed(before: Darkness, after: Darkness, hour: Int) -> Bool {
+  (0 <= hour < 12 and not before.lamps_off[hour + 12])
+    or (12 <= hour < 24 and not after.lamps_off[hour - 12])
+}
+
 // Returns the hours of a day in which the nights on either side of it let the lamps burn.
 pub fn allowed_between(before: Darkness, after: Darkness) -> Hours {
+  claim every hour in 0..24 { result[hour] == is_allowed(before, after, hour) }
+
   var allowed = [false; 24]
   for hour in 0..24 {
     is_off = if hour < 12 { before.lamps_off[hour + 12] } else { after.lamps_off[hour - 12] }

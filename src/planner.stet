@@ -6,6 +6,9 @@
 import ./daily { Tally }
 import ./greenhouse { Crop, Day, Hours }
 import ./nights { Darkness }
+import ./rules
+
+part proofs/darkness
 
 // `lamps` has an item for each day, and `nights` has one more.
 pub data Plan { lamps: List<Hours>, nights: List<Darkness>, total: Tally }
@@ -20,13 +23,19 @@ data Step {
 }
 
 fn step_toward(day: Day, crop: Crop, darkness: Darkness, later: [Step], next: Size) -> Step {
+  claim result.darkness == darkness and result.next == next and leads_on(result, later)
+
   lamps = daily.best_lamps(day, crop, nights.allowed_between(darkness, later[next].darkness))
   Step { darkness, lamps, next, total: daily.tally(day, crop, lamps).plus(later[next].total) }
 }
 
 fn best_step(day: Day, crop: Crop, darkness: Darkness, later: [Step]) -> Step {
+  claim result.darkness == darkness and leads_on(result, later)
+
   var best = step_toward(day, crop, darkness, later, 0)
   for next in 1..later.size {
+    invariant best.darkness == darkness and leads_on(best, later)
+
     step = step_toward(day, crop, darkness, later, next)
     if step.total.is_better_than(best.total) { best = step }
   }
@@ -35,14 +44,22 @@ fn best_step(day: Day, crop: Crop, darkness: Darkness, later: [Step]) -> Step {
 }
 
 fn choices_for(days: [Day], crop: Crop, night: Int) -> List<Darkness> {
-  nights.choices(nights.sunless_hours(days, crop, night), crop.dark_hours)
+  claim every dark in result { is_choice_for(days, crop, night, dark) }
+
+  sunless = nights.sunless_hours(days, crop, night)
+  proof same_stretches(days, crop, night, sunless)
+  nights.choices(sunless, crop.dark_hours)
 }
 
 // Returns each night's steps, one for each of its choices.
 fn all_steps(days: [Day], crop: Crop) -> List<List<Step>> {
+  claim is_worked_out(days, crop, result, 0)
+
   var steps = List.filled(days.size + 1, List<Step>())
   steps[days.size] = choices_for(days, crop, days.size).map(darkness => Step { darkness })
   for night in reverse 0..days.size {
+    invariant is_worked_out(days, crop, steps, night)
+
     steps[night] = choices_for(days, crop, night)
       .map(darkness => best_step(days[night], crop, darkness, steps[night + 1]))
   }
@@ -59,16 +76,53 @@ fn find_best(steps: [Step]) -> Size {
   best
 }
 
+pub spec fn is_true_stretch(
+  days: [Day],
+  crop: Crop,
+  lamps: [Hours],
+  night: Int,
+  dark: Darkness,
+) -> Bool {
+  0 <= dark.start <= dark.end <= 24
+    and rules.is_dark(days, crop, lamps, night, dark.start, dark.end)
+    and if rules.has_room(days, crop, night) {
+      dark.end - dark.start == crop.dark_hours
+    } else {
+      dark.end - dark.start < crop.dark_hours
+    }
+}
+
 pub fn plan(days: [Day], crop: Crop) -> Plan {
   require days.size > 0
+  claim rules.keeps_darkness(days, crop, result.lamps)
+
+  // Each stretch that's reported is dark, and it's whole unless the sun leaves no room for that.
+  claim result.nights.size == days.size + 1
+  claim every night, dark in result.nights {
+    is_true_stretch(days, crop, result.lamps, night, dark)
+  }
 
   steps = all_steps(days, crop)
   var at = find_best(steps[0])
   var planned = Plan { lamps: [], nights: [steps[0][at].darkness], total: steps[0][at].total }
   for night in 0..days.size {
+    invariant planned.lamps.size == night and planned.nights.size == night + 1
+    invariant at < steps[night].size and planned.nights[night] == steps[night][at].darkness
+    invariant every done in 0..night + 1 { is_choice_for(days, crop, done, planned.nights[done]) }
+    invariant every done in 0..night {
+      stays_between(planned.lamps[done], planned.nights[done], planned.nights[done + 1])
+    }
+
     planned.lamps.push(steps[night][at].lamps)
     at = steps[night][at].next
     planned.nights.push(steps[night + 1][at].darkness)
+  }
+
+  prove every night in 0..days.size + 1 {
+    rules.keeps_night(days, crop, planned.lamps, night)
+      and is_true_stretch(days, crop, planned.lamps, night, planned.nights[night])
+  } by {
+    night_is_kept(days, crop, planned.lamps, planned.nights, night)
   }
 
   planned
