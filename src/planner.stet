@@ -8,7 +8,7 @@ import ./greenhouse { Crop, Day, Hours }
 import ./nights { Darkness }
 import ./rules
 
-part proofs/darkness
+part proofs/darkness, proofs/cheapest
 
 // `lamps` has an item for each day, and `nights` has one more.
 pub data Plan { lamps: List<Hours>, nights: List<Darkness>, total: Tally }
@@ -24,17 +24,27 @@ data Step {
 
 fn step_toward(day: Day, crop: Crop, darkness: Darkness, later: [Step], next: Size) -> Step {
   claim result.darkness == darkness and result.next == next and leads_on(result, later)
+  claim adds_up(day, crop, result, later)
+    and beats_route(day, crop, result.total, darkness, later[next])
 
-  lamps = daily.best_lamps(day, crop, nights.allowed_between(darkness, later[next].darkness))
+  allowed = nights.allowed_between(darkness, later[next].darkness)
+  lamps = daily.best_lamps(day, crop, allowed)
+  prove every other: Hours {
+    if stays_between(other, darkness, later[next].darkness) { daily.is_within(other, allowed) }
+  }
+
   Step { darkness, lamps, next, total: daily.tally(day, crop, lamps).plus(later[next].total) }
 }
 
 fn best_step(day: Day, crop: Crop, darkness: Darkness, later: [Step]) -> Step {
   claim result.darkness == darkness and leads_on(result, later)
+  claim is_best_step(day, crop, result, later)
 
   var best = step_toward(day, crop, darkness, later, 0)
   for next in 1..later.size {
     invariant best.darkness == darkness and leads_on(best, later)
+    invariant adds_up(day, crop, best, later)
+    invariant every tried in 0..next { beats_route(day, crop, best.total, darkness, later[tried]) }
 
     step = step_toward(day, crop, darkness, later, next)
     if step.total.is_better_than(best.total) { best = step }
@@ -45,6 +55,7 @@ fn best_step(day: Day, crop: Crop, darkness: Darkness, later: [Step]) -> Step {
 
 fn choices_for(days: [Day], crop: Crop, night: Int) -> List<Darkness> {
   claim every dark in result { is_choice_for(days, crop, night, dark) }
+  claim has_every_choice(days, crop, night, result)
 
   sunless = nights.sunless_hours(days, crop, night)
   proof same_stretches(days, crop, night, sunless)
@@ -53,12 +64,12 @@ fn choices_for(days: [Day], crop: Crop, night: Int) -> List<Darkness> {
 
 // Returns each night's steps, one for each of its choices.
 fn all_steps(days: [Day], crop: Crop) -> List<List<Step>> {
-  claim is_worked_out(days, crop, result, 0)
+  claim is_worked_out(days, crop, result, 0) and is_best_table(days, crop, result, 0)
 
   var steps = List.filled(days.size + 1, List<Step>())
   steps[days.size] = choices_for(days, crop, days.size).map(darkness => Step { darkness })
   for night in reverse 0..days.size {
-    invariant is_worked_out(days, crop, steps, night)
+    invariant is_worked_out(days, crop, steps, night) and is_best_table(days, crop, steps, night)
 
     steps[night] = choices_for(days, crop, night)
       .map(darkness => best_step(days[night], crop, darkness, steps[night + 1]))
@@ -68,8 +79,13 @@ fn all_steps(days: [Day], crop: Crop) -> List<List<Step>> {
 }
 
 fn find_best(steps: [Step]) -> Size {
+  require steps.size > 0
+  claim every step in steps { is_no_worse(steps[result].total, step.total) }
+
   var best: Size = 0
   for at in 1..steps.size {
+    invariant every tried in 0..at { is_no_worse(steps[best].total, steps[tried].total) }
+
     if steps[at].total.is_better_than(steps[best].total) { best = at }
   }
 
@@ -102,8 +118,32 @@ pub fn plan(days: [Day], crop: Crop) -> Plan {
     is_true_stretch(days, crop, result.lamps, night, dark)
   }
 
+  // The totals are those of the lamp hours.
+  claim result.total.shortfall == rules.total_shortfall(days, crop, result.lamps, days.size)
+  claim result.total.cost == rules.total_cost(days, crop, result.lamps, days.size)
+
+  // No schedule that keeps the darkness falls less short, or falls as short and costs less.
+  claim every other: List<Hours> {
+    if rules.keeps_darkness(days, crop, other) {
+      rules.is_no_worse(
+        result.total.shortfall,
+        result.total.cost,
+        rules.total_shortfall(days, crop, other, days.size),
+        rules.total_cost(days, crop, other, days.size),
+      )
+    }
+  }
+
   steps = all_steps(days, crop)
   var at = find_best(steps[0])
+  prove every other: List<Hours> {
+    if rules.keeps_darkness(days, crop, other) {
+      beats_from(days, crop, steps[0][at].total, other, 0)
+    }
+  } by {
+    nothing_is_better(days, crop, steps, other, steps[0][at].total)
+  }
+
   var planned = Plan { lamps: [], nights: [steps[0][at].darkness], total: steps[0][at].total }
   for night in 0..days.size {
     invariant planned.lamps.size == night and planned.nights.size == night + 1
@@ -113,7 +153,14 @@ pub fn plan(days: [Day], crop: Crop) -> Plan {
       stays_between(planned.lamps[done], planned.nights[done], planned.nights[done + 1])
     }
 
+    invariant planned.total.shortfall
+      == rules.total_shortfall(days, crop, planned.lamps, night) + steps[night][at].total.shortfall
+    invariant planned.total.cost
+      == rules.total_cost(days, crop, planned.lamps, night) + steps[night][at].total.cost
+
+    spec earlier = planned.lamps
     planned.lamps.push(steps[night][at].lamps)
+    proof same_start(days, crop, earlier, planned.lamps, night)
     at = steps[night][at].next
     planned.nights.push(steps[night + 1][at].darkness)
   }

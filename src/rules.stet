@@ -74,6 +74,18 @@ pub spec fn day_cost(day: Day, crop: Crop, lamps: Hours) -> Int {
   range_list(0, 24).sum(hour => if lamps[hour] { cost_of_hour(day, crop, hour) } else { 0 })
 }
 
+// These two add up the first `count` days.
+pub spec fn total_shortfall(days: [Day], crop: Crop, lamps: [Hours], count: Int) -> Int {
+  if not 0 < count <= min(days.size, lamps.size) { return 0 }
+  total_shortfall(days, crop, lamps, count - 1)
+    + day_shortfall(days[count - 1], crop, lamps[count - 1])
+}
+
+pub spec fn total_cost(days: [Day], crop: Crop, lamps: [Hours], count: Int) -> Int {
+  if not 0 < count <= min(days.size, lamps.size) { return 0 }
+  total_cost(days, crop, lamps, count - 1) + day_cost(days[count - 1], crop, lamps[count - 1])
+}
+
 // A smaller shortfall is better at any price.
 pub spec fn is_no_worse(shortfall: Int, cost: Int, other_shortfall: Int, other_cost: Int) -> Bool {
   shortfall < other_shortfall or (shortfall == other_shortfall and cost <= other_cost)
