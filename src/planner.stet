@@ -8,7 +8,7 @@ import ./greenhouse { Crop, Day, Hours }
 import ./nights { Darkness }
 import ./rules
 
-part proofs/darkness, proofs/cheapest
+part proofs/darkness, proofs/cheapest, proofs/harm
 
 // `lamps` has an item for each day, and `nights` has one more.
 pub data Plan { lamps: List<Hours>, nights: List<Darkness>, total: Tally }

@@ -1,0 +1,47 @@
+// What must never happen to a grower, whatever the planner takes "best" to mean.
+part of planner
+
+spec fn meets_targets(days: [Day], crop: Crop, lamps: [Hours], count: Int) -> Bool {
+  count <= min(days.size, lamps.size) and every at in 0..count {
+    rules.day_light(days[at], crop, lamps[at]) >= crop.target.units
+  }
+}
+
+// No day goes short of light, however dear the power, if there's a way to meet every target.
+pub proof fn never_saves_by_starving(days: [Day], crop: Crop, other: [Hours]) {
+  require days.size > 0
+  require rules.keeps_darkness(days, crop, other) and meets_targets(days, crop, other, days.size)
+  claim if plan(days, crop) returns planned { meets_targets(days, crop, planned.lamps, days.size) }
+
+  no_shortfall(days, crop, other, days.size)
+  if plan(days, crop) returns planned { no_shortfall(days, crop, planned.lamps, days.size) }
+}
+
+// Nobody pays for lamps when the sun alone meets every target.
+pub proof fn never_pays_for_nothing(days: [Day], crop: Crop) {
+  require days.size > 0
+  require every day in days { day.sun.sum(light => light.units) >= crop.target.units }
+  claim if plan(days, crop) returns planned { planned.total.cost <= 0 }
+
+  off = days.map(_ => [false; 24])
+  prove rules.keeps_darkness(days, crop, off)
+  no_shortfall(days, crop, off, days.size)
+  if plan(days, crop) returns planned { no_shortfall(days, crop, planned.lamps, days.size) }
+  no_cost(days, crop, off, days.size)
+}
+
+proof fn no_shortfall(days: [Day], crop: Crop, lamps: [Hours], count: Int) {
+  require 0 <= count <= min(days.size, lamps.size)
+  claim rules.total_shortfall(days, crop, lamps, count) >= 0
+  claim (rules.total_shortfall(days, crop, lamps, count) == 0)
+    == meets_targets(days, crop, lamps, count)
+
+  if count > 0 { no_shortfall(days, crop, lamps, count - 1) }
+}
+
+proof fn no_cost(days: [Day], crop: Crop, lamps: [Hours], count: Int) {
+  require every hours in lamps { hours == [false; 24] }
+  claim rules.total_cost(days, crop, lamps, count) == 0
+
+  if 0 < count <= min(days.size, lamps.size) { no_cost(days, crop, lamps, count - 1) }
+}
