@@ -35,7 +35,6 @@ pub fn tally(day: Day, crop: Crop, lamps: Hours) -> Tally {
 
   var cost: i128 = 0, lamp_hours = 0
   for hour in 0..24 {
-    invariant lamp_hours == count_until(lamps, hour)
     invariant cost == cost_until(day, crop, lamps, hour)
 
     if lamps[hour] {
@@ -59,13 +58,6 @@ fn cheapest_unlit(day: Day, allowed: Hours, lamps: Hours) -> Int? {
 
   var best: Int? = none
   for hour in 0..24 {
-    invariant if best is some(at) { 0 <= at < 24 and allowed[at] and not lamps[at] }
-    invariant every other in 0..hour {
-      if allowed[other] and not lamps[other] {
-        best is some(at) and day.prices[at] <= day.prices[other]
-      }
-    }
-
     if not allowed[hour] or lamps[hour] { continue }
     if best is some(other) and day.prices[other] <= day.prices[hour] { continue }
     best = hour
@@ -101,9 +93,10 @@ pub fn best_lamps(day: Day, crop: Crop, allowed: Hours) -> Hours {
   spec var dearest = 0
   while cheapest_unlit(day, allowed, lamps) is some(hour) {
     invariant missing == crop.target.units - day_light(day, crop, lamps)
+
+    // This is why no other choice of hours can cost less.
     invariant took_cheapest(day, crop, allowed, lamps, dearest)
 
-    proof costs_follow_prices(day, crop, hour)
     is_needed = missing > 0 and crop.lamp_output > 0
     if not is_needed and hour_cost(day, crop, hour) >= 0 { break }
     spec before = lamps

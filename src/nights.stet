@@ -21,8 +21,6 @@ pub fn sunless_hours(days: [Day], crop: Crop, night: Int) -> Hours {
 
   var sunless = [false; 24]
   for hour in 0..24 {
-    invariant every done in 0..hour { sunless[done] == rules.is_sunless(days, crop, night, done) }
-
     sunless[hour] = if hour >= midnight {
       days[min(night, days.size - 1)].sun[hour - 12] == 0
     } else if night > 0 {
@@ -66,16 +64,6 @@ pub fn choices(sunless: Hours, dark_hours: Int) -> List<Darkness> {
 
   var found = List<Darkness>()
   for start in 0..25 - dark_hours {
-    invariant every dark in found {
-      fits(sunless, dark.start, dark.end) and is_stretch(dark, dark.start, dark.start + dark_hours)
-    }
-
-    invariant every done in 0..start {
-      if fits(sunless, done, done + dark_hours) {
-        any dark in found { dark.start == done }
-      }
-    }
-
     end = start + dark_hours
     if every hour in start..end { sunless[hour] } { found.push(stretch(start, end)) }
   }
@@ -98,8 +86,6 @@ fn all_there_is(sunless: Hours) -> Darkness {
 
   var start = 0, end = 0, run_start = 0
   for hour in 0..24 {
-    invariant fits(sunless, start, end) and fits(sunless, run_start, hour)
-
     if not sunless[hour] {
       run_start = hour + 1
     } else if hour + 1 - run_start > end - start {

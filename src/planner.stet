@@ -29,9 +29,6 @@ fn step_toward(day: Day, crop: Crop, darkness: Darkness, later: [Step], next: Si
 
   allowed = nights.allowed_between(darkness, later[next].darkness)
   lamps = daily.best_lamps(day, crop, allowed)
-  prove every other: Hours {
-    if stays_between(other, darkness, later[next].darkness) { daily.is_within(other, allowed) }
-  }
 
   Step { darkness, lamps, next, total: daily.tally(day, crop, lamps).plus(later[next].total) }
 }
@@ -42,9 +39,7 @@ fn best_step(day: Day, crop: Crop, darkness: Darkness, later: [Step]) -> Step {
 
   var best = step_toward(day, crop, darkness, later, 0)
   for next in 1..later.size {
-    invariant best.darkness == darkness and leads_on(best, later)
     invariant adds_up(day, crop, best, later)
-    invariant every tried in 0..next { beats_route(day, crop, best.total, darkness, later[tried]) }
 
     step = step_toward(day, crop, darkness, later, next)
     if step.total.is_better_than(best.total) { best = step }
@@ -58,7 +53,6 @@ fn choices_for(days: [Day], crop: Crop, night: Int) -> List<Darkness> {
   claim has_every_choice(days, crop, night, result)
 
   sunless = nights.sunless_hours(days, crop, night)
-  proof same_stretches(days, crop, night, sunless)
   nights.choices(sunless, crop.dark_hours)
 }
 

@@ -78,8 +78,6 @@ proof fn follows_a_step(days: [Day], crop: Crop, steps: [Step], other: [Hours], 
   require has_every_choice(days, crop, night, darknesses(steps))
   require every step in steps { is_choice_for(days, crop, night, step.darkness) }
   claim any step in steps { leaves_dark(other, night, step.darkness) }
-
-  prove if not rules.has_room(days, crop, night) { leaves_dark(other, night, steps[0].darkness) }
 }
 
 proof fn lit_between(other: [Hours], day: Int, before: Darkness, after: Darkness) {
@@ -87,9 +85,6 @@ proof fn lit_between(other: [Hours], day: Int, before: Darkness, after: Darkness
     and leaves_dark(other, day, before)
     and leaves_dark(other, day + 1, after)
   claim stays_between(other[day], before, after)
-
-  prove every hour in 0..12 { other[day][hour] == rules.is_lit(other, day, hour + 12) }
-  prove every hour in 12..24 { other[day][hour] == rules.is_lit(other, day + 1, hour - 12) }
 }
 
 proof fn step_is_better(

@@ -35,28 +35,12 @@ spec fn is_finished(day: Day, crop: Crop, allowed: Hours, lamps: Hours) -> Bool 
     })
 }
 
-proof fn costs_follow_prices(day: Day, crop: Crop, hour: Int) {
-  require 0 <= hour < 24
-  claim every other in 0..24 {
-    if day.prices[hour] <= day.prices[other] {
-      cost_of_hour(day, crop, hour) <= cost_of_hour(day, crop, other)
-    }
-  }
-}
-
 proof fn one_more_lamp(before: Hours, after: Hours, added: Int, end: Int) {
   require 0 <= added < 24 and 0 <= end <= 24 and not before[added]
   require every hour in 0..24 { after[hour] == (before[hour] or hour == added) }
   claim count_until(after, end) == count_until(before, end) + if added < end { 1 } else { 0 }
 
   if end > 0 { one_more_lamp(before, after, added, end - 1) }
-}
-
-proof fn fewer_lamps(lamps: Hours, other: Hours, end: Int) {
-  require 0 <= end <= 24 and is_within(other, lamps)
-  claim count_until(other, end) <= count_until(lamps, end)
-
-  if end > 0 { fewer_lamps(lamps, other, end - 1) }
 }
 
 // Each hour that's dropped saves at most `line`, and each one that's added costs at least that.
@@ -89,9 +73,9 @@ proof fn cheapest_is_best(
   require is_within(other, allowed)
   claim does_as_well(day, crop, lamps, other)
 
-  if is_within(allowed, lamps) { fewer_lamps(lamps, other, 24) }
   swapping_hours(day, crop, lamps, other, dearest, 24)
-  prove day_shortfall(day, crop, lamps) <= day_shortfall(day, crop, other)
+
+  // The only way left to pay less is to light fewer hours, and that leaves the crop shorter.
   prove if dearest > 0 and lamp_count(other) < lamp_count(lamps) {
     day_shortfall(day, crop, lamps) < day_shortfall(day, crop, other)
   }

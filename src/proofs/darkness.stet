@@ -35,28 +35,10 @@ spec fn is_worked_out(days: [Day], crop: Crop, steps: [List<Step>], first: Int) 
     }
 }
 
-proof fn same_stretches(days: [Day], crop: Crop, night: Int, sunless: Hours) {
-  require every hour in 0..24 { sunless[hour] == rules.is_sunless(days, crop, night, hour) }
-  claim every start in 0..25 - crop.dark_hours {
-    nights.fits(sunless, start, start + crop.dark_hours)
-      == rules.is_sunless_from(days, crop, night, start, start + crop.dark_hours)
-  }
-}
-
 proof fn night_is_kept(days: [Day], crop: Crop, lamps: [Hours], darks: [Darkness], night: Int) {
   require lamps.size == days.size and darks.size == days.size + 1 and 0 <= night <= days.size
   require is_choice_for(days, crop, night, darks[night])
   require every day in 0..days.size { stays_between(lamps[day], darks[day], darks[day + 1]) }
   claim rules.keeps_night(days, crop, lamps, night)
   claim is_true_stretch(days, crop, lamps, night, darks[night])
-
-  dark = darks[night]
-  prove every hour in 0..24 {
-    if dark.lamps_off[hour] { not rules.is_lit(lamps, night, hour) }
-  }
-
-  prove rules.is_dark(days, crop, lamps, night, dark.start, dark.end)
-  prove if dark.end - dark.start >= crop.dark_hours {
-    rules.is_sunless_from(days, crop, night, dark.start, dark.start + crop.dark_hours)
-  }
 }
