@@ -1,9 +1,10 @@
 // These tests run the real main on a simulated machine.
 import random
 import server/scenarios { CommandResult, run_command, start_command, write_file }
-import ./greenhouse { Amount, Crop, Day, Hours }
+import ./greenhouse { Crop, Day, Hours }
 import ./model
-import ./samples { crop, day, random_crop, random_days }
+import ./printout
+import ./samples { Greenhouse, crop, day, random_greenhouse }
 
 fn forecast_csv(days: [Day]) -> Text {
   var text = "date,hour,sun,price\n"
@@ -94,43 +95,54 @@ fn read_lamp_times(cell: Str) -> Hours {
   lamps
 }
 
-fn units(cell: Str) -> i128 { (Amount.read(cell) else panic("not a number")).units }
+// Several schedules may be equally good, so the lamp hours are read from what was printed, and the
+// model judges them. Everything else that's printed, and the exit code, has to follow from them.
+fn expect_best_plan(printed: CommandResult, days: [Day], crops: [Crop]) {
+  sections = printed.stdout.split_text("\n\n").list()
+  expect sections.size == crops.size + 1
+  schedules = List.filled_by(crops.size, at => {
+    rows = sections[at].lines()[3..][..days.size]
+    rows.map(row => read_lamp_times(row["Wed 2027-01-06  ".size..].cut_text("  ").0))
+  })
 
-// The cost is shown to the nearest hundredth.
-fn is_near(shown: Str, cost: i128) -> Bool {
-  (units(shown) * 1_000_000 - cost).abs() <= 5_000_000_000
+  for at, basil in crops {
+    best = model.best_score(days, basil) else panic("lamps that stay off keep the darkness")
+    expect model.best_score(days, basil, only: schedules[at]) == best
+  }
+
+  expect printed == printout.expected(days, crops, schedules)
 }
 
 test "what's printed is the model's best schedule, with its own figures" (seed: u64)
     with scenarios {
   var rng = random.new(seed)
-  days = random_days(edit rng)
-  basil = random_crop(edit rng)
-  best = model.best_score(days, basil) else panic("lamps that stay off keep the darkness")
-  with_tool(days, [basil], () => {
-    printed = run_command("forecast crops")
-    lines = printed.stdout.lines()
-    var schedule = List<Hours>()
-    for at, today in days {
-      [_, times, _, sun, lamplight, short, cost] = lines[3 + at].split_text("  ")
-          .map(cell => cell.trim())
-          .filter(cell => not cell.is_empty())
-        else panic("a day has seven cells")
-      lamps = read_lamp_times(times)
-      lit = List.filled_by(24, hour => hour).filter(hour => lamps[hour])
-      expect units(sun) == today.sun.sum(light => light.units)
-      expect units(lamplight) == lit.size * basil.lamp_output.units
-      expect units(short) == max(basil.target.units - units(sun) - units(lamplight), 0)
-      expect is_near(cost, lit.sum(hour => today.prices[hour].units) * basil.lamp_kw.units)
-      expect printed.stdout.contains("{today.date} is {short} short") == (short != "0")
-      schedule.push(lamps)
-    }
+  Greenhouse { days, crops } = random_greenhouse(edit rng)
+  with_tool(days, crops, () => expect_best_plan(run_command("forecast crops"), days, crops))
+}
 
-    expect model.best_score(days, basil, only: schedule) == best
-    total = lines.filter_map(line => line.strip_prefix("Total cost: "))
-    expect is_near(total[0], best.1)
-    expect printed.exit_code == if printed.stdout.contains("Warning") { 1 } else { 0 }
+test "a night that's an hour short exits with 1, whichever crop it's for" with scenarios {
+  days = [day(4, 22)]
+  dark_hours = each(6, 7)
+  var crops = [crop(0), Crop { ..crop(0), name: "Kale" }]
+  crops[each(0, 1)].dark_hours = dark_hours
+  with_tool(days, crops, () => {
+    printed = run_command("forecast crops")
+    expect printed.exit_code == dark_hours - 6
+    expect_best_plan(printed, days, crops)
   })
+}
+
+test "the largest numbers are printed in full" with scenarios {
+  var today = day(0, 0, price: each(1_000_000_000, -1_000_000_000))
+  for hour in 0..each(0, 24) { today.sun[hour] = 1_000_000_000 }
+  largest = Crop {
+    ..crop(1_000_000_000),
+    lamp_output: each(0.000001, 1_000_000_000),
+    lamp_kw: 1_000_000,
+  }
+
+  crops = [largest, Crop { ..largest, name: "Kale" }]
+  with_tool([today], crops, () => expect_best_plan(run_command("forecast crops"), [today], crops))
 }
 
 test "a damaged file is planned or refused, and never crashes" (

@@ -98,3 +98,24 @@ pub fn best_score(days: [Day], crop: Crop, only: List<Hours>? = none) -> Score? 
 
   reached.values().min()
 }
+
+// Returns the length of a night's longest sunless stretch.
+pub fn longest_sunless(days: [Day], crop: Crop, night: Int) -> Int {
+  runs = timeline(days, crop)[24 * night..][..24].split_where(hour => hour.sun > 0)
+  runs.map(run => run.size).max() else 0
+}
+
+// Returns when a night's first `length` hours in a row with no sun and no lamp begin, in hours from
+// the start of the forecast.
+pub fn first_dark(days: [Day], crop: Crop, lamps: [Hours], night: Int, length: Int) -> Int {
+  hours = timeline(days, crop)
+  var run = 0
+  for at in 24 * night..24 * night + 24 {
+    hour = hours[at]
+    is_lit = hour.price is not none and lamps[(at - 12) / 24][hour.clock]
+    run = if is_lit or hour.sun > 0 { 0 } else { run + 1 }
+    if run == length { return at - 12 + 1 - length }
+  }
+
+  panic("the night has no such stretch")
+}

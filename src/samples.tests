@@ -58,3 +58,45 @@ pub fn random_crop(edit rng: random.Rng) -> Crop {
     dark_before: if rng.below(2) == 0 { none } else { rng.below(13) },
   }
 }
+
+pub data Greenhouse { days: List<Day>, crops: List<Crop> }
+
+// One to three crops, on any dates. Light and money are each scaled down to millionths or up toward
+// their limits, so that every decimal place is used. A crop may be easy to please, so that plans
+// with no warning are common.
+pub fn random_greenhouse(edit rng: random.Rng) -> Greenhouse {
+  tenth = [100_000, 1, 123_457, 2_800_000_000_001]
+  light = tenth[rng.below(4)]
+  price = tenth[rng.below(4)]
+  power = [100_000, 50_000, 333_333, 50_000_000_001][rng.below(4)]
+  first = time.Date { year: rng.below(9999), month: 1 + rng.below(12), day: 28 }
+
+  var days = random_days(edit rng)
+  for at, edit today in days {
+    today.date = first.plus_days(at) else panic("the year is at most 9999")
+    for hour in 0..24 {
+      today.sun[hour] = rescaled(today.sun[hour], light)
+      today.prices[hour] = rescaled(today.prices[hour], price)
+    }
+  }
+
+  var crops = List<Crop>()
+  for name in ["Kale", "Basil", "Sweet pepper"][..1 + rng.below(3)] {
+    var drawn = random_crop(edit rng)
+    if rng.below(2) == 0 { drawn.target = tenths(rng.below(120)) }
+    crops.push(Crop {
+      ..drawn,
+      name,
+      target: rescaled(drawn.target, light),
+      lamp_output: rescaled(drawn.lamp_output, light),
+      lamp_kw: rescaled(drawn.lamp_kw, power),
+    })
+  }
+
+  Greenhouse { days, crops }
+}
+
+// Makes each tenth worth `millionths`.
+fn rescaled(amount: Amount, millionths: Int) -> Amount {
+  Amount.units(amount.units / 100_000 * millionths)
+}

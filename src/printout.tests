@@ -1,0 +1,132 @@
+// What the command has to print for given lamp hours, down to the last character. It's written from
+// README.md and NOTES.md, and shares no code with the planner or the report.
+import unicode
+import zone
+import server/scenarios { CommandResult }
+import ./greenhouse { Crop, Day, Hours }
+import ./model
+
+fn light(millionths: Int) -> Text {
+  whole = "{millionths / 1_000_000}"
+  var fraction = (millionths % 1_000_000).zero_pad(6)
+  while fraction.ends_with("0") { _ = fraction.pop() }
+  if fraction.is_empty() { whole } else { "{whole}.{fraction}" }
+}
+
+// Half a hundredth is rounded away from zero.
+fn money(cost: i128) -> Text {
+  digits = "{(cost.abs() + 5_000_000_000) / 10_000_000_000}".pad_start(3, '0')
+  sign = if cost < 0 and digits != "000" { "-" } else { "" }
+  "{sign}{digits[..digits.size - 2]}.{digits[digits.size - 2..]}"
+}
+
+fn counted(count: Int, noun: Str) -> Text { "{count} {noun}{if count == 1 { "" } else { "s" }}" }
+
+fn date_name(day: Day) -> Text { "{zone.format("%a", day.date.start_of_day())} {day.date}" }
+
+// `hour` counts from the start of the forecast.
+fn time_name(days: [Day], hour: Int) -> Text {
+  zone.format("%a %H:%M", days[0].date.start_of_day() + 1h * hour)
+}
+
+fn lit_hours(lamps: Hours) -> List<Int> { List.filled_by(24, hour => hour).filter(at => lamps[at]) }
+
+fn lamp_times(lamps: Hours) -> Text {
+  lit = lit_hours(lamps)
+  if lit.is_empty() { return "none" }
+  starts = lit.filter(hour => not lit.has(hour - 1))
+  ends = lit.filter(hour => not lit.has(hour + 1)).map(hour => hour + 1)
+  List
+    .filled_by(starts.size, at => "{starts[at].zero_pad(2)}:00-{ends[at].zero_pad(2)}:00")
+    .join(", ")
+}
+
+fn cost_of(day: Day, crop: Crop, lamps: Hours) -> i128 {
+  i128(lit_hours(lamps).sum(hour => day.prices[hour].units)) * crop.lamp_kw.units
+}
+
+// `lack` is only there if the sun leaves the night too short.
+data Night { cell: Text = "none", end: Int? = none, lack: Text? }
+
+fn night_of(days: [Day], crop: Crop, lamps: [Hours], night: Int) -> Night {
+  length = min(model.longest_sunless(days, crop, night), crop.dark_hours)
+  lack: Text? = if length < crop.dark_hours {
+    "only {length} of the {counted(crop.dark_hours, "dark hour")}"
+  } else {
+    none
+  }
+
+  if length == 0 { return Night { lack } }
+  start = model.first_dark(days, crop, lamps, night, length)
+  end = start + length
+  Night { cell: "{time_name(days, start)} to {time_name(days, end)}", end, lack }
+}
+
+data Section { text: Text, warning_count: Int, cost: i128 }
+
+fn section(days: [Day], crop: Crop, lamps: [Hours]) -> Section {
+  nights = List.filled_by(days.size + 1, night => night_of(days, crop, lamps, night))
+  var warnings = List<Text>(), notes = List<Text>(), total: i128 = 0
+  if nights[0].lack is some(lack) {
+    if crop.dark_before is none {
+      notes.push("the first morning has {lack}, so the evening before has to be dark too")
+    } else {
+      warnings.push("the night before {date_name(days[0])} has {lack}")
+    }
+  }
+
+  var rows: List<List<Text>> = [
+    ["Date", "Lamps on", "Dark that night", "Sunlight", "Lamplight", "Short", "Cost"],
+    ["Night before", "", nights[0].cell],
+  ]
+  for at, day in days {
+    sun = day.sun.sum(hourly => hourly.units)
+    lamplight = lit_hours(lamps[at]).size * crop.lamp_output.units
+    short = max(crop.target.units - sun - lamplight, 0)
+    cost = cost_of(day, crop, lamps[at])
+    total += cost
+    rows.push([
+      date_name(day),
+      lamp_times(lamps[at]),
+      nights[at + 1].cell,
+      light(sun),
+      light(lamplight),
+      light(short),
+      money(cost),
+    ])
+    if short > 0 {
+      warnings.push("{date_name(day)} is {light(short)} short of the light target")
+    }
+
+    if nights[at + 1].lack is some(lack) {
+      warnings.push("the sun leaves the night of {date_name(day)} {lack}")
+    }
+  }
+
+  lamp_hours = lamps.sum(hours => lit_hours(hours).size)
+  rows.push(["Total", counted(lamp_hours, "hour"), "", "", "", "", money(total)])
+  if nights[days.size].end is some(end) and end > 24 * days.size {
+    until = time_name(days, end)
+    notes.push(
+      "the last dark period ends after the forecast, and needs no sun or lamps until {until}"
+    )
+  }
+
+  var text = "{crop.name}: a light target of {light(crop.target.units)} a day, "
+  text.add("and {counted(crop.dark_hours, "dark hour")} a night\n")
+  text.add(unicode.format_table(rows, [:left, :left, :left, :right, :right, :right, :right]))
+  for warning in warnings { text.add("Warning: {warning}.\n") }
+  for note in notes { text.add("Note: {note}.\n") }
+  Section { text, warning_count: warnings.size, cost: total }
+}
+
+// `schedules` has each crop's lamp hours.
+pub fn expected(days: [Day], crops: [Crop], schedules: [List<Hours>]) -> CommandResult {
+  sections = List.filled_by(crops.size, at => section(days, crops[at], schedules[at]))
+  var stdout = sections.map(one => one.text + "\n").join("")
+  stdout.add("Total cost: {money(sections.sum(one => one.cost))}\n")
+  warning_count = sections.sum(one => one.warning_count)
+  if warning_count == 0 { return CommandResult { exit_code: 0, stdout } }
+  stdout.add("See the {counted(warning_count, "warning")} above.\n")
+  CommandResult { exit_code: 1, stdout }
+}
