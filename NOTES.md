@@ -16,7 +16,7 @@
 ## Other rules
 - Lamps are on or off for a whole hour, and may burn while the sun shines.
 - Among schedules with the same shortfall and cost, the one with the fewest lamp hours is chosen.
-- The dark period that's shown is the earliest one that the lamp hours allow. The crop may be dark for longer. For a night that's too short, it's the longest sunless stretch.
+- The dark period that's shown is the earliest one that the lamp hours allow. The crop may be dark for longer. For a night that's too short, it's the longest sunless stretch, and the first of them on a tie.
 - Costs are worked out exactly, and each is rounded to hundredths only when it's shown, so a total can differ a little from the sum of its rows. Light is never rounded.
 - Rows and columns can be in any order. Other columns, capitals in a column's name and spaces around a cell are ignored.
 - Light and prices go up to a billion, and power up to a million kW, so that the arithmetic can't overflow. A larger number, or one with more than 6 decimal places, is refused and not rounded.

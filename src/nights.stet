@@ -43,12 +43,23 @@ pub spec fn is_stretch(dark: Darkness, start: Int, end: Int) -> Bool {
     and every hour in 0..24 { dark.lamps_off[hour] == (start <= hour < end) }
 }
 
+// Of the sunless stretches that are over by `until`, this is the longest, and the first on a tie.
+pub spec fn is_longest(sunless: Hours, start: Int, end: Int, until: Int) -> Bool {
+  every from in 0..until + 1 {
+    every to in from..until + 1 {
+      if fits(sunless, from, to) {
+        to - from < end - start or (to - from == end - start and start <= from)
+      }
+    }
+  }
+}
+
 pub spec fn is_choice(sunless: Hours, dark_hours: Int, dark: Darkness) -> Bool {
   fits(sunless, dark.start, dark.end)
     and if any start in 0..25 - dark_hours { fits(sunless, start, start + dark_hours) } {
       is_stretch(dark, dark.start, dark.start + dark_hours)
     } else {
-      dark.lamps_off == sunless
+      dark.lamps_off == sunless and is_longest(sunless, dark.start, dark.end, 24)
     }
 }
 
@@ -83,9 +94,13 @@ fn stretch(start: Int, end: Int) -> Darkness {
 // When a night is too short, all of its sunless hours stay dark, and the longest run is reported.
 fn all_there_is(sunless: Hours) -> Darkness {
   claim fits(sunless, result.start, result.end) and result.lamps_off == sunless
+  claim is_longest(sunless, result.start, result.end, 24)
 
   var start = 0, end = 0, run_start = 0
   for hour in 0..24 {
+    invariant fits(sunless, run_start, hour) and (run_start == 0 or not sunless[run_start - 1])
+    invariant fits(sunless, start, end) and end <= hour and is_longest(sunless, start, end, hour)
+
     if not sunless[hour] {
       run_start = hour + 1
     } else if hour + 1 - run_start > end - start {

@@ -31,6 +31,10 @@ test "a night that's too short keeps every sunless hour, and two runs don't add 
   expect choices(hours([]), 1).map(dark => dark.length()) == [0]
 }
 
+test "of two runs that are equally long, a short night shows the first" {
+  expect choices(hours([2, 8, 9, 22, 23]), 3).map(dark => (dark.start, dark.end)) == [(8, 10)]
+}
+
 test "a day's lamps burn between the two dark periods" {
   expect allowed_between(stretch(10, 16), stretch(8, 14)) == span(4, 20)
 }

@@ -99,6 +99,7 @@ pub spec fn is_true_stretch(
       dark.end - dark.start == crop.dark_hours
     } else {
       dark.end - dark.start < crop.dark_hours
+        and rules.is_longest_sunless(days, crop, night, dark.start, dark.end)
     }
 }
 
@@ -107,6 +108,7 @@ pub fn plan(days: [Day], crop: Crop) -> Plan {
   claim rules.keeps_darkness(days, crop, result.lamps)
 
   // Each stretch that's reported is dark, and it's whole unless the sun leaves no room for that.
+  // Then it's the longest that the sun does leave.
   claim result.nights.size == days.size + 1
   claim every night, dark in result.nights {
     is_true_stretch(days, crop, result.lamps, night, dark)

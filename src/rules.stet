@@ -39,6 +39,17 @@ pub spec fn has_room(days: [Day], crop: Crop, night: Int) -> Bool {
   }
 }
 
+// No sunless stretch of the night is longer than this one, and none that's as long begins earlier.
+pub spec fn is_longest_sunless(days: [Day], crop: Crop, night: Int, start: Int, end: Int) -> Bool {
+  every from in 0..25 {
+    every to in from..25 {
+      if is_sunless_from(days, crop, night, from, to) {
+        to - from < end - start or (to - from == end - start and start <= from)
+      }
+    }
+  }
+}
+
 pub spec fn keeps_night(days: [Day], crop: Crop, lamps: [Hours], night: Int) -> Bool {
   if has_room(days, crop, night) {
     any start in 0..25 - crop.dark_hours {

@@ -7,7 +7,7 @@ spec fn is_choice_for(days: [Day], crop: Crop, night: Int, dark: Darkness) -> Bo
     and if rules.has_room(days, crop, night) {
       nights.is_stretch(dark, dark.start, dark.start + crop.dark_hours)
     } else {
-      every hour in 0..24 {
+      rules.is_longest_sunless(days, crop, night, dark.start, dark.end) and every hour in 0..24 {
         dark.lamps_off[hour] == rules.is_sunless(days, crop, night, hour)
       }
     }
