@@ -1,11 +1,15 @@
 // Chooses one day's lamp hours, once it's settled which hours have to stay dark.
 import ./greenhouse { Crop, Day, Hours }
-import ./rules { cost_of_hour, day_cost, day_light, day_shortfall, is_no_worse, lamp_count }
+import ./rules { Score, cost_of_hour, day_light, day_score, day_shortfall, is_no_worse, lamp_count }
 
 part proofs/daily
 
 // What some lamp hours come to. Light is in millionths, and money in millionths of millionths.
 pub data Tally { shortfall: i128 = 0, cost: i128 = 0, lamp_hours: Int = 0 }
+
+pub spec fn Tally.score(self) -> Score {
+  Score { shortfall: @shortfall, cost: @cost, lamp_hours: @lamp_hours }
+}
 
 pub fn Tally.plus(self, other: Tally) -> Tally {
   Tally {
@@ -29,9 +33,7 @@ fn hour_cost(day: Day, crop: Crop, hour: Int) -> i128 {
 }
 
 pub fn tally(day: Day, crop: Crop, lamps: Hours) -> Tally {
-  claim result.shortfall == day_shortfall(day, crop, lamps)
-  claim result.cost == day_cost(day, crop, lamps)
-  claim result.lamp_hours == lamp_count(lamps)
+  claim result.score() == day_score(day, crop, lamps)
 
   var cost: i128 = 0, lamp_hours = 0
   for hour in 0..24 {
@@ -73,12 +75,7 @@ pub spec fn is_within(lamps: Hours, allowed: Hours) -> Bool {
 }
 
 pub spec fn does_as_well(day: Day, crop: Crop, lamps: Hours, other: Hours) -> Bool {
-  is_no_worse(
-    day_shortfall(day, crop, lamps),
-    day_cost(day, crop, lamps),
-    day_shortfall(day, crop, other),
-    day_cost(day, crop, other),
-  )
+  is_no_worse(day_score(day, crop, lamps), day_score(day, crop, other))
 }
 
 // Every lamp hour gives the same light, so the best schedule takes the cheapest hours until the
@@ -90,7 +87,7 @@ pub fn best_lamps(day: Day, crop: Crop, allowed: Hours) -> Hours {
   }
 
   var lamps = [false; 24], missing = crop.target.units - sunlight(day)
-  spec var dearest = 0
+  spec var dearest = -1
   while cheapest_unlit(day, allowed, lamps) is some(hour) {
     invariant missing == crop.target.units - day_light(day, crop, lamps)
 

@@ -6,7 +6,7 @@
 import ./daily { Tally }
 import ./greenhouse { Crop, Day, Hours }
 import ./nights { Darkness }
-import ./rules
+import ./rules { Score }
 
 part proofs/darkness, proofs/cheapest, proofs/harm
 
@@ -40,6 +40,7 @@ fn best_step(day: Day, crop: Crop, darkness: Darkness, later: [Step]) -> Step {
   var best = step_toward(day, crop, darkness, later, 0)
   for next in 1..later.size {
     invariant adds_up(day, crop, best, later)
+    invariant every tried in 0..next { beats_route(day, crop, best.total, darkness, later[tried]) }
 
     step = step_toward(day, crop, darkness, later, next)
     if step.total.is_better_than(best.total) { best = step }
@@ -117,16 +118,13 @@ pub fn plan(days: [Day], crop: Crop) -> Plan {
   // The totals are those of the lamp hours.
   claim result.total.shortfall == rules.total_shortfall(days, crop, result.lamps, days.size)
   claim result.total.cost == rules.total_cost(days, crop, result.lamps, days.size)
+  claim result.total.lamp_hours == rules.total_lamp_hours(result.lamps, days.size)
 
-  // No schedule that keeps the darkness falls less short, or falls as short and costs less.
+  // No schedule that keeps the darkness falls less short, or falls as short and costs less, or ties
+  // on both and has fewer lamp hours.
   claim every other: List<Hours> {
     if rules.keeps_darkness(days, crop, other) {
-      rules.is_no_worse(
-        result.total.shortfall,
-        result.total.cost,
-        rules.total_shortfall(days, crop, other, days.size),
-        rules.total_cost(days, crop, other, days.size),
-      )
+      rules.is_no_worse(result.total.score(), rules.total_score(days, crop, other, days.size))
     }
   }
 
@@ -149,14 +147,17 @@ pub fn plan(days: [Day], crop: Crop) -> Plan {
       stays_between(planned.lamps[done], planned.nights[done], planned.nights[done + 1])
     }
 
-    invariant planned.total.shortfall
-      == rules.total_shortfall(days, crop, planned.lamps, night) + steps[night][at].total.shortfall
-    invariant planned.total.cost
-      == rules.total_cost(days, crop, planned.lamps, night) + steps[night][at].total.cost
+    invariant planned.total.score()
+      == plus(rules.total_score(days, crop, planned.lamps, night), steps[night][at].total.score())
 
+    prove adds_up(days[night], crop, steps[night][at], steps[night + 1])
     spec earlier = planned.lamps
     planned.lamps.push(steps[night][at].lamps)
     proof same_start(days, crop, earlier, planned.lamps, night)
+    prove rules.total_score(days, crop, planned.lamps, night + 1) == plus(
+      rules.total_score(days, crop, earlier, night),
+      rules.day_score(days[night], crop, steps[night][at].lamps),
+    )
     at = steps[night][at].next
     planned.nights.push(steps[night + 1][at].darkness)
   }

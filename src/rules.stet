@@ -85,7 +85,7 @@ pub spec fn day_cost(day: Day, crop: Crop, lamps: Hours) -> Int {
   range_list(0, 24).sum(hour => if lamps[hour] { cost_of_hour(day, crop, hour) } else { 0 })
 }
 
-// These two add up the first `count` days.
+// These three add up the first `count` days.
 pub spec fn total_shortfall(days: [Day], crop: Crop, lamps: [Hours], count: Int) -> Int {
   if not 0 < count <= min(days.size, lamps.size) { return 0 }
   total_shortfall(days, crop, lamps, count - 1)
@@ -97,7 +97,33 @@ pub spec fn total_cost(days: [Day], crop: Crop, lamps: [Hours], count: Int) -> I
   total_cost(days, crop, lamps, count - 1) + day_cost(days[count - 1], crop, lamps[count - 1])
 }
 
-// A smaller shortfall is better at any price.
-pub spec fn is_no_worse(shortfall: Int, cost: Int, other_shortfall: Int, other_cost: Int) -> Bool {
-  shortfall < other_shortfall or (shortfall == other_shortfall and cost <= other_cost)
+pub spec fn total_lamp_hours(lamps: [Hours], count: Int) -> Int {
+  if not 0 < count <= lamps.size { return 0 }
+  total_lamp_hours(lamps, count - 1) + lamp_count(lamps[count - 1])
+}
+
+// What a schedule is judged by.
+pub spec data Score { shortfall: Int, cost: Int, lamp_hours: Int }
+
+pub spec fn day_score(day: Day, crop: Crop, lamps: Hours) -> Score {
+  Score {
+    shortfall: day_shortfall(day, crop, lamps),
+    cost: day_cost(day, crop, lamps),
+    lamp_hours: lamp_count(lamps),
+  }
+}
+
+pub spec fn total_score(days: [Day], crop: Crop, lamps: [Hours], count: Int) -> Score {
+  Score {
+    shortfall: total_shortfall(days, crop, lamps, count),
+    cost: total_cost(days, crop, lamps, count),
+    lamp_hours: total_lamp_hours(lamps, count),
+  }
+}
+
+// A smaller shortfall is better at any price, and a lower cost in any number of lamp hours.
+pub spec fn is_no_worse(score: Score, other: Score) -> Bool {
+  if score.shortfall != other.shortfall { return score.shortfall < other.shortfall }
+  if score.cost != other.cost { return score.cost < other.cost }
+  score.lamp_hours <= other.lamp_hours
 }

@@ -5,26 +5,28 @@
 part of planner
 
 spec fn is_no_worse(total: Tally, other: Tally) -> Bool {
-  rules.is_no_worse(total.shortfall, total.cost, other.shortfall, other.cost)
+  rules.is_no_worse(total.score(), other.score())
+}
+
+spec fn plus(one: Score, other: Score) -> Score {
+  Score {
+    shortfall: one.shortfall + other.shortfall,
+    cost: one.cost + other.cost,
+    lamp_hours: one.lamp_hours + other.lamp_hours,
+  }
 }
 
 spec fn adds_up(day: Day, crop: Crop, step: Step, later: [Step]) -> Bool {
   step.next < later.size
-    and step.total.shortfall
-      == rules.day_shortfall(day, crop, step.lamps) + later[step.next].total.shortfall
-    and step.total.cost == rules.day_cost(day, crop, step.lamps) + later[step.next].total.cost
+    and step.total.score()
+      == plus(rules.day_score(day, crop, step.lamps), later[step.next].total.score())
 }
 
 // However the day is lit between `darkness` and `next`, `total` is at least as good.
 spec fn beats_route(day: Day, crop: Crop, total: Tally, darkness: Darkness, next: Step) -> Bool {
   every other: Hours {
     if stays_between(other, darkness, next.darkness) {
-      rules.is_no_worse(
-        total.shortfall,
-        total.cost,
-        rules.day_shortfall(day, crop, other) + next.total.shortfall,
-        rules.day_cost(day, crop, other) + next.total.cost,
-      )
+      rules.is_no_worse(total.score(), plus(rules.day_score(day, crop, other), next.total.score()))
     }
   }
 }
@@ -47,7 +49,7 @@ spec fn darknesses(steps: [Step]) -> [Darkness] { steps.map(step => step.darknes
 spec fn is_best_table(days: [Day], crop: Crop, steps: [List<Step>], first: Int) -> Bool {
   steps.size == days.size + 1
     and first >= 0
-    and every step in steps[days.size] { step.total.shortfall == 0 and step.total.cost == 0 }
+    and every step in steps[days.size] { step.total == Tally {} }
     and every night in first..days.size + 1 {
       has_every_choice(days, crop, night, darknesses(steps[night]))
     }
@@ -65,11 +67,8 @@ spec fn leaves_dark(lamps: [Hours], night: Int, dark: Darkness) -> Bool {
 // `total` is at least as good as what `other` comes to from day `first` on.
 spec fn beats_from(days: [Day], crop: Crop, total: Tally, other: [Hours], first: Int) -> Bool {
   rules.is_no_worse(
-    total.shortfall,
-    total.cost,
-    rules.total_shortfall(days, crop, other, days.size)
-      - rules.total_shortfall(days, crop, other, first),
-    rules.total_cost(days, crop, other, days.size) - rules.total_cost(days, crop, other, first),
+    plus(rules.total_score(days, crop, other, first), total.score()),
+    rules.total_score(days, crop, other, days.size),
   )
 }
 
@@ -132,9 +131,7 @@ proof fn nothing_is_better(
 
 proof fn same_start(days: [Day], crop: Crop, lamps: [Hours], longer: [Hours], count: Int) {
   require count <= lamps.size and lamps.is_prefix_of(longer)
-  claim rules.total_shortfall(days, crop, lamps, count)
-    == rules.total_shortfall(days, crop, longer, count)
-  claim rules.total_cost(days, crop, lamps, count) == rules.total_cost(days, crop, longer, count)
+  claim rules.total_score(days, crop, lamps, count) == rules.total_score(days, crop, longer, count)
 
   if count > 0 { same_start(days, crop, lamps, longer, count - 1) }
 }

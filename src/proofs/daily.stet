@@ -10,15 +10,15 @@ spec fn cost_until(day: Day, crop: Crop, lamps: Hours, end: Int) -> Int {
   range_list(0, end).sum(hour => if lamps[hour] { cost_of_hour(day, crop, hour) } else { 0 })
 }
 
-// No lit hour costs more than `dearest`. If that's above 0, no hour that was passed over costs
+// No lit hour costs more than `dearest`. Unless that's negative, no hour that was passed over costs
 // less, and the target would be missed with one lamp hour fewer.
 spec fn took_cheapest(day: Day, crop: Crop, allowed: Hours, lamps: Hours, dearest: Int) -> Bool {
-  dearest >= 0
+  dearest >= -1
     and is_within(lamps, allowed)
     and every hour in 0..24 {
       if lamps[hour] { cost_of_hour(day, crop, hour) <= dearest }
     }
-    and if dearest > 0 {
+    and if dearest >= 0 {
       crop.lamp_output > 0
         and day_light(day, crop, lamps) - crop.lamp_output.units < crop.target.units
         and every hour in 0..24 {
@@ -75,8 +75,12 @@ proof fn cheapest_is_best(
 
   swapping_hours(day, crop, lamps, other, dearest, 24)
 
-  // The only way left to pay less is to light fewer hours, and that leaves the crop shorter.
-  prove if dearest > 0 and lamp_count(other) < lamp_count(lamps) {
+  // If the grower is paid for every lit hour, then dropping one costs money, and adding one saves
+  // none.
+  if dearest < 0 { swapping_hours(day, crop, lamps, other, 0, 24) }
+
+  // Otherwise, lighting fewer hours leaves the crop shorter.
+  prove if dearest >= 0 and lamp_count(other) < lamp_count(lamps) {
     day_shortfall(day, crop, lamps) < day_shortfall(day, crop, other)
   }
 }

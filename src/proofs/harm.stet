@@ -26,6 +26,7 @@ pub proof fn never_pays_for_nothing(days: [Day], crop: Crop) {
   off = days.map(_ => [false; 24])
   prove rules.keeps_darkness(days, crop, off)
   no_shortfall(days, crop, off, days.size)
+  no_cost(days, crop, off, days.size)
   if plan(days, crop) returns planned { no_shortfall(days, crop, planned.lamps, days.size) }
 }
 
@@ -36,4 +37,11 @@ proof fn no_shortfall(days: [Day], crop: Crop, lamps: [Hours], count: Int) {
     == meets_targets(days, crop, lamps, count)
 
   if count > 0 { no_shortfall(days, crop, lamps, count - 1) }
+}
+
+proof fn no_cost(days: [Day], crop: Crop, lamps: [Hours], count: Int) {
+  require every hours in lamps { hours == [false; 24] }
+  claim rules.total_cost(days, crop, lamps, count) == 0
+
+  if count > 0 { no_cost(days, crop, lamps, count - 1) }
 }
