@@ -63,10 +63,17 @@ pub spec fn is_choice(sunless: Hours, dark_hours: Int, dark: Darkness) -> Bool {
     }
 }
 
+pub spec fn is_in_order(darks: [Darkness]) -> Bool {
+  every late in 0..darks.size {
+    every early in 0..late { darks[early].start < darks[late].start }
+  }
+}
+
 // Returns the earliest first, and always at least one.
 pub fn choices(sunless: Hours, dark_hours: Int) -> List<Darkness> {
   require 0 <= dark_hours <= 24
   claim result.size > 0 and every dark in result { is_choice(sunless, dark_hours, dark) }
+  claim is_in_order(result)
   claim every start in 0..25 - dark_hours {
     if fits(sunless, start, start + dark_hours) {
       any dark in result { dark.start == start }
@@ -75,6 +82,8 @@ pub fn choices(sunless: Hours, dark_hours: Int) -> List<Darkness> {
 
   var found = List<Darkness>()
   for start in 0..25 - dark_hours {
+    invariant is_in_order(found) and every dark in found { dark.start < start }
+
     end = start + dark_hours
     if every hour in start..end { sunless[hour] } { found.push(stretch(start, end)) }
   }

@@ -8,7 +8,7 @@ import ./greenhouse { Crop, Day, Hours }
 import ./nights { Darkness }
 import ./rules { Score }
 
-part proofs/darkness, proofs/cheapest, proofs/harm
+part proofs/darkness, proofs/cheapest, proofs/earliest, proofs/harm
 
 // `lamps` has an item for each day, and `nights` has one more.
 pub data Plan { lamps: List<Hours>, nights: List<Darkness>, total: Tally }
@@ -35,11 +35,12 @@ fn step_toward(day: Day, crop: Crop, darkness: Darkness, later: [Step], next: Si
 
 fn best_step(day: Day, crop: Crop, darkness: Darkness, later: [Step]) -> Step {
   claim result.darkness == darkness and leads_on(result, later)
-  claim is_best_step(day, crop, result, later)
+  claim is_best_step(day, crop, result, later) and takes_first_best(day, crop, result, later)
 
   var best = step_toward(day, crop, darkness, later, 0)
   for next in 1..later.size {
-    invariant adds_up(day, crop, best, later)
+    invariant adds_up(day, crop, best, later) and takes_first_best(day, crop, best, later)
+    invariant best.darkness == darkness and best.next < next
     invariant every tried in 0..next { beats_route(day, crop, best.total, darkness, later[tried]) }
 
     step = step_toward(day, crop, darkness, later, next)
@@ -51,7 +52,7 @@ fn best_step(day: Day, crop: Crop, darkness: Darkness, later: [Step]) -> Step {
 
 fn choices_for(days: [Day], crop: Crop, night: Int) -> List<Darkness> {
   claim every dark in result { is_choice_for(days, crop, night, dark) }
-  claim has_every_choice(days, crop, night, result)
+  claim has_every_choice(days, crop, night, result) and nights.is_in_order(result)
 
   sunless = nights.sunless_hours(days, crop, night)
   nights.choices(sunless, crop.dark_hours)
@@ -60,11 +61,13 @@ fn choices_for(days: [Day], crop: Crop, night: Int) -> List<Darkness> {
 // Returns each night's steps, one for each of its choices.
 fn all_steps(days: [Day], crop: Crop) -> List<List<Step>> {
   claim is_worked_out(days, crop, result, 0) and is_best_table(days, crop, result, 0)
+  claim favors_earliest(days, crop, result, 0)
 
   var steps = List.filled(days.size + 1, List<Step>())
   steps[days.size] = choices_for(days, crop, days.size).map(darkness => Step { darkness })
   for night in reverse 0..days.size {
     invariant is_worked_out(days, crop, steps, night) and is_best_table(days, crop, steps, night)
+    invariant favors_earliest(days, crop, steps, night)
 
     steps[night] = choices_for(days, crop, night)
       .map(darkness => best_step(days[night], crop, darkness, steps[night + 1]))
@@ -76,10 +79,12 @@ fn all_steps(days: [Day], crop: Crop) -> List<List<Step>> {
 fn find_best(steps: [Step]) -> Size {
   require steps.size > 0
   claim every step in steps { is_no_worse(steps[result].total, step.total) }
+  claim is_first_best(steps, result)
 
   var best: Size = 0
   for at in 1..steps.size {
     invariant every tried in 0..at { is_no_worse(steps[best].total, steps[tried].total) }
+    invariant best < at and is_first_best(steps, best)
 
     if steps[at].total.is_better_than(steps[best].total) { best = at }
   }
@@ -115,6 +120,13 @@ pub fn plan(days: [Day], crop: Crop) -> Plan {
     is_true_stretch(days, crop, result.lamps, night, dark)
   }
 
+  // A whole dark period is the earliest that the lamp hours allow.
+  claim every night, dark in result.nights {
+    if rules.has_room(days, crop, night) {
+      rules.is_earliest_dark(days, crop, result.lamps, night, dark.start)
+    }
+  }
+
   // The totals are those of the lamp hours.
   claim result.total.shortfall == rules.total_shortfall(days, crop, result.lamps, days.size)
   claim result.total.cost == rules.total_cost(days, crop, result.lamps, days.size)
@@ -139,34 +151,31 @@ pub fn plan(days: [Day], crop: Crop) -> Plan {
   }
 
   var planned = Plan { lamps: [], nights: [steps[0][at].darkness], total: steps[0][at].total }
+  spec var route: List<Int> = [Int(at)]
   for night in 0..days.size {
-    invariant planned.lamps.size == night and planned.nights.size == night + 1
-    invariant at < steps[night].size and planned.nights[night] == steps[night][at].darkness
-    invariant every done in 0..night + 1 { is_choice_for(days, crop, done, planned.nights[done]) }
-    invariant every done in 0..night {
-      stays_between(planned.lamps[done], planned.nights[done], planned.nights[done + 1])
-    }
+    invariant planned.lamps.size == night and follows(planned, steps, route) and route[night] == at
+    invariant is_first_best(steps[0], route[0])
 
-    invariant planned.total.score()
-      == plus(rules.total_score(days, crop, planned.lamps, night), steps[night][at].total.score())
-
-    prove adds_up(days[night], crop, steps[night][at], steps[night + 1])
-    spec earlier = planned.lamps
     planned.lamps.push(steps[night][at].lamps)
-    proof same_start(days, crop, earlier, planned.lamps, night)
-    prove rules.total_score(days, crop, planned.lamps, night + 1) == plus(
-      rules.total_score(days, crop, earlier, night),
-      rules.day_score(days[night], crop, steps[night][at].lamps),
-    )
     at = steps[night][at].next
     planned.nights.push(steps[night + 1][at].darkness)
+    spec route = route + [Int(at)]
   }
 
+  proof route_adds_up(days, crop, planned, steps, route, days.size)
   prove every night in 0..days.size + 1 {
     rules.keeps_night(days, crop, planned.lamps, night)
       and is_true_stretch(days, crop, planned.lamps, night, planned.nights[night])
   } by {
     night_is_kept(days, crop, planned.lamps, planned.nights, night)
+  }
+
+  prove every night in 0..days.size + 1 {
+    if rules.has_room(days, crop, night) {
+      rules.is_earliest_dark(days, crop, planned.lamps, night, planned.nights[night].start)
+    }
+  } by {
+    night_is_earliest(days, crop, planned, steps, route, night)
   }
 
   planned

@@ -39,6 +39,19 @@ pub spec fn has_room(days: [Day], crop: Crop, night: Int) -> Bool {
   }
 }
 
+// The lamps and the sun leave no whole dark period that begins before `start`.
+pub spec fn is_earliest_dark(
+  days: [Day],
+  crop: Crop,
+  lamps: [Hours],
+  night: Int,
+  start: Int,
+) -> Bool {
+  every earlier in 0..start {
+    not is_dark(days, crop, lamps, night, earlier, earlier + crop.dark_hours)
+  }
+}
+
 // No sunless stretch of the night is longer than this one, and none that's as long begins earlier.
 pub spec fn is_longest_sunless(days: [Day], crop: Crop, night: Int, start: Int, end: Int) -> Bool {
   every from in 0..25 {

@@ -129,9 +129,39 @@ proof fn nothing_is_better(
   }
 }
 
-proof fn same_start(days: [Day], crop: Crop, lamps: [Hours], longer: [Hours], count: Int) {
-  require count <= lamps.size and lamps.is_prefix_of(longer)
-  claim rules.total_score(days, crop, lamps, count) == rules.total_score(days, crop, longer, count)
+// The plan so far takes step number `route[night]` in each night.
+spec fn follows(planned: Plan, steps: [List<Step>], route: [Int]) -> Bool {
+  route.size == planned.lamps.size + 1
+    and route.size == planned.nights.size
+    and route.size <= steps.size
+    and every night in 0..route.size {
+      0 <= route[night] < steps[night].size
+        and planned.nights[night] == steps[night][route[night]].darkness
+    }
+    and every night in 0..planned.lamps.size {
+      planned.lamps[night] == steps[night][route[night]].lamps
+        and route[night + 1] == steps[night][route[night]].next
+    }
+    and planned.total == steps[0][route[0]].total
+}
 
-  if count > 0 { same_start(days, crop, lamps, longer, count - 1) }
+proof fn route_adds_up(
+  days: [Day],
+  crop: Crop,
+  planned: Plan,
+  steps: [List<Step>],
+  route: [Int],
+  night: Int,
+) {
+  require is_best_table(days, crop, steps, 0) and follows(planned, steps, route)
+  require 0 <= night < route.size
+  claim planned.total.score() == plus(
+    rules.total_score(days, crop, planned.lamps, night),
+    steps[night][route[night]].total.score(),
+  )
+
+  if night > 0 {
+    route_adds_up(days, crop, planned, steps, route, night - 1)
+    prove adds_up(days[night - 1], crop, steps[night - 1][route[night - 1]], steps[night])
+  }
 }
