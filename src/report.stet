@@ -6,11 +6,25 @@ import ./daily
 import ./greenhouse { Amount, Crop, Day, Hours }
 import ./nights { Darkness, midnight }
 import ./planner { Plan }
+import ./rules
 
 // A warning says that a crop goes short of light or of darkness.
 pub data Report { text: Text, warning_count: Int }
 
+// A night's stretch is too short exactly when the sun leaves no room for a whole one.
+pub spec fn shows_short_nights(days: [Day], crop: Crop, plan: Plan) -> Bool {
+  plan.lamps.size == days.size
+    and plan.nights.size == days.size + 1
+    and every night, dark in plan.nights {
+      (dark.end - dark.start >= crop.dark_hours) == rules.has_room(days, crop, night)
+    }
+}
+
 pub fn of_plans(days: [Day], plans: [(Crop, Plan)]) -> Report {
+  proved require every pair in plans { shows_short_nights(days, pair.0, pair.1) }
+  claim (result.warning_count == 0)
+    == every pair in plans { rules.is_all_well(days, pair.0, pair.1.lamps, days.size) }
+
   var text = "", warning_count = 0, cost: i128 = 0
   for (crop, plan) in plans {
     text.add(heading(crop))
@@ -70,12 +84,17 @@ fn schedule(days: [Day], crop: Crop, plan: Plan) -> Text {
 }
 
 fn warnings(days: [Day], crop: Crop, plan: Plan) -> List<Text> {
+  proved require shows_short_nights(days, crop, plan)
+  claim result.is_empty() == rules.is_all_well(days, crop, plan.lamps, days.size)
+
   var found = List<Text>()
   if crop.dark_before is not none and plan.nights[0].length() < crop.dark_hours {
     found.push("the night before {date_name(days[0].date)} has {too_few(crop, plan.nights[0])}.")
   }
 
   for at, day in days {
+    invariant found.is_empty() == rules.is_all_well(days, crop, plan.lamps, at)
+
     shortfall = Int(daily.tally(day, crop, plan.lamps[at]).shortfall)
     if shortfall > 0 {
       found.push("{date_name(day.date)} is {light(shortfall)} short of the light target.")

@@ -98,6 +98,16 @@ pub spec fn day_cost(day: Day, crop: Crop, lamps: Hours) -> Int {
   range_list(0, 24).sum(hour => if lamps[hour] { cost_of_hour(day, crop, hour) } else { 0 })
 }
 
+// None of the first `count` days is short of light, and no night beside them is short of darkness.
+// The first night is only judged if the grower has said how dark its evening was.
+pub spec fn is_all_well(days: [Day], crop: Crop, lamps: [Hours], count: Int) -> Bool {
+  count <= min(days.size, lamps.size)
+    and (crop.dark_before is none or has_room(days, crop, 0))
+    and every at in 0..count {
+      day_shortfall(days[at], crop, lamps[at]) == 0 and has_room(days, crop, at + 1)
+    }
+}
+
 // These three add up the first `count` days.
 pub spec fn total_shortfall(days: [Day], crop: Crop, lamps: [Hours], count: Int) -> Int {
   if not 0 < count <= min(days.size, lamps.size) { return 0 }
