@@ -9,7 +9,10 @@ pub data Invalid { message: Text }
 
 fn open(text: Str, columns: [Str]) -> csv.Reader {
   var rows = csv.named_reader(text, ',') catch e { fail Invalid { message: "{e}" } }
-  rows.rename_columns(name => name.trim().lower_ascii()) catch e { fail Invalid { message: "{e}" } }
+  rows.rename_columns(name => unicode.trim(name).lower_ascii()) catch e {
+    fail Invalid { message: "{e}" }
+  }
+
   for column in columns {
     if not rows.names.any(name => name == column) {
       fail Invalid { message: "the first line has no column named {column}" }

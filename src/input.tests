@@ -46,6 +46,11 @@ test "a spreadsheet's marks, spaces, capitals and extra columns are fine" {
     == [Crop { name: "Kale, red", target: 17, dark_hours: 6, lamp_output: 0.5, lamp_kw: 2 }]
 }
 
+test "a no-break space beside a column's name doesn't hide the column" {
+  text = "\u{a0}name,target,dark_hours,lamp_output,lamp_kw,dark_before\u{a0}\nKale,1,6,1,1,3\u{a0}"
+  expect read_crops(text)[0].dark_before == 3
+}
+
 test "a gap or a repeat in the forecast is refused" {
   expect forecast_problem("") == "there are no hours in it"
   expect forecast_problem(rows_of("2027-01-06", 23)) == "hour 23 of 2027-01-06 is missing"
