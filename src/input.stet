@@ -7,6 +7,14 @@ import ./greenhouse { Amount, Crop, Day, Light, Price, max_amount, max_kw }
 // What's wrong with a file, in words for the grower.
 pub data Invalid { message: Text }
 
+pub fn decode(bytes: [u8]) -> Str {
+  bytes.utf8() else {
+    at = bytes.find_invalid_utf8() else panic("utf8 refused it")
+    line = 1 + bytes[..at].count(byte => byte == '\n')
+    fail Invalid { message: "line {line}: it isn't UTF-8 text" }
+  }
+}
+
 fn open(text: Str, columns: [Str]) -> csv.Reader {
   var rows = csv.named_reader(text, ',') catch e { fail Invalid { message: "{e}" } }
   rows.rename_columns(name => unicode.trim(name).lower_ascii()) catch e {

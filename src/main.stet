@@ -18,8 +18,8 @@ Options is cli.Cli { forecast as "FORECAST", crops as "CROPS" }
 type BadFile { message: Text }
 
 fn load<T: Owned>(file: cli.File, parse: fn(Str) -> T fails input.Invalid) -> T {
-  text = io.read_text(file.path()) catch e { fail BadFile { message: e.unquoted() } }
-  parse(text) catch e { fail BadFile { message: "{file.text()}: {e.message}" } }
+  bytes = io.read(file.path()) catch e { fail BadFile { message: e.unquoted() } }
+  parse(input.decode(bytes)) catch e { fail BadFile { message: "{file.text()}: {e.message}" } }
 }
 
 fn plan_all(options: Options) -> report.Report {

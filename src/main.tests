@@ -76,6 +76,16 @@ test "a bad file is named, and no plan is printed" with scenarios {
   })
 }
 
+test "a price with a pound sign in Latin-1 is refused, with its line" with scenarios {
+  with_tool([day(8, 16)], [crop(1)], () => {
+    write_file("forecast", concat(["date,hour,sun,price\n2027-01-06,0,0,", [0xa3], "1\n"]))
+    expect run_command("forecast crops") == CommandResult {
+      exit_code: 2,
+      stderr: "lightplan: forecast: line 2: it isn't UTF-8 text\n",
+    }
+  })
+}
+
 test "a plan that couldn't be printed exits with 3" with scenarios {
   with_tool([day(8, 16)], [crop(1)], () => {
     process = start_command("forecast crops")
