@@ -1,5 +1,5 @@
 import random
-import ./samples { random_crop, random_days }
+import ./samples { random_crop, random_days, random_greenhouse }
 
 const forecast_header = "date,hour,sun,price\n"
 const crops_header = "name,target,dark_hours,lamp_output,lamp_kw\n"
@@ -90,4 +90,117 @@ test "a file of the wrong shape is refused" {
   expect crops_problem("Kale,1,6,0,5,1")
     == "a row has a different number of cells than the header, on line 2"
   expect crops_problem("", "Name," + crops_header) == "two columns have the same name, on line 1"
+}
+
+// A good file's rows, in any order. Row `at` will be on line `at + 2`.
+fn forecast_rows(edit rng: random.Rng) -> List<List<Text>> {
+  var rows = List<List<Text>>()
+  for day in random_greenhouse(edit rng).days {
+    for hour in 0..24 {
+      rows.push(["{day.date}", "{hour}", "{day.sun[hour]}", "{day.prices[hour]}"])
+    }
+  }
+
+  rng.shuffle(edit rows)
+  rows
+}
+
+fn crop_rows(edit rng: random.Rng) -> List<List<Text>> {
+  random_greenhouse(edit rng).crops.map(crop => {
+    before = crop.dark_before.map(count => "{count}") else ""
+    [
+      "{crop.name}",
+      "{crop.target}",
+      "{crop.dark_hours}",
+      "{crop.lamp_output}",
+      "{crop.lamp_kw}",
+      before,
+    ]
+  })
+}
+
+const full_header = "name,target,dark_hours,lamp_output,lamp_kw,dark_before\n"
+
+fn joined(rows: [List<Text>]) -> Text { rows.map(row => row.join(",") + "\n").join("") }
+
+test "any hour that's left out is named" (seed: u64) {
+  var rng = random.new(seed), rows = forecast_rows(edit rng)
+  gone = rows.remove(rng.below(rows.size))
+  expect forecast_problem(joined(rows)) == "hour {gone[1]} of {gone[0]} is missing"
+}
+
+test "a whole day that's left out between two others is named" (seed: u64) {
+  var rng = random.new(seed)
+  first = random_greenhouse(edit rng).days[0].date
+  dates =
+    List.filled_by(3 + rng.below(3), at => first.plus_days(at) else panic("it's before 10000"))
+  gone = dates[1 + rng.below(dates.size - 2)]
+  var days = dates.filter(date => date != gone).map(date => rows_of("{date}"))
+  rng.shuffle(edit days)
+  expect forecast_problem(days.join("")) == "hour 0 of {gone} is missing"
+}
+
+test "any hour that's given twice is named, whether or not the two agree" (
+  seed: u64,
+  agrees: Bool,
+) {
+  var rng = random.new(seed), rows = forecast_rows(edit rng)
+  first = rng.below(rows.size)
+  second = first + 1 + rng.below(rows.size - first)
+  var again = rows[first]
+  if not agrees { again = [again[0], "0{again[1]}", "7", "7"] }
+  rows.insert(second, again)
+  expect forecast_problem(joined(rows))
+    == "line {second + 2}: hour {rows[first][1]} of {again[0]} was already given"
+}
+
+test "any crop that's given twice is named" (seed: u64) {
+  var rng = random.new(seed), rows = crop_rows(edit rng)
+  first = rng.below(rows.size)
+  second = first + 1 + rng.below(rows.size - first)
+  rows.insert(second, [" {rows[first][0]} ", "7", "7", "7", "7", ""])
+  expect crops_problem(joined(rows), full_header)
+    == "line {second + 2}: an earlier crop has the same name"
+}
+
+// Each column's nonsense includes what's just beyond both of its limits.
+fn nonsense_for(column: Str) -> List<Text> {
+  beyond: List<Text> = match column {
+    "name" => return ["", " ", "\u{a0}"]
+    "date" => ["", "2027-02-29", "2100-02-29", "2027-04-31", "2027-13-01", "2027-1-6", "06/01/2027"]
+    "hour" => ["", "-1", "24", "1.5", "1:00"]
+    "dark_hours" => ["", "-1", "25", "1.5"]
+    "dark_before" => ["-1", "13", "1.5"]
+    "price" => ["", "-1000000000.000001", "1000000000.000001"]
+    "lamp_kw" => ["", "-0.000001", "1000000.000001"]
+    else => ["", "-0.000001", "1000000000.000001"]
+  }
+
+  beyond + [
+    "x", "-", ".", "nan", "inf", "1 2", "1.2.3", "\"1,5\"", "5%", "0.0000001", "1e30",
+    "18446744073709551617",
+  ]
+}
+
+test "nonsense in any cell is refused, with its line and its column" (
+  seed: u64,
+  is_forecast: Bool,
+) {
+  var rng = random.new(seed)
+  header = if is_forecast { forecast_header } else { full_header }
+  good = if is_forecast { forecast_rows(edit rng) } else { crop_rows(edit rng) }
+  for column, name in header.trim().split(',').list() {
+    for nonsense in nonsense_for(name) {
+      at = rng.below(good.size)
+      var rows = copy good
+      rows[at][column] = nonsense
+      problem = if is_forecast {
+        forecast_problem(joined(rows))
+      } else {
+        crops_problem(joined(rows), header)
+      }
+
+      expect problem.starts_with("line {at + 2}: {name} ")
+    }
+  }
 }
