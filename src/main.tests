@@ -4,6 +4,7 @@ import server/scenarios { CommandResult, run_command, start_command, write_file 
 import ./greenhouse { Crop, Day, Hours }
 import ./model
 import ./printout
+import ./reference
 import ./samples { Greenhouse, crop, day, random_greenhouse }
 
 fn forecast_csv(days: [Day]) -> Text {
@@ -155,20 +156,112 @@ test "the largest numbers are printed in full" with scenarios {
   with_tool([today], crops, () => expect_best_plan(run_command("forecast crops"), [today], crops))
 }
 
-test "a damaged file is planned or refused, and never crashes" (
-  position: u16,
-  byte: u8?,
+type Edit = replace(u8) | insert(u8) | delete | cut_off
+
+fn damage(edit bytes: List<u8>, at: Int, change: Edit) {
+  match change {
+    :replace(byte) => bytes[at] = byte
+    :insert(byte) => bytes.insert(at, byte)
+    :delete => { _ = bytes.remove(at) }
+    :cut_off => bytes.truncate(at)
+  }
+}
+
+fn expect_refusal(printed: CommandResult, file: Str, fault: reference.Fault) {
+  expect (printed.exit_code, printed.stdout) == (2, "")
+  expect printed.stderr.starts_with("lightplan: {file}: ") and fault.is_named_in(printed.stderr)
+}
+
+// Damage can leave a good file with other numbers in it, so the reference reader says which it is.
+fn expect_plan_or_refusal(forecast: [u8], crops: [u8]) {
+  write_file("forecast", forecast)
+  write_file("crops", crops)
+  printed = run_command("forecast crops")
+  days = reference.forecast(forecast) catch fault {
+    return expect_refusal(printed, "forecast", fault)
+  }
+
+  read = reference.crops(crops) catch fault { return expect_refusal(printed, "crops", fault) }
+  expect_best_plan(printed, days, read)
+}
+
+// The bytes that mean something in a file, and a few that can't be in one.
+const telling_bytes: List<u8> = concat(["0129.-+eE,\"\n\r x", [0, 0xa0]])
+
+test "a damaged file is refused at its fault, or planned for just what it now says" (
+  seed: u64,
+  any_byte: u8,
   is_forecast: Bool,
 ) with scenarios {
-  days = [day(8, 16)]
-  crops = [Crop { ..crop(12, dark_hours: 8), dark_before: 2 }]
-  var damaged = (if is_forecast { forecast_csv(days) } else { crops_csv(crops) }).into_bytes()
-  at = Int(position) % damaged.size
-  if byte is some(new) { damaged[at] = new } else { damaged.truncate(at) }
-  with_tool(days, crops, () => {
-    write_file(if is_forecast { "forecast" } else { "crops" }, damaged)
-    printed = run_command("forecast crops")
-    expect printed.exit_code <= 2
-    expect printed.stdout.is_empty() == (printed.exit_code == 2)
-  })
+  var rng = random.new(seed)
+  Greenhouse { days, crops } = random_greenhouse(edit rng)
+  var files = [forecast_csv(days).into_bytes(), crops_csv(crops).into_bytes()]
+  edit damaged = files[if is_forecast { 0 } else { 1 }]
+  for _ in 0..[1, 1, 2, 3][rng.below(4)] {
+    if damaged.is_empty() { break }
+    byte = if rng.below(4) == 0 { any_byte } else { telling_bytes[rng.below(telling_bytes.size)] }
+    edits: List<Edit> = [
+      :replace(byte),
+      :replace(byte),
+      :insert(byte),
+      :insert(byte),
+      :delete,
+      :cut_off,
+    ]
+    damage(edit damaged, rng.below(damaged.size), edits[rng.below(edits.size)])
+  }
+
+  scenarios.run(main, autostart: false, () => expect_plan_or_refusal(files[0], files[1]))
+}
+
+// Returns the file as it would be after each single edit to its first two lines or its last.
+fn single_edits(good: [u8]) -> List<List<u8>> {
+  lines = good.split_inclusive('\n').list()
+  edits: List<Edit> = [:delete, :cut_off]
+  var files = List<List<u8>>()
+  for at in 0..good.size {
+    if lines[0].size + lines[1].size <= at < good.size - lines[lines.size - 1].size { continue }
+    for change in edits + telling_bytes.flat_map(byte => [Edit.replace(byte), :insert(byte)]) {
+      var damaged = copy good
+      damage(edit damaged, at, change)
+      files.push(damaged)
+    }
+  }
+
+  files
+}
+
+fn expect_same_reading<T: Owned + Equal + Copy>(
+  good: Str,
+  real: fn(Str) -> T fails input.Invalid,
+  plain: fn([u8]) -> T fails reference.Fault,
+) {
+  for file in single_edits(good) {
+    wanted = plain(file) catch fault {
+      message = {
+        _ = real(input.decode(file))
+        "it was accepted"
+      } catch e {
+        e.message
+      }
+
+      expect fault.is_named_in(message)
+      continue
+    }
+
+    expect real(input.decode(file)) == wanted
+  }
+}
+
+test "after any single edit, a forecast reads as the reference reads it" {
+  expect_same_reading(
+    forecast_csv([day(8, 16, price: 0.25)]),
+    input.read_forecast,
+    reference.forecast,
+  )
+}
+
+test "after any single edit, a crops file reads as the reference reads it" {
+  good = "name,target,dark_hours,lamp_output,lamp_kw,dark_before\nK,12.5,8,0.000001,100000,2\n\"K2\",9,14,1e2,1,\n"
+  expect_same_reading(good, input.read_crops, reference.crops)
 }

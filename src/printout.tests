@@ -1,5 +1,6 @@
 // What the command has to print for given lamp hours, down to the last character. It's written from
 // README.md and NOTES.md, and shares no code with the planner or the report.
+import printf
 import unicode
 import zone
 import server/scenarios { CommandResult }
@@ -112,7 +113,8 @@ fn section(days: [Day], crop: Crop, lamps: [Hours]) -> Section {
     )
   }
 
-  var text = "{crop.name}: a light target of {light(crop.target.units)} a day, "
+  name = printf.replace_control_chars(crop.name)
+  var text = "{name}: a light target of {light(crop.target.units)} a day, "
   text.add("and {counted(crop.dark_hours, "dark hour")} a night\n")
   text.add(unicode.format_table(rows, [:left, :left, :left, :right, :right, :right, :right]))
   for warning in warnings { text.add("Warning: {warning}.\n") }
