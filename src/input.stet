@@ -42,6 +42,9 @@ fn invalid_row(row: csv.Reader, problem: Str) -> Invalid {
 }
 
 fn read_amount(row: csv.Reader, column: Str, low: Amount, high: Amount) -> Amount {
+  claim succeeds == (Amount.read(cell(row, column)) is some(amount) and low <= amount <= high)
+  claim if succeeds { Amount.read(cell(row, column)) == result }
+
   if Amount.read(cell(row, column)) is some(amount) and low <= amount <= high { return amount }
 
   range = "from {low.text().without_trailing_zeros()} to {high.text().without_trailing_zeros()}"
@@ -49,6 +52,9 @@ fn read_amount(row: csv.Reader, column: Str, low: Amount, high: Amount) -> Amoun
 }
 
 fn read_whole_number(row: csv.Reader, column: Str, high: Int) -> Int {
+  claim succeeds == (cell(row, column).to_int() is some(number) and 0 <= number <= high)
+  claim if succeeds { cell(row, column).to_int() == result }
+
   if cell(row, column).to_int() is some(number) and 0 <= number <= high { return number }
   fail invalid_row(row, "{column} has to be a whole number from 0 to {high}")
 }
@@ -58,6 +64,11 @@ data Reading { sun: Light, price: Price }
 // Returns at least one day. The rows may be in any order, but every hour of every date from the
 // first to the last has to be there exactly once.
 pub fn read_forecast(text: Str) -> List<Day> {
+  claim if succeeds {
+    result.size > 0
+      and every at, day in result { day.date.day_number() == result[0].date.day_number() + at }
+  }
+
   var rows = open(text, ["date", "hour", "sun", "price"])
   var readings = Map<(time.Date, Int), Reading>()
   while next_row(edit rows) {
@@ -78,7 +89,10 @@ pub fn read_forecast(text: Str) -> List<Day> {
   (some(first), some(last)) = (dates.min(), dates.max())
     else fail Invalid { message: "there are no hours in it" }
   var days = List<Day>()
-  for number in first.day_number()..=last.day_number() {
+  for number in first.day_number()..last.day_number() + 1 {
+    invariant days.size == number - first.day_number()
+    invariant every at, day in days { day.date.day_number() == first.day_number() + at }
+
     days.push(whole_day(readings, time.Date.from_day_number(number)))
   }
 
@@ -86,6 +100,15 @@ pub fn read_forecast(text: Str) -> List<Day> {
 }
 
 fn whole_day(readings: Map<(time.Date, Int), Reading>, date: time.Date) -> Day {
+  claim succeeds == every hour in 0..24 { readings.has((date, hour)) }
+  claim if succeeds {
+    result.date == date and every hour in 0..24 {
+      readings.get((date, hour)) is some(reading)
+        and result.sun[hour] == reading.sun
+        and result.prices[hour] == reading.price
+    }
+  }
+
   var day = Day { date, sun: [0; 24], prices: [0; 24] }
   for hour in 0..24 {
     reading = readings.get((date, hour))
@@ -99,6 +122,12 @@ fn whole_day(readings: Map<(time.Date, Int), Reading>, date: time.Date) -> Day {
 
 // Returns at least one crop, in the file's order.
 pub fn read_crops(text: Str) -> List<Crop> {
+  claim if succeeds {
+    result.size > 0 and every at, crop in result {
+      every earlier in 0..at { result[earlier].name != crop.name }
+    }
+  }
+
   var rows = open(text, ["name", "target", "dark_hours", "lamp_output", "lamp_kw"])
   var crops = List<Crop>(), names = Set<Text>()
   while next_row(edit rows) {
