@@ -214,13 +214,13 @@ test "a damaged file is refused at its fault, or planned for just what it now sa
   scenarios.run(main, autostart: false, () => expect_plan_or_refusal(files[0], files[1]))
 }
 
-// Returns the file as it would be after each single edit to its first two lines or its last.
+// Returns the file as it would be after each single edit to its first three lines or its last.
 fn single_edits(good: [u8]) -> List<List<u8>> {
   lines = good.split_inclusive('\n').list()
   edits: List<Edit> = [:delete, :cut_off]
   var files = List<List<u8>>()
   for at in 0..good.size {
-    if lines[0].size + lines[1].size <= at < good.size - lines[lines.size - 1].size { continue }
+    if lines[..3].sum(line => line.size) <= at < good.size - lines[lines.size - 1].size { continue }
     for change in edits + telling_bytes.flat_map(byte => [Edit.replace(byte), :insert(byte)]) {
       var damaged = copy good
       damage(edit damaged, at, change)
@@ -262,6 +262,9 @@ test "after any single edit, a forecast reads as the reference reads it" {
 }
 
 test "after any single edit, a crops file reads as the reference reads it" {
-  good = "name,target,dark_hours,lamp_output,lamp_kw,dark_before\nK,12.5,8,0.000001,100000,2\n\"K2\",9,14,1e2,1,\n"
+  // The first name takes two lines, so the second crop's line isn't its row's number.
+  good = "name,target,dark_hours,lamp_output,lamp_kw,dark_before\n"
+    + "\"K\n\",12.5,8,0.000001,100000,2\n"
+    + "\"K2\",9,14,1e2,1,\n"
   expect_same_reading(good, input.read_crops, reference.crops)
 }
