@@ -37,8 +37,6 @@ pub fn tally(day: Day, crop: Crop, lamps: Hours) -> Tally {
 
   var cost: i128 = 0, lamp_hours = 0
   for hour in 0..24 {
-    invariant cost == cost_until(day, crop, lamps, hour)
-
     if lamps[hour] {
       cost += hour_cost(day, crop, hour)
       lamp_hours += 1

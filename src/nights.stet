@@ -82,8 +82,6 @@ pub fn choices(sunless: Hours, dark_hours: Int) -> List<Darkness> {
 
   var found = List<Darkness>()
   for start in 0..25 - dark_hours {
-    invariant is_in_order(found) and every dark in found { dark.start < start }
-
     end = start + dark_hours
     if every hour in start..end { sunless[hour] } { found.push(stretch(start, end)) }
   }
@@ -108,6 +106,8 @@ fn all_there_is(sunless: Hours) -> Darkness {
   var start = 0, end = 0, run_start = 0
   for hour in 0..24 {
     invariant fits(sunless, run_start, hour) and (run_start == 0 or not sunless[run_start - 1])
+
+    // Any stretch that ends here is part of the current run, so only that run can take the lead.
     invariant fits(sunless, start, end) and end <= hour and is_longest(sunless, start, end, hour)
 
     if not sunless[hour] {

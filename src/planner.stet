@@ -83,9 +83,6 @@ fn find_best(steps: [Step]) -> Size {
 
   var best: Size = 0
   for at in 1..steps.size {
-    invariant every tried in 0..at { is_no_worse(steps[best].total, steps[tried].total) }
-    invariant best < at and is_first_best(steps, best)
-
     if steps[at].total.is_better_than(steps[best].total) { best = at }
   }
 

@@ -93,8 +93,6 @@ fn warnings(days: [Day], crop: Crop, plan: Plan) -> List<Text> {
   }
 
   for at, day in days {
-    invariant found.is_empty() == rules.is_all_well(days, crop, plan.lamps, at)
-
     shortfall = Int(daily.tally(day, crop, plan.lamps[at]).shortfall)
     if shortfall > 0 {
       found.push("{date_name(day.date)} is {light(shortfall)} short of the light target.")

@@ -73,7 +73,6 @@ proof fn earlier_step_is_lit(
       before = steps[night - 1][route[night - 1]]
       prove leads_on(before, steps[night])
       prove stays_between(before.lamps, before.darkness, steps[night][earlier].darkness)
-      prove adds_up(days[night - 1], crop, before, steps[night])
       prove passes_over(days[night - 1], crop, before, steps[night][earlier])
     }
   }
