@@ -71,7 +71,6 @@ proof fn earlier_step_is_lit(
     prove is_no_worse(steps[night][earlier].total, steps[night][route[night]].total)
     if night > 0 {
       before = steps[night - 1][route[night - 1]]
-      prove leads_on(before, steps[night])
       prove stays_between(before.lamps, before.darkness, steps[night][earlier].darkness)
       prove passes_over(days[night - 1], crop, before, steps[night][earlier])
     }

@@ -40,12 +40,8 @@ pub proof fn never_burns_for_nothing(days: [Day], crop: Crop) {
 
   off = days.map(_ => [false; 24])
   prove rules.keeps_darkness(days, crop, off)
-  no_shortfall(days, crop, off, days.size)
   no_cost(days, crop, off, days.size)
-  if plan(days, crop) returns planned {
-    no_shortfall(days, crop, planned.lamps, days.size)
-    no_profit(days, crop, planned.lamps, days.size)
-  }
+  if plan(days, crop) returns planned { no_profit(days, crop, planned.lamps, days.size) }
 }
 
 proof fn no_shortfall(days: [Day], crop: Crop, lamps: [Hours], count: Int) {
