@@ -5,6 +5,7 @@
 - **What is a night?** It's taken to run from noon to noon, and each one holds its own dark period. So a dark period can cross midnight but not noon, even on a day with no sun.
 - **Who goes short when two days need the same night's hours?** The shortfall, added up over a crop's days, is made as small as it can be, and cost decides among such schedules. So two days may each fall a little short where one could have taken it all.
 - **Should lamps burn past the target when the price is negative?** The spec asks for the cheapest schedule and gives no upper limit on light, so they do, outside the dark period.
+- **Should a short first morning ever be a warning without `dark_before`?** It's only a note, and the exit code stays 0, even when no evening could make up the hours that it lacks.
 
 ## Rules that must always hold
 1. Every night, my crop gets its hours of darkness in one unbroken stretch, with no sun and no lamp. If the sun doesn't allow that, no lamp makes it worse.
@@ -17,7 +18,8 @@
 - Lamps are on or off for a whole hour, and may burn while the sun shines.
 - Among schedules with the same shortfall and cost, the one with the fewest lamp hours is chosen.
 - The dark period that's shown is the earliest one that the lamp hours allow. The crop may be dark for longer. For a night that's too short, it's the longest sunless stretch, and the first of them on a tie.
-- Costs are worked out exactly, and each is rounded to hundredths only when it's shown, so a total can differ a little from the sum of its rows. Light is never rounded.
-- Rows and columns can be in any order. Other columns, capitals in a column's name and spaces around a cell are ignored.
-- Light and prices go up to a billion, and power up to a million kW, so that the arithmetic can't overflow. A larger number, or one with more than 6 decimal places, is refused and not rounded.
+- Costs are worked out exactly, and each is rounded to hundredths, with halves away from zero, only when it's shown, so a total can differ a little from the sum of its rows. Light is never rounded.
+- Rows and columns can be in any order. Other columns, capitals in a column's name, blank lines and any kind of space around a name or a cell are ignored. Two columns with the same name are refused, even if neither is used.
+- A file has to be UTF-8. Crops' names are compared as they're written, so Kale and kale are two crops.
+- Light and prices go up to a billion, and power up to a million kW, so that the arithmetic can't overflow. A larger number, or one that needs more than 6 decimal places, is refused and not rounded. Light, prices and power may have an exponent, as in 1.5e3.
 - A forecast with no hours is refused, and so is a crops file with no crops.

@@ -50,11 +50,27 @@ A night runs from noon to noon. If the sun leaves it no room for the whole dark 
 **The last night** ends after the forecast. The next morning is taken to have the same sun as the last one, and a note says how long it has to stay dark. That morning's own light isn't planned, so give one more day than you mean to use.
 
 ## What's proved, and what's tested
-These are proved of every plan that the planner returns, with the first and last nights taken as above. The claims are in src/planner.stet and src/proofs/harm.stet, and their terms in src/rules.stet.
+**Proved of every plan,** with the first and last nights taken as above. The claims are in src/planner.stet and src/proofs/harm.stet, and their terms in src/rules.stet.
 - Every night that the sun leaves room in has its whole dark period, in one stretch with no sun and no lamp. In any other night, no lamp burns in a sunless hour.
-- No schedule that keeps the darkness has a smaller total shortfall, or the same shortfall and a lower cost.
+- The dark period that the plan gives for a night is the earliest that its lamp hours allow. For a night that's too short, it's the longest sunless stretch, and the first on a tie.
+- No schedule that keeps the darkness has a smaller total shortfall, or the same shortfall and a lower cost, or the same of both and fewer lamp hours.
 - If some such schedule meets every day's target, the plan does too.
-- If the sun alone meets every target, the grower pays nothing.
-- The plan's shortfall and cost are exactly those of its lamp hours.
+- If the sun alone meets every target, the grower pays nothing, and no lamp burns unless a price is negative.
+- The plan's total shortfall, cost and number of lamp hours are exactly those of its schedule.
 
-Reading the files and printing the plan, with its warnings, its rounding and the total over all crops, are only tested. So is using the fewest lamp hours when costs tie. The tests compare printed schedules with a separate hour-by-hour planner's, on generated forecasts. Indexes and overflow are checked at run time.
+**Proved of the report,** in src/report.stet: it has a warning exactly when some crop has a day that's short of light, or a night that the sun leaves too short. The first night only counts if `dark_before` is given. The proof stops there. Which warnings there are, their words, the notes, the tables, the rounding, the total over all crops and the exit code are only tested.
+
+**Proved of the reader,** in src/input.stet:
+- A cell is accepted as a number exactly when it's within the limits that the reader is given, and the number isn't rounded.
+- A day is accepted exactly when all of its 24 hours were read, and it holds those readings.
+- An accepted forecast has at least one day, and its dates follow one another. An accepted crops file has at least one crop, and no name twice.
+
+Splitting a file into cells, which column and which limits go with each number, refusing an hour that's given twice, reading the file to its end, accepting a good file and the words of a refusal are only tested.
+
+**How the rest is tested:**
+- On generated forecasts for one to three crops, a separate hour-by-hour planner (src/model.tests) judges the printed lamp hours. Every other character, and the exit code, has to match what src/printout.tests works out from them.
+- A gap, a repeat or nonsense is put at a random place in a good file, and the refusal has to name that place.
+- Files with damaged bytes are also read by a separate reader (src/reference.tests). The command has to refuse at the same place, or plan for just what the file now says. Damage that leaves a good file, such as one digit changed to another, can't be noticed.
+- test/run.sh runs the built program on a year's forecast for 20 crops.
+
+**Checked at run time:** indexes and overflow. The proofs are about calls that return, so they don't rule out a crash.
