@@ -61,7 +61,7 @@ A night runs from noon to noon. If the sun leaves it no room for the whole dark 
 **Proved of the report,** in src/report.stet: it has a warning exactly when some crop has a day that's short of light, or a night that the sun leaves too short. The first night only counts if `dark_before` is given. The proof stops there. Which warnings there are, their words, the notes, the tables, the rounding, the total over all crops and the exit code are only tested.
 
 **Proved of the reader,** in src/input.stet:
-- A cell is accepted as a number exactly when it's within the limits that the reader is given, and the number isn't rounded.
+- A number's cell is accepted exactly when it parses, as a whole number or to 6 places, within the limits that the reader is given. It's never rounded or clamped.
 - A day is accepted exactly when all of its 24 hours were read, and it holds those readings.
 - An accepted forecast has at least one day, and its dates follow one another. An accepted crops file has at least one crop, and no name twice.
 
