@@ -56,6 +56,29 @@ test "darkness outside the forecast is a note" {
   expect remarks(report_for([day(8, 16)], crop(0, dark_hours: 8))).is_empty()
 }
 
+// Two days with sun from 08:00 to 16:00, and a glimmer in one hour of the first morning.
+fn days_with_glimmer(hour: Int) -> List<Day> {
+  var first = day(8, 16)
+  first.sun[hour] = 0.001
+  [first, Day { ..day(8, 16), date: time.Date { year: 2027, month: 1, day: 7 } }]
+}
+
+test "a first morning that no evening could make up is a warning" {
+  report = report_for(days_with_glimmer(0), crop(0, dark_hours: 13))
+  expect report.warning_count == 1
+  expect remarks(report)[0]
+    == "Warning: the first morning has only 7 of the 13 dark hours, and no evening could make that up."
+}
+
+test "the evening has to make up for morning hours that the sun cuts off from it" {
+  // Only one of the morning's hours joins the evening, so the evening needs 7 and not 2.
+  report = report_for(days_with_glimmer(1), crop(0, dark_hours: 8))
+  expect remarks(report) == [
+    "Note: the first morning has only 6 of the 8 dark hours, so the evening before has to be dark from Tue 17:00.",
+  ]
+  expect report.warning_count == 0
+}
+
 test "a crop's name can't control the terminal" {
   expect heading(Crop { ..crop(1.5, dark_hours: 1), name: "a\u{1b}[2J\nb" })
     == "a\u{fffd}[2J\u{fffd}b: a light target of 1.5 a day, and 1 dark hour a night\n"
