@@ -119,3 +119,15 @@ pub fn first_dark(days: [Day], crop: Crop, lamps: [Hours], night: Int, length: I
 
   panic("the night has no such stretch")
 }
+
+// Returns the fewest dark hours before the forecast that give the first night its whole dark period
+// with these lamp hours, or none if no evening does.
+pub fn evening_needed(days: [Day], crop: Crop, lamps: [Hours]) -> Int? {
+  for hours in 0..=12 {
+    told = Crop { ..crop, dark_before: hours }
+    if longest_sunless(days, told, 0) < crop.dark_hours { continue }
+    if best_score(days, told, only: copy lamps) is not none { return hours }
+  }
+
+  none
+}

@@ -69,10 +69,13 @@ fn section(days: [Day], crop: Crop, lamps: [Hours]) -> Section {
   nights = List.filled_by(days.size + 1, night => night_of(days, crop, lamps, night))
   var warnings = List<Text>(), notes = List<Text>(), total: i128 = 0
   if nights[0].lack is some(lack) {
-    if crop.dark_before is none {
-      notes.push("the first morning has {lack}, so the evening before has to be dark too")
-    } else {
+    if crop.dark_before is not none {
       warnings.push("the night before {date_name(days[0])} has {lack}")
+    } else if model.evening_needed(days, crop, lamps) is some(hours) {
+      from = time_name(days, -hours)
+      notes.push("the first morning has {lack}, so the evening before has to be dark from {from}")
+    } else {
+      warnings.push("the first morning has {lack}, and no evening could make that up")
     }
   }
 

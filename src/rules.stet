@@ -99,10 +99,10 @@ pub spec fn day_cost(day: Day, crop: Crop, lamps: Hours) -> Int {
 }
 
 // None of the first `count` days is short of light, and no night beside them is short of darkness.
-// The first night is only judged if the grower has said how dark its evening was.
+// Unless the grower has said how dark the first evening was, all of it may yet be dark.
 pub spec fn is_all_well(days: [Day], crop: Crop, lamps: [Hours], count: Int) -> Bool {
   count <= min(days.size, lamps.size)
-    and (crop.dark_before is none or has_room(days, crop, 0))
+    and has_room(days, Crop { ..crop, dark_before: crop.dark_before else 12 }, 0)
     and every at in 0..count {
       day_shortfall(days[at], crop, lamps[at]) == 0 and has_room(days, crop, at + 1)
     }
