@@ -5,7 +5,6 @@
 - **What is a night?** It's taken to run from noon to noon, and each one holds its own dark period. So a dark period can cross midnight but not noon, even on a day with no sun.
 - **Who goes short when two days need the same night's hours?** The shortfall, added up over a crop's days, is made as small as it can be, and cost decides among such schedules. So two days may each fall a little short where one could have taken it all.
 - **Should lamps burn past the target when the price is negative?** The spec asks for the cheapest schedule and gives no upper limit on light, so they do, outside the dark period.
-- **Should a short first morning ever be a warning without `dark_before`?** It's only a note, and the exit code stays 0, even when no evening could make up the hours that it lacks.
 
 ## Rules that must always hold
 1. Every night, my crop gets its hours of darkness in one unbroken stretch, with no sun and no lamp. If the sun doesn't allow that, no lamp makes it worse.

@@ -14,7 +14,7 @@ It prints a schedule like this for each crop, and then the total cost:
     Thu 2027-01-07  05:00-17:00, 18:00-19:00  Thu 19:00 to Fri 08:00      1.98       7.02      0  30.13
     Fri 2027-01-08  12:00-13:00               Fri 16:00 to Sat 05:00      8.58       0.54      0   1.22
     Total           19 hours                                                                      38.91
-    Note: the first morning has only 8 of the 13 dark hours, so the evening before has to be dark too.
+    Note: the first morning has only 8 of the 13 dark hours, so the evening before has to be dark from Tue 19:00.
     Note: the last dark period ends after the forecast, and needs no sun or lamps until Sat 05:00.
 
 It exits with 0 if all is well, 1 if the plan warns that a crop goes short of light or darkness, 2 for a bad file or command line, and 3 if the plan couldn't be printed.
@@ -45,7 +45,7 @@ The crops file has a row for each crop.
 ## Nights
 A night runs from noon to noon. If the sun leaves it no room for the whole dark period, the lamps stay off in all of its sunless hours, and the plan warns you.
 
-**The first night** began before the forecast. Unless you give `dark_before`, none of that evening counts, so the dark period has to fit in the first morning. If it doesn't, that morning's sunless hours stay unlit, and a note says so. Giving `dark_before` can free some cheap hours: if yesterday's plan was dark from 22:00, it's 2.
+**The first night** began before the forecast. Unless you give `dark_before`, none of that evening counts, so the dark period has to fit in the first morning. If it doesn't, that morning's sunless hours stay unlit, and a note says from when the evening has to be dark. If even a dark evening from noon wouldn't be enough, it's a warning. Giving `dark_before` can free some cheap hours: if yesterday's plan was dark from 22:00, it's 2.
 
 **The last night** ends after the forecast. The next morning is taken to have the same sun as the last one, and a note says how long it has to stay dark. That morning's own light isn't planned, so give one more day than you mean to use.
 
@@ -58,7 +58,7 @@ A night runs from noon to noon. If the sun leaves it no room for the whole dark 
 - If the sun alone meets every target, the grower pays nothing, and no lamp burns unless a price is negative.
 - The plan's total shortfall, cost and number of lamp hours are exactly those of its schedule.
 
-**Proved of the report,** in src/report.stet: it has a warning exactly when some crop has a day that's short of light, or a night that the sun leaves too short. The first night only counts if `dark_before` is given. The proof stops there. Which warnings there are, their words, the notes, the tables, the rounding, the total over all crops and the exit code are only tested.
+**Proved of the report,** in src/report.stet: it has a warning exactly when some crop has a day that's short of light, or a night that the sun leaves too short. Without `dark_before`, the first night counts only if no evening could make it whole. The proof stops there. Which warnings there are, their words, the notes, the tables, the rounding, the total over all crops and the exit code are only tested.
 
 **Proved of the reader,** in src/input.stet:
 - A number's cell is accepted exactly when it parses, as a whole number or to 6 places, within the limits that the reader is given. It's never rounded or clamped.

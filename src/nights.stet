@@ -2,7 +2,7 @@
 //
 // A night runs from noon to noon, so its hour 0 begins at noon and its hour 12 at midnight. Night n
 // is the one that ends on day n, and one more follows the last day.
-import ./greenhouse { Crop, Day, Hours }
+import ./greenhouse { Crop, Day, EveningHours, Hours }
 import ./rules
 
 pub const midnight = 12
@@ -119,6 +119,23 @@ fn all_there_is(sunless: Hours) -> Darkness {
   }
 
   Darkness { start, end, lamps_off: sunless }
+}
+
+// Returns the fewest dark hours before the forecast that leave room for the first night's dark
+// period, or none if even the whole evening isn't enough.
+pub fn evening_needed(days: [Day], crop: Crop) -> EveningHours? {
+  require days.size > 0
+  claim if result is some(hours) { rules.has_room_after(days, crop, hours) }
+  claim every hours in 0..13 {
+    if rules.has_room_after(days, crop, hours) { result is some(fewest) and fewest <= hours }
+  }
+
+  for hours in 0..13 {
+    sunless = sunless_hours(days, Crop { ..crop, dark_before: hours }, 0)
+    if choices(sunless, crop.dark_hours)[0].length() == crop.dark_hours { return hours }
+  }
+
+  none
 }
 
 pub spec fn is_allowed(before: Darkness, after: Darkness, hour: Int) -> Bool {

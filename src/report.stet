@@ -88,8 +88,13 @@ fn warnings(days: [Day], crop: Crop, plan: Plan) -> List<Text> {
   claim result.is_empty() == rules.is_all_well(days, crop, plan.lamps, days.size)
 
   var found = List<Text>()
-  if crop.dark_before is not none and plan.nights[0].length() < crop.dark_hours {
-    found.push("the night before {date_name(days[0].date)} has {too_few(crop, plan.nights[0])}.")
+  first = plan.nights[0]
+  if crop.dark_before is not none and first.length() < crop.dark_hours {
+    found.push("the night before {date_name(days[0].date)} has {too_few(crop, first)}.")
+  }
+
+  if crop.dark_before is none and nights.evening_needed(days, crop) is none {
+    found.push("the first morning has {too_few(crop, first)}, and no evening could make that up.")
   }
 
   for at, day in days {
@@ -110,11 +115,10 @@ fn warnings(days: [Day], crop: Crop, plan: Plan) -> List<Text> {
 // Says where the darkness depends on hours that the forecast doesn't cover.
 fn notes(days: [Day], crop: Crop, plan: Plan) -> List<Text> {
   var found = List<Text>()
-  first = plan.nights[0]
-  if crop.dark_before is none and first.length() < crop.dark_hours {
-    found.push(
-      "the first morning has {too_few(crop, first)}, so the evening before has to be dark too."
-    )
+  if crop.dark_before is none and nights.evening_needed(days, crop) is some(hours) and hours > 0 {
+    lack = too_few(crop, plan.nights[0])
+    from = night_time(days, 0, midnight - hours)
+    found.push("the first morning has {lack}, so the evening before has to be dark from {from}.")
   }
 
   last = plan.nights[days.size]

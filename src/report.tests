@@ -49,7 +49,7 @@ test "a night that the sun cuts short is a warning" {
 test "darkness outside the forecast is a note" {
   report = report_for([day(8, 16)], crop(0, dark_hours: 9))
   expect remarks(report) == [
-    "Note: the first morning has only 8 of the 9 dark hours, so the evening before has to be dark too.",
+    "Note: the first morning has only 8 of the 9 dark hours, so the evening before has to be dark from Tue 23:00.",
     "Note: the last dark period ends after the forecast, and needs no sun or lamps until Thu 01:00.",
   ]
   expect report.warning_count == 0

@@ -1,6 +1,6 @@
 // The grower's rules, as the planner's claims use them. Nothing here runs, and nothing here calls
 // the planner's code.
-import ./greenhouse { Crop, Day, Hours }
+import ./greenhouse { Crop, Day, EveningHours, Hours }
 
 // Counts hours from the start of the forecast. A night begins at the noon before its day.
 spec fn time_of(night: Int, hour: Int) -> Int { 24 * night - 12 + hour }
@@ -37,6 +37,11 @@ pub spec fn has_room(days: [Day], crop: Crop, night: Int) -> Bool {
   any start in 0..25 - crop.dark_hours {
     is_sunless_from(days, crop, night, start, start + crop.dark_hours)
   }
+}
+
+// Whether the first night has room, if this many hours before the forecast are dark.
+pub spec fn has_room_after(days: [Day], crop: Crop, evening: EveningHours) -> Bool {
+  has_room(days, Crop { ..crop, dark_before: evening }, 0)
 }
 
 // The lamps and the sun leave no whole dark period that begins before `start`.
@@ -102,7 +107,7 @@ pub spec fn day_cost(day: Day, crop: Crop, lamps: Hours) -> Int {
 // Unless the grower has said how dark the first evening was, all of it may yet be dark.
 pub spec fn is_all_well(days: [Day], crop: Crop, lamps: [Hours], count: Int) -> Bool {
   count <= min(days.size, lamps.size)
-    and has_room(days, Crop { ..crop, dark_before: crop.dark_before else 12 }, 0)
+    and has_room_after(days, crop, crop.dark_before else 12)
     and every at in 0..count {
       day_shortfall(days[at], crop, lamps[at]) == 0 and has_room(days, crop, at + 1)
     }
