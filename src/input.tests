@@ -51,6 +51,16 @@ test "a no-break space beside a column's name doesn't hide the column" {
   expect read_crops(text)[0].dark_before == 3
 }
 
+test "a line with nothing but space on it is blank" {
+  expect forecast_problem(rows_of("2027-01-06") + " \n") == "none"
+  expect crops_problem("Kale,1,6,1,1\n\t\nMint,1,6,1,1") == "none"
+  expect crops_problem("Kale,1,6,1,1", " \n" + crops_header) == "none"
+}
+
+test "two columns with only a space for a name don't have the same name" {
+  expect crops_problem("Kale,1,6,1,1, , ", "{crops_header.trim()}, , \n") == "none"
+}
+
 test "a gap or a repeat in the forecast is refused" {
   expect forecast_problem("") == "there are no hours in it"
   expect forecast_problem(rows_of("2027-01-06", 23)) == "hour 23 of 2027-01-06 is missing"
