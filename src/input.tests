@@ -133,6 +133,35 @@ const full_header = "name,target,dark_hours,lamp_output,lamp_kw,dark_before\n"
 
 fn joined(rows: [List<Text>]) -> Text { rows.map(row => row.join(",") + "\n").join("") }
 
+fn random_space(edit rng: random.Rng) -> Str {
+  ["", " ", "  ", "\t", "\u{a0}", "\u{3000}"][rng.below(6)]
+}
+
+// Adds what a reader of the file can't see: space around cells, empty columns and blank lines.
+fn untidy(edit rng: random.Rng, tidy: Str) -> Text {
+  empty_columns = ",".repeat(rng.below(4))
+  var lines = List<Text>()
+  for line in tidy.lines() {
+    cells = "{line}{empty_columns}".split(',')
+      .map(cell => "{random_space(edit rng)}{cell}{random_space(edit rng)}")
+    lines.push(cells.join(","))
+  }
+
+  for _ in 0..rng.below(4) {
+    lines.insert(rng.below(lines.size + 1), random_space(edit rng))
+  }
+
+  lines.join(["\n", "\r\n"][rng.below(2)])
+}
+
+test "space, empty columns and blank lines never change what a file says" (seed: u64) {
+  var rng = random.new(seed)
+  forecast = forecast_header + joined(forecast_rows(edit rng))
+  expect read_forecast(untidy(edit rng, forecast)) == read_forecast(forecast)
+  crops = full_header + joined(crop_rows(edit rng))
+  expect read_crops(untidy(edit rng, crops)) == read_crops(crops)
+}
+
 test "any hour that's left out is named" (seed: u64) {
   var rng = random.new(seed), rows = forecast_rows(edit rng)
   gone = rows.remove(rng.below(rows.size))

@@ -47,12 +47,14 @@ fn Cursor.cell(edit self) -> Text {
 data Row { line: Int, cells: List<Text> }
 
 fn Cursor.row(edit self) -> Row? {
-  while @eat_line_end() {}
-  if @at == @text.size { return none }
-  var row = Row { line: @line, cells: [@cell()] }
-  while @eat(",") { row.cells.push(@cell()) }
-  if @at < @text.size and not @eat_line_end() { fail on_line(@line) }
-  row
+  while @at < @text.size {
+    var row = Row { line: @line, cells: [@cell()] }
+    while @eat(",") { row.cells.push(@cell()) }
+    if @at < @text.size and not @eat_line_end() { fail on_line(@line) }
+    if row.cells != [""] { return row }
+  }
+
+  none
 }
 
 data Record { line: Int, cells: Map<Text, Text> }
