@@ -18,7 +18,7 @@
 - Among schedules with the same shortfall and cost, the one with the fewest lamp hours is chosen.
 - The dark period that's shown is the earliest one that the lamp hours allow. The crop may be dark for longer. For a night that's too short, it's the longest sunless stretch, and the first of them on a tie.
 - Costs are worked out exactly, and each is rounded to hundredths, with halves away from zero, only when it's shown, so a total can differ a little from the sum of its rows. Light is never rounded.
-- Rows and columns can be in any order. Other columns, capitals in a column's name, blank lines and any kind of space around a name or a cell are ignored. Two columns with the same name are refused, even if neither is used.
+- Rows and columns can be in any order. Other columns, capitals in a column's name, columns with no name, lines with nothing but space, and any kind of space around a name or a cell are ignored. Two columns with the same name are refused, even if neither is used.
 - A file has to be UTF-8. Crops' names are compared as they're written, so Kale and kale are two crops.
 - Light and prices go up to a billion, and power up to a million kW, so that the arithmetic can't overflow. A larger number, or one that needs more than 6 decimal places, is refused and not rounded. Light, prices and power may have an exponent, as in 1.5e3.
 - A forecast with no hours is refused, and so is a crops file with no crops.

@@ -15,12 +15,18 @@ pub fn decode(bytes: [u8]) -> Str {
   }
 }
 
-fn open(text: Str, columns: [Str]) -> csv.Reader {
-  var rows = csv.named_reader(text, ',') catch e { fail Invalid { message: "{e}" } }
-  rows.rename_columns(name => unicode.trim(name).lower_ascii()) catch e {
-    fail Invalid { message: "{e}" }
+// A CSV file that's being read, at one of its rows. csv.named_reader can't be used, as it judges
+// the header and each row's length before their space is trimmed.
+type Sheet { reader: csv.Reader, names: List<Text> = [] }
+
+fn open(text: Str, columns: [Str]) -> Sheet {
+  var rows = Sheet { reader: csv.reader(text, ',') }
+  if skip_to_row(edit rows.reader) {
+    rows.names = rows.reader.row.map(name => unicode.trim(name).lower_ascii())
   }
 
+  named = rows.names.filter(name => not name.is_empty())
+  if Set.of(named).size < named.size { fail wrong_shape(rows, :duplicate_column) }
   for column in columns {
     if not rows.names.any(name => name == column) {
       fail Invalid { message: "the first line has no column named {column}" }
@@ -30,18 +36,36 @@ fn open(text: Str, columns: [Str]) -> csv.Reader {
   rows
 }
 
-fn next_row(edit rows: csv.Reader) -> Bool {
-  rows.next() catch e { fail Invalid { message: "{e}" } }
+// Reads on to the next line that isn't blank, and returns false if there's none.
+fn skip_to_row(edit reader: csv.Reader) -> Bool {
+  loop {
+    has_row = reader.next() catch e { fail Invalid { message: "{e}" } }
+    if not has_row { return false }
+    if reader.row.size > 1 or not unicode.trim(reader.row[0]).is_empty() { return true }
+  }
+}
+
+fn next_row(edit rows: Sheet) -> Bool {
+  if not skip_to_row(edit rows.reader) { return false }
+  if rows.reader.row.size != rows.names.size { fail wrong_shape(rows, :wrong_cell_count) }
+  true
 }
 
 // A column that the file leaves out reads as blank.
-fn cell(row: csv.Reader, column: Str) -> Str { unicode.trim(row.get(column) else "") }
-
-fn invalid_row(row: csv.Reader, problem: Str) -> Invalid {
-  Invalid { message: "line {row.line}: {problem}" }
+fn cell(row: Sheet, column: Str) -> Str {
+  at = row.names.find_where(name => name == column) else return ""
+  unicode.trim(row.reader.row[at])
 }
 
-fn read_amount(row: csv.Reader, column: Str, low: Amount, high: Amount) -> Amount {
+fn wrong_shape(row: Sheet, kind: csv.ErrorKind) -> Invalid {
+  Invalid { message: "{csv.ParseError { line: row.reader.line, kind }}" }
+}
+
+fn invalid_row(row: Sheet, problem: Str) -> Invalid {
+  Invalid { message: "line {row.reader.line}: {problem}" }
+}
+
+fn read_amount(row: Sheet, column: Str, low: Amount, high: Amount) -> Amount {
   claim succeeds == (Amount.read(cell(row, column)) is some(amount) and low <= amount <= high)
   claim if succeeds { Amount.read(cell(row, column)) == result }
 
@@ -51,7 +75,7 @@ fn read_amount(row: csv.Reader, column: Str, low: Amount, high: Amount) -> Amoun
   fail invalid_row(row, "{column} has to be a number {range}, with at most 6 decimal places")
 }
 
-fn read_whole_number(row: csv.Reader, column: Str, high: Int) -> Int {
+fn read_whole_number(row: Sheet, column: Str, high: Int) -> Int {
   claim succeeds == (cell(row, column).to_int() is some(number) and 0 <= number <= high)
   claim if succeeds { cell(row, column).to_int() == result }
 
@@ -141,7 +165,7 @@ pub fn read_crops(text: Str) -> List<Crop> {
   crops
 }
 
-fn read_crop(row: csv.Reader) -> Crop {
+fn read_crop(row: Sheet) -> Crop {
   name = cell(row, "name")
   if name.is_empty() { fail invalid_row(row, "name can't be blank") }
 

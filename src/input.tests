@@ -57,6 +57,13 @@ test "a line with nothing but space on it is blank" {
   expect crops_problem("Kale,1,6,1,1", " \n" + crops_header) == "none"
 }
 
+test "a row with anything in it isn't skipped, and its line number counts the blank lines" {
+  expect crops_problem(" \n{each("Kale", ",")}")
+    == "a row has a different number of cells than the header, on line 3"
+  expect crops_problem(" \n,,,,") == "line 3: name can't be blank"
+  expect crops_problem("", " \nName," + crops_header) == "two columns have the same name, on line 2"
+}
+
 test "two columns with only a space for a name don't have the same name" {
   expect crops_problem("Kale,1,6,1,1, , ", "{crops_header.trim()}, , \n") == "none"
 }
