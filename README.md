@@ -22,7 +22,7 @@ It exits with 0 if all is well, 1 if the plan warns that a crop goes short of li
 ## The files
 Both are CSV, with the columns' names on the first line. Use any unit of light and any currency, as long as both files agree. Numbers can have up to 6 decimal places.
 
-The forecast has a row for every hour of every day. Each day has 24, so stay on standard time when the clocks change.
+The forecast has a row for every hour of every day. Use local time and not UTC, because nights are divided at noon. Each day has 24 hours, so stay on standard time when the clocks change.
 
 | Column | Meaning |
 |-|-|
@@ -43,14 +43,14 @@ The crops file has a row for each crop.
 | `dark_before` | Optional. How many hours of the first night's dark period it has had by the midnight when the forecast begins, from 0 to 12 |
 
 ## Nights
-A night runs from noon to noon. If the sun leaves it no room for the whole dark period, the lamps stay off in all of its sunless hours, and the plan warns you.
+A night runs from noon to noon, so a dark period never crosses noon, even where a day with no sun would make that cheaper. If the sun leaves it no room for the whole dark period, the lamps stay off in all of its sunless hours, and the plan warns you.
 
 **The first night** began before the forecast. Unless you give `dark_before`, none of that evening counts, so the dark period has to fit in the first morning. If it doesn't, that morning's sunless hours stay unlit, and a note says from when the evening has to be dark. If even a dark evening from noon wouldn't be enough, it's a warning. Giving `dark_before` can free some cheap hours: if yesterday's plan was dark from 22:00, it's 2.
 
 **The last night** ends after the forecast. The next morning is taken to have the same sun as the last one, and a note says how long it has to stay dark. That morning's own light isn't planned, so give one more day than you mean to use.
 
 ## What's proved, and what's tested
-**Proved of every plan,** with the first and last nights taken as above. The claims are in src/planner.stet and src/proofs/harm.stet, and their terms in src/rules.stet.
+**Proved of every plan,** with nights taken as above: a schedule only counts as keeping the darkness if it follows those rules. The claims are in src/planner.stet and src/proofs/harm.stet, and their terms in src/rules.stet.
 - Every night that the sun leaves room in has its whole dark period, in one stretch with no sun and no lamp. In any other night, no lamp burns in a sunless hour.
 - The dark period that the plan gives for a night is the earliest that its lamp hours allow. For a night that's too short, it's the longest sunless stretch, and the first on a tie.
 - No schedule that keeps the darkness has a smaller total shortfall, or the same shortfall and a lower cost, or the same of both and fewer lamp hours.
@@ -58,18 +58,18 @@ A night runs from noon to noon. If the sun leaves it no room for the whole dark 
 - If the sun alone meets every target, the grower pays nothing, and no lamp burns unless a price is negative.
 - The plan's total shortfall, cost and number of lamp hours are exactly those of its schedule.
 
-**Proved of the report,** in src/report.stet: it has a warning exactly when some crop has a day that's short of light, or a night that the sun leaves too short. Without `dark_before`, the first night counts only if no evening could make it whole. The proof stops there. Which warnings there are, their words, the notes, the tables, the rounding, the total over all crops and the exit code are only tested.
+**Proved of the report,** in src/report.stet: it has a warning exactly when some crop has a day that's short of light, or a night that the sun leaves too short. Without `dark_before`, the first night counts only if no evening could make it whole, and the evening hours that are worked out for it are the fewest that leave room (src/nights.stet). The proof stops there. Which warnings there are, their words, the notes, the tables, the rounding, the total over all crops and the exit code are only tested.
 
 **Proved of the reader,** in src/input.stet:
 - A number's cell is accepted exactly when it parses, as a whole number or to 6 places, within the limits that the reader is given. It's never rounded or clamped.
 - A day is accepted exactly when all of its 24 hours were read, and it holds those readings.
 - An accepted forecast has at least one day, and its dates follow one another. An accepted crops file has at least one crop, and no name twice.
 
-Splitting a file into cells, which column and which limits go with each number, refusing an hour that's given twice, reading the file to its end, accepting a good file and the words of a refusal are only tested.
+Splitting a file into rows and cells, which column and which limits go with each number, refusing an hour that's given twice, reading the file to its end, accepting a good file and the words of a refusal are only tested.
 
 **How the rest is tested:**
 - On generated forecasts for one to three crops, a separate hour-by-hour planner (src/model.tests) judges the printed lamp hours. Every other character, and the exit code, has to match what src/printout.tests works out from them.
-- A gap, a repeat or nonsense is put at a random place in a good file, and the refusal has to name that place.
+- A gap, a repeat or nonsense is put at a random place in a good file, and the refusal has to name that place. Stray space, empty columns and blank lines have to change nothing.
 - Files with damaged bytes are also read by a separate reader (src/reference.tests). The command has to refuse at the same place, or plan for just what the file now says. Damage that leaves a good file, such as one digit changed to another, can't be noticed.
 - test/run.sh runs the built program on a year's forecast for 20 crops.
 
