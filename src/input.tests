@@ -109,6 +109,38 @@ test "a file of the wrong shape is refused" {
   expect crops_problem("", "Name," + crops_header) == "two columns have the same name, on line 1"
 }
 
+const notes_header = "name,target,dark_hours,lamp_output,lamp_kw,notes\n"
+
+fn runs_over(line: Int) -> Text {
+  "line {line}: a cell runs over more than one line (look for a stray quote)"
+}
+
+test "a line break is refused in a column's name, and in a cell with nothing else in it" {
+  expect crops_problem("Lettuce,8,6,0.65,30,May\n", "{crops_header.trim()},\"sown\non\"\n")
+    == runs_over(1)
+  expect crops_problem("Kale,1,6,1,1\n\"{each("\n", "\r\n", "\r")}\"\n") == runs_over(3)
+}
+
+test "a line break in a cell is told before the row's other faults" {
+  rows = "\r\nLettuce,8,6,0.65,30,bay 1\r\nBasil,lots,6,0.6,20,\"bay 2\r\nby the door\"\r\n"
+  expect crops_problem(rows, notes_header.replace("\n", "\r\n")) == runs_over(4)
+  expect crops_problem("Kale,\"a\nb\"{each("", ",1,1,1,1,1", "c", ",6\" pots", ",\"c")}")
+    == runs_over(2)
+  expect crops_problem("", "name,Name,\"a\nb\"") == runs_over(1)
+}
+
+test "a ditto mark is named, and not the good cell below whose quote closes it" {
+  expect crops_problem("Kale,1,6,1,1,\"\nMint,1,6,1,1,\"bay 2, left\"\n", notes_header)
+    == runs_over(2)
+}
+
+test "a quote that's never closed, or is out of place on a row's first line, has its own words" {
+  expect crops_problem("\nKale,1,6,1,1,\"\nMint,1,6,1,1,bay 2\n", notes_header)
+    == "a quote isn't closed, on line 3"
+  expect crops_problem("\nKale,1,6,1,1,6\" pots\n", notes_header)
+    .starts_with("an unquoted cell contains a quote, on line 3")
+}
+
 // A good file's rows, in any order. Row `at` will be on line `at + 2`.
 fn forecast_rows(edit rng: random.Rng) -> List<List<Text>> {
   var rows = List<List<Text>>()

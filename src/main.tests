@@ -87,6 +87,38 @@ test "a price with a pound sign in Latin-1 is refused, with its line" with scena
   })
 }
 
+const runs_over = "a cell runs over more than one line (look for a stray quote)"
+
+test "ditto marks that would swallow a crop are refused" with scenarios {
+  crops = """
+    name,target,dark_hours,lamp_output,lamp_kw,notes
+    Tomato,20,6,0.9,80,bay 1
+    Lettuce,14,6,0.65,30,"
+    Basil,12,6,0.6,20,"
+
+    """
+  with_tool([day(8, 16)], [], () => {
+    write_file("crops", crops)
+    expect run_command("forecast crops")
+      == CommandResult { exit_code: 2, stderr: "lightplan: crops: line 3: {runs_over}\n" }
+  })
+}
+
+test "ditto marks that would swallow the forecast's last day are refused" with scenarios {
+  var forecast = "date,hour,sun,price,source\n"
+  for date in ["2027-01-06", "2027-01-07"] {
+    for hour in 0..24 {
+      forecast.add("{date},{hour},0,0.1,{if hour == 23 { "\"" } else { "met" }}\n")
+    }
+  }
+
+  with_tool([], [crop(8, dark_hours: 6)], () => {
+    write_file("forecast", forecast)
+    expect run_command("forecast crops")
+      == CommandResult { exit_code: 2, stderr: "lightplan: forecast: line 25: {runs_over}\n" }
+  })
+}
+
 test "a plan that couldn't be printed exits with 3" with scenarios {
   with_tool([day(8, 16)], [crop(1)], () => {
     process = start_command("forecast crops")
