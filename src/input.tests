@@ -1,4 +1,5 @@
 import random
+import ./reference
 import ./samples { random_crop, random_days, random_greenhouse }
 
 const forecast_header = "date,hour,sun,price\n"
@@ -8,8 +9,8 @@ fn rows_of(date: Str, count: Int = 24) -> Text {
   List.filled_by(count, hour => "{date},{hour},0,0.1\n").join("")
 }
 
-fn forecast_problem(rows: Str) -> Text {
-  _ = read_forecast(forecast_header + rows) catch e { return e.message }
+fn forecast_problem(rows: Str, header: Str = forecast_header) -> Text {
+  _ = read_forecast(header + rows) catch e { return e.message }
   "none"
 }
 
@@ -199,6 +200,50 @@ test "space, empty columns and blank lines never change what a file says" (seed:
   expect read_forecast(untidy(edit rng, forecast)) == read_forecast(forecast)
   crops = full_header + joined(crop_rows(edit rng))
   expect read_crops(untidy(edit rng, crops)) == read_crops(crops)
+}
+
+const good_remarks: List<Text> = ["", "bay 1", "\"\"", "\"bay 2, left\"", "\"6\"\" pots\""]
+const stray_quotes: List<Text> = ["\"", "\"", "\"", "\"bay 3", "6\"", "\"\"\"", "\"a\"b"]
+
+data Remarked { text: Text = "", first_stray: Int? = none }
+
+// Adds a column of remarks, and some blank lines. Up to three remarks have a stray quote, and the
+// column's name may be one of them. `first_stray` is a line's number.
+fn with_remarks(edit rng: random.Rng, plain: Str) -> Remarked {
+  rows = plain.lines().map(line => line.split(',').map(cell => "{cell}"))
+  strays = List.filled_by(rng.below(4), _ => rng.below(rows.size))
+  column = rng.below(rows[0].size + 1)
+  ending = ["\n", "\r\n"][rng.below(2)]
+  var file = Remarked {}
+  for at, row in rows {
+    if rng.below(4) == 0 { file.text.add(ending) }
+    if at == strays.min() { file.first_stray = file.text.count("\n") + 1 }
+    remarks = if strays.has(at) { stray_quotes } else { good_remarks }
+    var cells = copy row
+    cells.insert(column, remarks[rng.below(remarks.size)])
+    file.text.add(cells.join(",") + ending)
+  }
+
+  file
+}
+
+test "every line is a row of its own, or the first line that can't be is named" (seed: u64) {
+  var rng = random.new(seed)
+  plain_forecast = forecast_header + joined(forecast_rows(edit rng))
+  forecast = with_remarks(edit rng, plain_forecast)
+  if forecast.first_stray is some(line) {
+    expect reference.on_line(line).is_named_in(forecast_problem(forecast.text, header: ""))
+  } else {
+    expect read_forecast(forecast.text) == read_forecast(plain_forecast)
+  }
+
+  plain_crops = full_header + joined(crop_rows(edit rng))
+  crops = with_remarks(edit rng, plain_crops)
+  if crops.first_stray is some(line) {
+    expect reference.on_line(line).is_named_in(crops_problem(crops.text, header: ""))
+  } else {
+    expect read_crops(crops.text) == read_crops(plain_crops)
+  }
 }
 
 test "any hour that's left out is named" (seed: u64) {

@@ -294,9 +294,10 @@ test "after any single edit, a forecast reads as the reference reads it" {
 }
 
 test "after any single edit, a crops file reads as the reference reads it" {
-  // The first name takes two lines, so the second crop's line isn't its row's number.
-  good = "name,target,dark_hours,lamp_output,lamp_kw,dark_before\n"
-    + "\"K\n\",12.5,8,0.000001,100000,2\n"
+  // After the blank line, the second crop's line isn't its row's number. A name that takes two
+  // lines is refused, unless the edit mends it.
+  file = "name,target,dark_hours,lamp_output,lamp_kw,dark_before\n"
+    + "\"K{each("", "\n")}\",12.5,8,0.000001,100000,2\n\n"
     + "\"K2\",9,14,1e2,1,\n"
-  expect_same_reading(good, input.read_crops, reference.crops)
+  expect_same_reading(file, input.read_crops, reference.crops)
 }

@@ -7,7 +7,7 @@ import ./greenhouse { Amount, Crop, Day }
 // A refusal has to hold these words, which say where the file's first fault is.
 pub data Fault { place: Text }
 
-fn on_line(line: Int) -> Fault { Fault { place: "line {line}" } }
+pub fn on_line(line: Int) -> Fault { Fault { place: "line {line}" } }
 
 type Cursor { text: Str, at: Int = 0, line: Int = 1 }
 
@@ -25,13 +25,12 @@ fn Cursor.eat_line_end(edit self) -> Bool {
 
 fn Cursor.cell(edit self) -> Text {
   var cell = List<u8>()
-  first_line = @line
   if @eat("\"") {
     loop {
-      byte = @text.get(@at) else fail on_line(first_line)
+      byte = @text.get(@at) else fail on_line(@line)
       @at += 1
       if byte == '"' and not @eat("\"") { break }
-      if byte == '\n' { @line += 1 }
+      if byte is '\n' | '\r' { fail on_line(@line) }
       cell.push(byte)
     }
   } else {
