@@ -22,6 +22,8 @@ It exits with 0 if all is well, 1 if the plan warns that a crop goes short of li
 ## The files
 Both are CSV, with the columns' names on the first line. Use any unit of light and any currency, as long as both files agree. Numbers can have up to 6 decimal places.
 
+Each row has to be on one line. A cell with a line break in it is refused, even in quotes or in a column that isn't used, so a spreadsheet's two-line note has to be put on one line. That's what stops a stray quote, such as a ditto mark, from swallowing the rows below it.
+
 The forecast has a row for every hour of every day. Use local time and not UTC, because nights are divided at noon. Each day has 24 hours, so stay on standard time when the clocks change.
 
 | Column | Meaning |
@@ -70,6 +72,7 @@ Splitting a file into rows and cells, which column and which limits go with each
 **How the rest is tested:**
 - On generated forecasts for one to three crops, a separate hour-by-hour planner (src/model.tests) judges the printed lamp hours. Every other character, and the exit code, has to match what src/printout.tests works out from them.
 - A gap, a repeat or nonsense is put at a random place in a good file, and the refusal has to name that place. Stray space, empty columns and blank lines have to change nothing.
+- A column of remarks, some with stray quotes, is added to a good file. The refusal has to name the first line that has one, and with none the file has to say what it did before.
 - Files with damaged bytes are also read by a separate reader (src/reference.tests). The command has to refuse at the same place, or plan for just what the file now says. Damage that leaves a good file, such as one digit changed to another, can't be noticed.
 - test/run.sh runs the built program on a year's forecast for 20 crops.
 

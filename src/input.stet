@@ -38,10 +38,33 @@ fn open(text: Str, columns: [Str]) -> Sheet {
 
 // Reads on to the next line that isn't blank, and returns false if there's none.
 fn skip_to_row(edit reader: csv.Reader) -> Bool {
-  loop {
-    has_row = reader.next() catch e { fail Invalid { message: "{e}" } }
-    if not has_row { return false }
+  while read_line(edit reader) {
     if reader.row.size > 1 or not unicode.trim(reader.row[0]).is_empty() { return true }
+  }
+
+  false
+}
+
+// Reads a row, which has to be on one line. CSV would let two stray quotes make one cell of all the
+// rows between them.
+fn read_line(edit reader: csv.Reader) -> Bool {
+  has_row = reader.next() catch e {
+    // Only a cell that holds a line break can put a fault below the row's first line.
+    if e.line > reader.line { fail split_cell(reader) }
+    fail Invalid { message: "{e}" }
+  }
+
+  if has_row and reader.row.any(text => text.has('\n') or text.has('\r')) {
+    fail split_cell(reader)
+  }
+
+  has_row
+}
+
+// The first cell that holds a line break begins on the line where its row does.
+fn split_cell(reader: csv.Reader) -> Invalid {
+  Invalid {
+    message: "line {reader.line}: a cell runs over more than one line (look for a stray quote)",
   }
 }
 
