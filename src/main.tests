@@ -1,7 +1,7 @@
 // These tests run the real main on a simulated machine.
 import random
 import server/scenarios { CommandResult, run_command, start_command, write_file }
-import ./greenhouse { Crop, Day, Hours }
+import ./greenhouse { Crop, Day, Hours, Light }
 import ./model
 import ./printout
 import ./reference
@@ -116,6 +116,75 @@ test "ditto marks that would swallow the forecast's last day are refused" with s
     write_file("forecast", forecast)
     expect run_command("forecast crops")
       == CommandResult { exit_code: 2, stderr: "lightplan: forecast: line 25: {runs_over}\n" }
+  })
+}
+
+fn winter_day() -> Day {
+  var today = day(0, 0)
+  today.prices = [
+    0.09, 0.081, 0.08, 0.07, 0.082, 0.091, 0.13, 0.19, 0.21, 0.17, 0.14, 0.12,
+    0.11, 0.111, 0.121, 0.15, 0.211, 0.27, 0.28, 0.23, 0.18, 0.141, 0.122, 0.1,
+  ]
+  daylight: [Light; 8] = [0.2, 0.5, 0.8, 1, 1, 0.8, 0.5, 0.2]
+  for at, sun in daylight { today.sun[8 + at] = sun }
+  today
+}
+
+test "a misspelled column is pointed out, and isn't guessed at" with scenarios {
+  expected = """
+    Mum: a light target of 7 a day, and 13 dark hours a night
+    Date            Lamps on     Dark that night         Sunlight  Lamplight  Short   Cost
+    Night before                 Wed 00:00 to Wed 08:00
+    Wed 2027-01-06  11:00-15:00  Wed 16:00 to Thu 05:00         5       2.16      0  11.55
+    Total           4 hours                                                          11.55
+    Note: the first morning has only 8 of the 13 dark hours, so the evening before has to be dark from Tue 19:00.
+    Note: the last dark period ends after the forecast, and needs no sun or lamps until Thu 05:00.
+
+    Note: the crops file's column "dark before" isn't used.
+    Total cost: 11.55
+
+    """
+  with_tool([winter_day()], [], () => {
+    write_file(
+      "crops",
+      "name,target,dark_hours,lamp_output,lamp_kw,dark before\nMum,7,13,0.54,25,2\n",
+    )
+    expect run_command("forecast crops") == CommandResult { exit_code: 0, stdout: expected }
+  })
+}
+
+test "only the crops file's named, unused columns get notes, in their order" with scenarios {
+  forecast =
+    forecast_csv([winter_day()]).replace("\n", ",met\n").replace("price,met", "price,source")
+  crops = " Bay ,name,target,dark_hours,lamp_output,lamp_kw,, Dark_Before ,Notes,Sown\n"
+    + "1,Mum,7,13,0.54,25,,2,\"6\"\" pots, by the door\",\n"
+    + "2,Lettuce,8,6,0.65,30,x,,,\n"
+  expected = """
+    Mum: a light target of 7 a day, and 13 dark hours a night
+    Date            Lamps on     Dark that night         Sunlight  Lamplight  Short   Cost
+    Night before                 Tue 22:00 to Wed 08:00
+    Wed 2027-01-06  11:00-15:00  Wed 16:00 to Thu 05:00         5       2.16      0  11.55
+    Total           4 hours                                                          11.55
+    Warning: the night before Wed 2027-01-06 has only 10 of the 13 dark hours.
+    Note: the last dark period ends after the forecast, and needs no sun or lamps until Thu 05:00.
+
+    Lettuce: a light target of 8 a day, and 6 dark hours a night
+    Date            Lamps on                               Dark that night         Sunlight  Lamplight  Short   Cost
+    Night before                                           Wed 02:00 to Wed 08:00
+    Wed 2027-01-06  00:00-02:00, 12:00-14:00, 23:00-24:00  Wed 16:00 to Wed 22:00         5       3.25      0  14.76
+    Total           5 hours                                                                                    14.76
+
+    Note: the crops file's column "Bay" isn't used.
+    Note: the crops file's column "Notes" isn't used.
+    Note: the crops file's column "Sown" isn't used.
+    Total cost: 26.31
+    See the 1 warning above.
+
+    """
+  scenarios.run(main, autostart: false, () => {
+    write_file("forecast", forecast)
+    write_file("crops", crops)
+    expect run_command("forecast crops") == CommandResult { exit_code: 1, stdout: expected }
   })
 }
 
