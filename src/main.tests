@@ -1,4 +1,5 @@
 // These tests run the real main on a simulated machine.
+import printf
 import random
 import server/scenarios { CommandResult, run_command, start_command, write_file }
 import ./greenhouse { Crop, Day, Hours, Light }
@@ -209,7 +210,12 @@ fn read_lamp_times(cell: Str) -> Hours {
 
 // Several schedules may be equally good, so the lamp hours are read from what was printed, and the
 // model judges them. Everything else that's printed, and the exit code, has to follow from them.
-fn expect_best_plan(printed: CommandResult, days: [Day], crops: [Crop]) {
+fn expect_best_plan(
+  printed: CommandResult,
+  days: [Day],
+  crops: [Crop],
+  unused_columns: [Text] = [],
+) {
   sections = printed.stdout.split_text("\n\n").list()
   expect sections.size == crops.size + 1
   schedules = List.filled_by(crops.size, at => {
@@ -222,7 +228,7 @@ fn expect_best_plan(printed: CommandResult, days: [Day], crops: [Crop]) {
     expect model.best_score(days, basil, only: schedules[at]) == best
   }
 
-  expect printed == printout.expected(days, crops, schedules)
+  expect printed == printout.expected(days, crops, schedules, unused_columns)
 }
 
 test "what's printed is the model's best schedule, with its own figures" (seed: u64)
@@ -257,6 +263,79 @@ test "the largest numbers are printed in full" with scenarios {
   with_tool([today], crops, () => expect_best_plan(run_command("forecast crops"), [today], crops))
 }
 
+data Column { name: Text, cell: Text }
+
+// The columns that a crop needs and some others, in any order. The others' names are near misses,
+// blank, or unsafe to print.
+fn random_columns(edit rng: random.Rng) -> List<Column> {
+  var columns = [
+    ("name", "Mum"),
+    ("target", "7"),
+    ("dark_hours", "13"),
+    ("lamp_output", "0.54"),
+    ("lamp_kw", "25"),
+  ].map(((name, cell)) => Column { name, cell })
+  others = [
+    "dark_before",
+    "dark before",
+    "dark_befor",
+    "dark_before_",
+    "dark_hour",
+    "names",
+    "lamp_\u{212a}w",
+    "price",
+    "Größe",
+    "a\tb\u{1b}[2J",
+    "",
+    "",
+  ]
+  for name in others {
+    if rng.below(4) == 0 { columns.push(Column { name, cell: ["2", ""][rng.below(2)] }) }
+  }
+
+  for edit column in columns {
+    if rng.below(3) == 0 { column.name = column.name.upper_ascii() }
+  }
+
+  rng.shuffle(edit columns)
+  columns
+}
+
+fn run_with_columns(columns: [Column]) -> CommandResult {
+  header = columns.map(column => " {column.name}\u{a0}").join(",")
+  write_file("crops", "{header}\n{columns.map(column => column.cell).join(",")}\n")
+  run_command("forecast crops")
+}
+
+// This doesn't know which columns are used. It finds out, by putting nonsense in each.
+test "each named column is either used or pointed out, and the note changes nothing else" (
+  seed: u64,
+) with scenarios {
+  var rng = random.new(seed)
+  columns = random_columns(edit rng)
+  with_tool([winter_day()], [], () => {
+    printed = run_with_columns(columns)
+    var used = List<Column>(), notes = ""
+    for at, column in columns {
+      var spoiled = copy columns
+      spoiled[at].cell = "nonsense"
+      if run_with_columns(spoiled) != printed {
+        used.push(column)
+      } else if column.name != "" {
+        name = printf.replace_control_chars(column.name)
+        notes.add("Note: the crops file's column \"{name}\" isn't used.\n")
+      }
+    }
+
+    plain = run_with_columns(used)
+    expect plain.exit_code <= 1 and not plain.stdout.contains("isn't used")
+    expect printed == CommandResult {
+      ..plain,
+      stdout: plain.stdout.replace("Total cost:", "{notes}Total cost:"),
+    }
+  })
+}
+
 type Edit = replace(u8) | insert(u8) | delete | cut_off
 
 fn damage(edit bytes: List<u8>, at: Int, change: Edit) {
@@ -283,7 +362,7 @@ fn expect_plan_or_refusal(forecast: [u8], crops: [u8]) {
   }
 
   read = reference.crops(crops) catch fault { return expect_refusal(printed, "crops", fault) }
-  expect_best_plan(printed, days, read)
+  expect_best_plan(printed, days, read, reference.unused_columns(crops))
 }
 
 // The bytes that mean something in a file, and a few that can't be in one.

@@ -126,9 +126,20 @@ fn section(days: [Day], crop: Crop, lamps: [Hours]) -> Section {
 }
 
 // `schedules` has each crop's lamp hours.
-pub fn expected(days: [Day], crops: [Crop], schedules: [List<Hours>]) -> CommandResult {
+pub fn expected(
+  days: [Day],
+  crops: [Crop],
+  schedules: [List<Hours>],
+  unused_columns: [Text],
+) -> CommandResult {
   sections = List.filled_by(crops.size, at => section(days, crops[at], schedules[at]))
   var stdout = sections.map(one => one.text + "\n").join("")
+  for name in unused_columns {
+    stdout.add(
+      "Note: the crops file's column \"{printf.replace_control_chars(name)}\" isn't used.\n"
+    )
+  }
+
   stdout.add("Total cost: {money(sections.sum(one => one.cost))}\n")
   warning_count = sections.sum(one => one.warning_count)
   if warning_count == 0 { return CommandResult { exit_code: 0, stdout } }

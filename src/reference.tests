@@ -195,6 +195,17 @@ pub fn crops(bytes: [u8]) -> List<Crop> {
   found
 }
 
+// The names, as they're written, of the columns that README.md doesn't list for a crops file.
+pub fn unused_columns(crops_file: [u8]) -> List<Text> {
+  var cursor = Cursor { text: crops_file.utf8() else panic("the file was accepted") }
+  _ = cursor.eat("\u{feff}")
+  header = cursor.row() else panic("the file was accepted")
+  header.cells.filter(name => match name.lower_ascii() {
+    "" | "name" | "target" | "dark_hours" | "lamp_output" | "lamp_kw" | "dark_before" => false
+    else => true
+  })
+}
+
 // A number has to end where the place does, so that line 12 can't pass for line 1.
 pub fn Fault.is_named_in(self, message: Str) -> Bool {
   message.cut_text(@place).1 is some(rest) and not (rest.get(0) is some(byte) and byte.is_digit())
