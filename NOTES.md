@@ -5,7 +5,6 @@
 - **What is a night?** It's taken to run from noon to noon, and each one holds its own dark period. So a dark period can cross midnight but not noon, even on a day with no sun. That can be dear, with no warning. Take no sun, 16 dark hours and 8 of 100 kW lamps, with power at 0.05 from 22:00 to 06:00 and 0.30 otherwise. The plan costs 190 a day, where darkness from 06:00 to 22:00 would cost 40. The alternative is to let the grower say at which hour one night ends and the next begins.
 - **Who goes short when two days need the same night's hours?** The shortfall, added up over a crop's days, is made as small as it can be, and cost decides among such schedules. So two days may each fall a little short where one could have taken it all, and a day whose own target was in reach may be one of them. The alternative is to meet as many days' targets as possible first.
 - **Should lamps burn past the target when the price is negative?** The spec asks for the cheapest schedule and gives no upper limit on light, so they do, outside the dark period.
-- **Should an unknown column be pointed out?** It's ignored, so a misspelled `dark_before` is taken as not given, and a first night that it would have shown to be short may only get a note.
 
 ## Rules that must always hold
 1. Every night, my crop gets its hours of darkness in one unbroken stretch, with no sun and no lamp. If the sun doesn't allow that, no lamp makes it worse.
@@ -14,13 +13,15 @@
 4. The light, the shortfall and the cost that I'm shown are those of the lamp hours that I'm shown, and no shortfall is hidden.
 5. If my files have a gap, a repeat or a number that makes no sense, I'm told where, and I get no plan built on a guess.
 6. Every line of my files that isn't blank is read as a row of its own, or the file is refused and I'm told where.
+7. Each named column of my crops file is either used or pointed out to me.
 
 ## Other rules
 - Lamps are on or off for a whole hour, and may burn while the sun shines.
 - Among schedules with the same shortfall and cost, the one with the fewest lamp hours is chosen.
 - The dark period that's shown is the earliest one that the lamp hours allow. The crop may be dark for longer. For a night that's too short, it's the longest sunless stretch, and the first of them on a tie.
 - Costs are worked out exactly, and each is rounded to hundredths, with halves away from zero, only when it's shown, so a total can differ a little from the sum of its rows. Light is never rounded.
-- Rows and columns can be in any order. Other columns, capitals in a column's name, columns with no name, lines with nothing but space, and any kind of space around a name or a cell are ignored. But nothing may stand between a quoted cell's quotes and its commas, not even a space. Two columns with the same name are refused, even if neither is used.
+- Rows and columns can be in any order. The forecast's other columns, capitals in a column's name, columns with no name, lines with nothing but space, and any kind of space around a name or a cell are ignored. But nothing may stand between a quoted cell's quotes and its commas, not even a space. Two columns with the same name are refused, even if neither is used.
+- The notes on a crops file's unused columns are in the file's order, and come even if a column's cells are all blank. Each gives the name as it's written, without the space around it. A control character in a column's name or a crop's is shown as �.
 - A cell that holds a line break (LF, CR LF or a lone CR) is refused with the line on which it begins, before anything else that's wrong with its row's cells or their number. But a quote that's never closed, or a quote or CR that's out of place, is told as such if it's on the row's first line. A line with only an empty quoted cell, `""`, counts as blank.
 - A file has to be UTF-8. Crops' names are compared as they're written, so Kale and kale are two crops.
 - Light and prices go up to a billion, and power up to a million kW, so that the arithmetic can't overflow. A larger number, or one that needs more than 6 decimal places, is refused and not rounded. Light, prices and power may have an exponent, as in 1.5e3.

@@ -44,6 +44,10 @@ The crops file has a row for each crop.
 | `lamp_kw` | The power that its lamps draw |
 | `dark_before` | Optional. How many hours of the first night's dark period it has had by the midnight when the forecast begins, from 0 to 12 |
 
+Any other column of the crops file that has a name gets a note above the total cost, in case it's misspelled. The note changes neither the plan nor the exit code.
+
+    Note: the crops file's column "dark before" isn't used.
+
 ## Nights
 A night runs from noon to noon, so a dark period never crosses noon, even where a day with no sun would make that cheaper. If the sun leaves it no room for the whole dark period, the lamps stay off in all of its sunless hours, and the plan warns you.
 
@@ -67,12 +71,13 @@ A night runs from noon to noon, so a dark period never crosses noon, even where 
 - A day is accepted exactly when all of its 24 hours were read, and it holds those readings.
 - An accepted forecast has at least one day, and its dates follow one another. An accepted crops file has at least one crop, and no name twice.
 
-Splitting a file into rows and cells, which column and which limits go with each number, refusing an hour that's given twice, reading the file to its end, accepting a good file and the words of a refusal are only tested.
+Splitting a file into rows and cells, refusing a cell with a line break, which column and which limits go with each number, finding the unused columns, refusing an hour that's given twice, reading the file to its end, accepting a good file and the words of a refusal are only tested.
 
 **How the rest is tested:**
 - On generated forecasts for one to three crops, a separate hour-by-hour planner (src/model.tests) judges the printed lamp hours. Every other character, and the exit code, has to match what src/printout.tests works out from them.
 - A gap, a repeat or nonsense is put at a random place in a good file, and the refusal has to name that place. Stray space, empty columns and blank lines have to change nothing.
 - A column of remarks, some with stray quotes, is added to a good file. The refusal has to name the first line that has one, and with none the file has to say what it did before.
+- Nonsense is put in each column of a generated crops file in turn. The named columns where that changes nothing have to be just those that get a note.
 - Files with damaged bytes are also read by a separate reader (src/reference.tests). The command has to refuse at the same place, or plan for just what the file now says. Damage that leaves a good file, such as one digit changed to another, can't be noticed.
 - test/run.sh runs the built program on a year's forecast for 20 crops.
 

@@ -17,12 +17,17 @@ pub fn decode(bytes: [u8]) -> Str {
 
 // A CSV file that's being read, at one of its rows. csv.named_reader can't be used, as it judges
 // the header and each row's length before their space is trimmed.
-type Sheet { reader: csv.Reader, names: List<Text> = [] }
+type Sheet {
+  reader: csv.Reader,
+  headings: List<Text> = [],  // the columns' names as they're written
+  names: List<Text> = [],     // the same in lower case
+}
 
 fn open(text: Str, columns: [Str]) -> Sheet {
   var rows = Sheet { reader: csv.reader(text, ',') }
   if skip_to_row(edit rows.reader) {
-    rows.names = rows.reader.row.map(name => unicode.trim(name).lower_ascii())
+    rows.headings = rows.reader.row.map(heading => "{unicode.trim(heading)}")
+    rows.names = rows.headings.map(heading => heading.lower_ascii())
   }
 
   named = rows.names.filter(name => not name.is_empty())
@@ -167,15 +172,20 @@ fn whole_day(readings: Map<(time.Date, Int), Reading>, date: time.Date) -> Day {
   day
 }
 
-// Returns at least one crop, in the file's order.
-pub fn read_crops(text: Str) -> List<Crop> {
+// Both lists are in the file's order.
+pub data CropsFile { crops: List<Crop>, unused_columns: List<Text> }
+
+const required_crop_columns = ["name", "target", "dark_hours", "lamp_output", "lamp_kw"]
+
+// Returns at least one crop.
+pub fn read_crops(text: Str) -> CropsFile {
   claim if succeeds {
-    result.size > 0 and every at, crop in result {
-      every earlier in 0..at { result[earlier].name != crop.name }
+    result.crops.size > 0 and every at, crop in result.crops {
+      every earlier in 0..at { result.crops[earlier].name != crop.name }
     }
   }
 
-  var rows = open(text, ["name", "target", "dark_hours", "lamp_output", "lamp_kw"])
+  var rows = open(text, required_crop_columns)
   var crops = List<Crop>(), names = Set<Text>()
   while next_row(edit rows) {
     crop = read_crop(rows)
@@ -185,7 +195,14 @@ pub fn read_crops(text: Str) -> List<Crop> {
   }
 
   if crops.is_empty() { fail Invalid { message: "there are no crops in it" } }
-  crops
+  unused_columns =
+    rows.headings.filter(heading => not (heading.is_empty() or is_crop_column(heading)))
+  CropsFile { crops, unused_columns }
+}
+
+fn is_crop_column(heading: Str) -> Bool {
+  name = heading.lower_ascii()
+  name == "dark_before" or required_crop_columns.any(column => column == name)
 }
 
 fn read_crop(row: Sheet) -> Crop {

@@ -38,18 +38,18 @@ test "a crop reads back, whatever the order of its columns" (seed: u64) {
   before = crop.dark_before.map(count => "{count}") else ""
   text = "dark_before,lamp_kw,lamp_output,dark_hours,target,name\n"
     + "{before},{crop.lamp_kw},{crop.lamp_output},{crop.dark_hours},{crop.target},{crop.name}"
-  expect read_crops(text) == [crop]
+  expect read_crops(text) == CropsFile { crops: [crop], unused_columns: [] }
 }
 
 test "a spreadsheet's marks, spaces, capitals and extra columns are fine" {
   text = "\u{feff}Name, Target ,dark_hours,lamp_output,lamp_kw,bay\r\n\"Kale, red\", 17,6,0.5 ,2,B\r\n\r\n"
-  expect read_crops(text)
-    == [Crop { name: "Kale, red", target: 17, dark_hours: 6, lamp_output: 0.5, lamp_kw: 2 }]
+  kale = Crop { name: "Kale, red", target: 17, dark_hours: 6, lamp_output: 0.5, lamp_kw: 2 }
+  expect read_crops(text) == CropsFile { crops: [kale], unused_columns: ["bay"] }
 }
 
 test "a no-break space beside a column's name doesn't hide the column" {
   text = "\u{a0}name,target,dark_hours,lamp_output,lamp_kw,dark_before\u{a0}\nKale,1,6,1,1,3\u{a0}"
-  expect read_crops(text)[0].dark_before == 3
+  expect read_crops(text).crops[0].dark_before == 3
 }
 
 test "a line with nothing but space on it is blank" {
@@ -242,7 +242,7 @@ test "every line is a row of its own, or the first line that can't be is named" 
   if crops.first_stray is some(line) {
     expect reference.on_line(line).is_named_in(crops_problem(crops.text, header: ""))
   } else {
-    expect read_crops(crops.text) == read_crops(plain_crops)
+    expect read_crops(crops.text).crops == read_crops(plain_crops).crops
   }
 }
 

@@ -24,8 +24,8 @@ fn load<T: Owned>(file: cli.File, parse: fn(Str) -> T fails input.Invalid) -> T 
 
 fn plan_all(options: Options) -> report.Report {
   days = load(options.forecast, input.read_forecast)
-  crops = load(options.crops, input.read_crops)
-  report.of_plans(days, crops.map(crop => (crop, planner.plan(days, crop))))
+  input.CropsFile { crops, unused_columns } = load(options.crops, input.read_crops)
+  report.of_plans(days, crops.map(crop => (crop, planner.plan(days, crop))), unused_columns)
 }
 
 fn main() -> u8 {

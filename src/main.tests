@@ -447,5 +447,8 @@ test "after any single edit, a crops file reads as the reference reads it" {
   file = "name,target,dark_hours,lamp_output,lamp_kw,dark_before\n"
     + "\"K{each("", "\n")}\",12.5,8,0.000001,100000,2\n\n"
     + "\"K2\",9,14,1e2,1,\n"
-  expect_same_reading(file, input.read_crops, reference.crops)
+  expect_same_reading(file, input.read_crops, bytes => input.CropsFile {
+    crops: reference.crops(bytes),
+    unused_columns: reference.unused_columns(bytes),
+  })
 }

@@ -20,7 +20,7 @@ pub spec fn shows_short_nights(days: [Day], crop: Crop, plan: Plan) -> Bool {
     }
 }
 
-pub fn of_plans(days: [Day], plans: [(Crop, Plan)]) -> Report {
+pub fn of_plans(days: [Day], plans: [(Crop, Plan)], unused_columns: [Text]) -> Report {
   proved require every pair in plans { shows_short_nights(days, pair.0, pair.1) }
   claim (result.warning_count == 0)
     == every pair in plans { rules.is_all_well(days, pair.0, pair.1.lamps, days.size) }
@@ -37,6 +37,11 @@ pub fn of_plans(days: [Day], plans: [(Crop, Plan)]) -> Report {
     for note in notes(days, crop, plan) { text.add("Note: {note}\n") }
     text.add("\n")
     cost += plan.total.cost
+  }
+
+  for column in unused_columns {
+    name = printf.replace_control_chars(column)
+    text.add("Note: the crops file's column \"{name}\" isn't used.\n")
   }
 
   text.add("Total cost: {money(cost)}\n")

@@ -1,7 +1,7 @@
 import ./samples { crop, day, hours, span }
 
 fn report_for(days: [Day], basil: Crop) -> Report {
-  of_plans(days, [(basil, planner.plan(days, basil))])
+  of_plans(days, [(basil, planner.plan(days, basil))], unused_columns: [])
 }
 
 fn remarks(report: Report) -> List<Str> {
