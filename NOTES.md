@@ -1,10 +1,7 @@
 # Notes
 
 ## Open questions
-- **What if the sun alone leaves a night too short?** The spec says that every crop gets its dark period, but the planner can't draw a blackout screen. It lights no lamp in that night's sunless hours, plans the rest, and reports the night. That can cost light: a glimmer at 02:00 that splits a 12-hour night keeps 03:00 to 08:00 unlit too, even if that day goes short. The alternative is to protect only the longest stretch.
-- **What is a night?** It's taken to run from noon to noon, and each one holds its own dark period. So a dark period can cross midnight but not noon, even on a day with no sun. That can be dear, with no warning. Take no sun, 16 dark hours and 8 of 100 kW lamps, with power at 0.05 from 22:00 to 06:00 and 0.30 otherwise. The plan costs 190 a day, where darkness from 06:00 to 22:00 would cost 40. The alternative is to let the grower say at which hour one night ends and the next begins.
-- **Who goes short when two days need the same night's hours?** The shortfall, added up over a crop's days, is made as small as it can be, and cost decides among such schedules. So two days may each fall a little short where one could have taken it all, and a day whose own target was in reach may be one of them. The alternative is to meet as many days' targets as possible first.
-- **Should lamps burn past the target when the price is negative?** The spec asks for the cheapest schedule and gives no upper limit on light, so they do, outside the dark period.
+None.
 
 ## Rules that must always hold
 1. Every night, my crop gets its hours of darkness in one unbroken stretch, with no sun and no lamp. If the sun doesn't allow that, no lamp makes it worse.
@@ -16,6 +13,10 @@
 7. Each named column of my crops file is either used or pointed out to me.
 
 ## Other rules
+- A night runs from noon to noon, and each one holds its own dark period. So a dark period can cross midnight but not noon, even where that would be cheaper.
+- A night that the sun leaves too short stays unlit in all its sunless hours, and not just its longest stretch, even if a day then goes short of light.
+- The shortfall over all of a crop's days is made least, and then the cost. So two days may each fall a little short where one could have taken it all, and a day whose own target was in reach may be one of them.
+- Lamps may burn past the target at a negative price, outside the dark period.
 - Lamps are on or off for a whole hour, and may burn while the sun shines.
 - Among schedules with the same shortfall and cost, the one with the fewest lamp hours is chosen.
 - The dark period that's shown is the earliest one that the lamp hours allow. The crop may be dark for longer. For a night that's too short, it's the longest sunless stretch, and the first of them on a tie.
