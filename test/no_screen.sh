@@ -1,0 +1,36 @@
+#!/bin/sh
+# A crop with no screen has to get exactly the plan that it got before screens were planned, even
+# where another is as good. The checksum is of what that program printed for these files, whose few
+# prices make ties common.
+set -e
+
+# awk's own random numbers differ from one machine to the next.
+below='function below(count) { seed = (seed * 75 + 74) % 65537; return seed % count }'
+
+awk "$below"' BEGIN {
+  print "date,hour,sun,price"
+  for (month = 7; month <= 8; month++)
+    for (day = 1; day <= 31; day++) {
+      sunrise = below(12)
+      sunset = below(5) == 0 ? 0 : 13 + below(12)
+      for (hour = 0; hour < 24; hour++) {
+        sun = (hour >= sunrise && hour < sunset) || below(30) == 0 ? 1 + below(9) : 0
+        printf "2027-%02d-%02d,%d,0.%d,%d\n", month, day, hour, sun, below(30) == 0 ? -1 : below(4)
+      }
+    }
+}' > forecast.csv
+
+awk "$below"' BEGIN {
+  print "name,target,dark_hours,lamp_output,lamp_kw,dark_before"
+  for (crop = 0; crop < 200; crop++) {
+    printf "crop %d,%d,%d,", crop, below(20), crop % 25
+    printf "0.%d,", below(10)
+    printf "%d,", below(4)
+    print (crop < 100 ? below(13) : "")
+  }
+}' > crops.csv
+
+code=0
+"$PROGRAM" forecast.csv crops.csv > plan || code=$?
+test "$code" = 1
+test "$(cksum < plan)" = "2822514268 2627641"
