@@ -4,11 +4,12 @@ import ./rules { Score, cost_of_hour, day_light, day_score, day_shortfall, is_no
 
 part proofs/daily
 
-// What some lamp hours come to. Light is in millionths, and money in millionths of millionths.
-pub data Tally { shortfall: i128 = 0, cost: i128 = 0, lamp_hours: Int = 0 }
+// What some lamp and screen hours come to. Light is in millionths, and money in millionths of
+// millionths.
+pub data Tally { shortfall: i128 = 0, cost: i128 = 0, lamp_hours: Int = 0, shut_out: i128 = 0 }
 
 pub spec fn Tally.score(self) -> Score {
-  Score { shortfall: @shortfall, cost: @cost, lamp_hours: @lamp_hours }
+  Score { shortfall: @shortfall, cost: @cost, lamp_hours: @lamp_hours, shut_out: @shut_out }
 }
 
 pub fn Tally.plus(self, other: Tally) -> Tally {
@@ -16,15 +17,38 @@ pub fn Tally.plus(self, other: Tally) -> Tally {
     shortfall: @shortfall + other.shortfall,
     cost: @cost + other.cost,
     lamp_hours: @lamp_hours + other.lamp_hours,
+    shut_out: @shut_out + other.shut_out,
   }
 }
 
 // Light comes before money. Fewer hours settle a tie, so that free power isn't burned for nothing.
 pub fn Tally.is_better_than(self, other: Tally) -> Bool {
-  (@shortfall, @cost, @lamp_hours) < (other.shortfall, other.cost, other.lamp_hours)
+  (@shortfall, @cost, @lamp_hours, @shut_out)
+    < (other.shortfall, other.cost, other.lamp_hours, other.shut_out)
 }
 
-pub fn sunlight(day: Day) -> Int { day.sun.sum(light => light.units) }
+// Returns the sun that reaches the crop, if its screen is closed in the hours of `screen`.
+pub fn sunlight(day: Day, screen: Hours) -> Int {
+  claim result == rules.sun_let_in(day, screen)
+
+  var total = 0
+  for hour in 0..24 {
+    if not screen[hour] { total += day.sun[hour].units }
+  }
+
+  total
+}
+
+pub fn shut_out(day: Day, screen: Hours) -> Int {
+  claim result == rules.sun_shut_out(day, screen)
+
+  var total = 0
+  for hour in 0..24 {
+    if screen[hour] { total += day.sun[hour].units }
+  }
+
+  total
+}
 
 pub fn lamplight(crop: Crop, lamp_hours: Int) -> Int { lamp_hours * crop.lamp_output.units }
 
@@ -32,8 +56,8 @@ fn hour_cost(day: Day, crop: Crop, hour: Int) -> i128 {
   i128(day.prices[hour].units) * crop.lamp_kw.units
 }
 
-pub fn tally(day: Day, crop: Crop, lamps: Hours) -> Tally {
-  claim result.score() == day_score(day, crop, lamps)
+pub fn tally(day: Day, crop: Crop, lamps: Hours, screen: Hours) -> Tally {
+  claim result.score() == day_score(day, crop, lamps, screen)
 
   var cost: i128 = 0, lamp_hours = 0
   for hour in 0..24 {
@@ -43,8 +67,8 @@ pub fn tally(day: Day, crop: Crop, lamps: Hours) -> Tally {
     }
   }
 
-  shortfall = max(crop.target.units - sunlight(day) - lamplight(crop, lamp_hours), 0)
-  Tally { shortfall, cost, lamp_hours }
+  shortfall = max(crop.target.units - sunlight(day, screen) - lamplight(crop, lamp_hours), 0)
+  Tally { shortfall, cost, lamp_hours, shut_out: shut_out(day, screen) }
 }
 
 // Returns the cheapest allowed hour that isn't lit yet, and the earliest if several cost the same.
@@ -72,25 +96,25 @@ pub spec fn is_within(lamps: Hours, allowed: Hours) -> Bool {
   }
 }
 
-pub spec fn does_as_well(day: Day, crop: Crop, lamps: Hours, other: Hours) -> Bool {
-  is_no_worse(day_score(day, crop, lamps), day_score(day, crop, other))
+pub spec fn does_as_well(day: Day, crop: Crop, screen: Hours, lamps: Hours, other: Hours) -> Bool {
+  is_no_worse(day_score(day, crop, lamps, screen), day_score(day, crop, other, screen))
 }
 
 // Every lamp hour gives the same light, so the best schedule takes the cheapest hours until the
 // target is met, along with any that the grower is paid to take.
-pub fn best_lamps(day: Day, crop: Crop, allowed: Hours) -> Hours {
+pub fn best_lamps(day: Day, crop: Crop, screen: Hours, allowed: Hours) -> Hours {
   claim is_within(result, allowed)
   claim every other: Hours {
-    if is_within(other, allowed) { does_as_well(day, crop, result, other) }
+    if is_within(other, allowed) { does_as_well(day, crop, screen, result, other) }
   }
 
-  var lamps = [false; 24], missing = crop.target.units - sunlight(day)
+  var lamps = [false; 24], missing = crop.target.units - sunlight(day, screen)
   spec var dearest = -1
   while cheapest_unlit(day, allowed, lamps) is some(hour) {
-    invariant missing == crop.target.units - day_light(day, crop, lamps)
+    invariant missing == crop.target.units - day_light(day, crop, lamps, screen)
 
     // This is why no other choice of hours can cost less.
-    invariant took_cheapest(day, crop, allowed, lamps, dearest)
+    invariant took_cheapest(day, crop, screen, allowed, lamps, dearest)
 
     is_needed = missing > 0 and crop.lamp_output > 0
     if not is_needed and hour_cost(day, crop, hour) >= 0 { break }
@@ -101,11 +125,11 @@ pub fn best_lamps(day: Day, crop: Crop, allowed: Hours) -> Hours {
     spec dearest = max(dearest, cost_of_hour(day, crop, hour))
   }
 
-  prove is_finished(day, crop, allowed, lamps)
+  prove is_finished(day, crop, screen, allowed, lamps)
   prove every other: Hours {
-    if is_within(other, allowed) { does_as_well(day, crop, lamps, other) }
+    if is_within(other, allowed) { does_as_well(day, crop, screen, lamps, other) }
   } by {
-    cheapest_is_best(day, crop, allowed, lamps, dearest, other)
+    cheapest_is_best(day, crop, screen, allowed, lamps, dearest, other)
   }
 
   lamps

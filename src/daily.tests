@@ -1,33 +1,48 @@
 import ./samples { crop, day, hours }
 
 const any_hour = [true; 24]
+const open = [false; 24]
 
 test "the lamps make up what the sun lacks, in the cheapest hours" {
   var today = day(8, 16, price: 5)
   today.prices[3] = 2
   today.prices[12] = 1
   today.prices[23] = 3
-  expect best_lamps(today, crop(10), any_hour) == hours([3, 12])
-  expect best_lamps(today, crop(10.000001), any_hour) == hours([3, 12, 23])
-  expect best_lamps(today, crop(8), any_hour) == hours([])
+  expect best_lamps(today, crop(10), open, any_hour) == hours([3, 12])
+  expect best_lamps(today, crop(10.000001), open, any_hour) == hours([3, 12, 23])
+  expect best_lamps(today, crop(8), open, any_hour) == hours([])
 }
 
 test "an hour that isn't allowed stays off, even if the target is missed" {
-  lamps = best_lamps(day(8, 16), crop(12), hours([6, 7]))
+  lamps = best_lamps(day(8, 16), crop(12), open, hours([6, 7]))
   expect lamps == hours([6, 7])
-  expect tally(day(8, 16), crop(12), lamps)
+  expect tally(day(8, 16), crop(12), lamps, open)
     == Tally { shortfall: 2_000_000, cost: 2_000_000_000_000, lamp_hours: 2 }
+}
+
+test "sun that the screen shuts out isn't light, so the lamps make it up" {
+  screen = hours([8, 15])
+  lamps = best_lamps(day(8, 16), crop(8), screen, hours([9, 10, 11]))
+  expect lamps == hours([9, 10])
+  expect sunlight(day(8, 16), screen) == 6_000_000
+  expect tally(day(8, 16), crop(9), lamps, screen)
+    == Tally { shortfall: 1_000_000, cost: 2_000_000_000_000, lamp_hours: 2, shut_out: 2_000_000 }
+}
+
+test "the sun that's shut out only settles a tie" {
+  expect Tally { shut_out: 1 }.is_better_than(Tally { shut_out: 2 })
+  expect Tally { shut_out: 2 }.is_better_than(Tally { lamp_hours: 1 })
 }
 
 test "an hour with a negative price is lit past the target, but a free one isn't" {
   var today = day(8, 16, price: 0)
   today.prices[4] = -0.01
-  expect best_lamps(today, crop(8), any_hour) == hours([4])
-  expect best_lamps(today, Crop { ..crop(8), lamp_kw: 0 }, any_hour) == hours([])
+  expect best_lamps(today, crop(8), open, any_hour) == hours([4])
+  expect best_lamps(today, Crop { ..crop(8), lamp_kw: 0 }, open, any_hour) == hours([])
 }
 
 test "lamps that give no light aren't paid for" {
-  expect best_lamps(day(8, 16), Crop { ..crop(20), lamp_output: 0 }, any_hour) == hours([])
+  expect best_lamps(day(8, 16), Crop { ..crop(20), lamp_output: 0 }, open, any_hour) == hours([])
 }
 
 test "the largest numbers don't overflow" (is_paid: Bool) {
@@ -37,6 +52,6 @@ test "the largest numbers don't overflow" (is_paid: Bool) {
   }
 
   largest = Crop { ..crop(1_000_000_000), lamp_output: 1_000_000_000, lamp_kw: 1_000_000 }
-  expect tally(today, largest, any_hour).cost.abs() == 24_000_000_000_000_000_000_000_000_000
-  expect best_lamps(today, largest, any_hour) == [is_paid; 24]
+  expect tally(today, largest, any_hour, open).cost.abs() == 24_000_000_000_000_000_000_000_000_000
+  expect best_lamps(today, largest, open, any_hour) == [is_paid; 24]
 }

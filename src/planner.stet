@@ -28,9 +28,15 @@ fn step_toward(day: Day, crop: Crop, darkness: Darkness, later: [Step], next: Si
     and beats_route(day, crop, result.total, darkness, later[next])
 
   allowed = nights.allowed_between(darkness, later[next].darkness)
-  lamps = daily.best_lamps(day, crop, allowed)
+  screen = [false; 24]
+  lamps = daily.best_lamps(day, crop, screen, allowed)
 
-  Step { darkness, lamps, next, total: daily.tally(day, crop, lamps).plus(later[next].total) }
+  Step {
+    darkness,
+    lamps,
+    next,
+    total: daily.tally(day, crop, lamps, screen).plus(later[next].total),
+  }
 }
 
 fn best_step(day: Day, crop: Crop, darkness: Darkness, later: [Step]) -> Step {

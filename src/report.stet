@@ -64,12 +64,12 @@ fn schedule(days: [Day], crop: Crop, plan: Plan) -> Text {
     ["Night before", "", dark_period(days, plan, 0)],
   ]
   for at, day in days {
-    tally = daily.tally(day, crop, plan.lamps[at])
+    tally = daily.tally(day, crop, plan.lamps[at], [false; 24])
     rows.push([
       date_name(day.date),
       lamp_times(plan.lamps[at]),
       dark_period(days, plan, at + 1),
-      light(daily.sunlight(day)),
+      light(daily.sunlight(day, [false; 24])),
       light(daily.lamplight(crop, tally.lamp_hours)),
       light(Int(tally.shortfall)),
       money(tally.cost),
@@ -103,7 +103,7 @@ fn warnings(days: [Day], crop: Crop, plan: Plan) -> List<Text> {
   }
 
   for at, day in days {
-    shortfall = Int(daily.tally(day, crop, plan.lamps[at]).shortfall)
+    shortfall = Int(daily.tally(day, crop, plan.lamps[at], [false; 24]).shortfall)
     if shortfall > 0 {
       found.push("{date_name(day.date)} is {light(shortfall)} short of the light target.")
     }

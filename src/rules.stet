@@ -87,12 +87,20 @@ pub spec fn keeps_darkness(days: [Day], crop: Crop, lamps: [Hours]) -> Bool {
 
 pub spec fn lamp_count(lamps: Hours) -> Int { range_list(0, 24).count(hour => lamps[hour]) }
 
-pub spec fn day_light(day: Day, crop: Crop, lamps: Hours) -> Int {
-  day.sun.sum(light => light.units) + lamp_count(lamps) * crop.lamp_output.units
+pub spec fn sun_let_in(day: Day, screen: Hours) -> Int {
+  range_list(0, 24).sum(hour => if screen[hour] { 0 } else { day.sun[hour].units })
 }
 
-pub spec fn day_shortfall(day: Day, crop: Crop, lamps: Hours) -> Int {
-  max(crop.target.units - day_light(day, crop, lamps), 0)
+pub spec fn sun_shut_out(day: Day, screen: Hours) -> Int {
+  range_list(0, 24).sum(hour => if screen[hour] { day.sun[hour].units } else { 0 })
+}
+
+pub spec fn day_light(day: Day, crop: Crop, lamps: Hours, screen: Hours) -> Int {
+  sun_let_in(day, screen) + lamp_count(lamps) * crop.lamp_output.units
+}
+
+pub spec fn day_shortfall(day: Day, crop: Crop, lamps: Hours, screen: Hours) -> Int {
+  max(crop.target.units - day_light(day, crop, lamps, screen), 0)
 }
 
 pub spec fn cost_of_hour(day: Day, crop: Crop, hour: Int) -> Int {
@@ -109,7 +117,7 @@ pub spec fn is_all_well(days: [Day], crop: Crop, lamps: [Hours], count: Int) -> 
   count <= min(days.size, lamps.size)
     and has_room_after(days, crop, crop.dark_before else 12)
     and every at in 0..count {
-      day_shortfall(days[at], crop, lamps[at]) == 0 and has_room(days, crop, at + 1)
+      day_shortfall(days[at], crop, lamps[at], [false; 24]) == 0 and has_room(days, crop, at + 1)
     }
 }
 
@@ -117,7 +125,7 @@ pub spec fn is_all_well(days: [Day], crop: Crop, lamps: [Hours], count: Int) -> 
 pub spec fn total_shortfall(days: [Day], crop: Crop, lamps: [Hours], count: Int) -> Int {
   if not 0 < count <= min(days.size, lamps.size) { return 0 }
   total_shortfall(days, crop, lamps, count - 1)
-    + day_shortfall(days[count - 1], crop, lamps[count - 1])
+    + day_shortfall(days[count - 1], crop, lamps[count - 1], [false; 24])
 }
 
 pub spec fn total_cost(days: [Day], crop: Crop, lamps: [Hours], count: Int) -> Int {
@@ -131,13 +139,14 @@ pub spec fn total_lamp_hours(lamps: [Hours], count: Int) -> Int {
 }
 
 // What a schedule is judged by.
-pub spec data Score { shortfall: Int, cost: Int, lamp_hours: Int }
+pub spec data Score { shortfall: Int, cost: Int, lamp_hours: Int, shut_out: Int }
 
-pub spec fn day_score(day: Day, crop: Crop, lamps: Hours) -> Score {
+pub spec fn day_score(day: Day, crop: Crop, lamps: Hours, screen: Hours) -> Score {
   Score {
-    shortfall: day_shortfall(day, crop, lamps),
+    shortfall: day_shortfall(day, crop, lamps, screen),
     cost: day_cost(day, crop, lamps),
     lamp_hours: lamp_count(lamps),
+    shut_out: sun_shut_out(day, screen),
   }
 }
 
@@ -146,12 +155,15 @@ pub spec fn total_score(days: [Day], crop: Crop, lamps: [Hours], count: Int) -> 
     shortfall: total_shortfall(days, crop, lamps, count),
     cost: total_cost(days, crop, lamps, count),
     lamp_hours: total_lamp_hours(lamps, count),
+    shut_out: 0,
   }
 }
 
-// A smaller shortfall is better at any price, and a lower cost in any number of lamp hours.
+// A smaller shortfall is better at any price, and a lower cost in any number of lamp hours. The
+// sun that's shut out only settles a tie.
 pub spec fn is_no_worse(score: Score, other: Score) -> Bool {
   if score.shortfall != other.shortfall { return score.shortfall < other.shortfall }
   if score.cost != other.cost { return score.cost < other.cost }
-  score.lamp_hours <= other.lamp_hours
+  if score.lamp_hours != other.lamp_hours { return score.lamp_hours < other.lamp_hours }
+  score.shut_out <= other.shut_out
 }

@@ -13,20 +13,24 @@ spec fn plus(one: Score, other: Score) -> Score {
     shortfall: one.shortfall + other.shortfall,
     cost: one.cost + other.cost,
     lamp_hours: one.lamp_hours + other.lamp_hours,
+    shut_out: one.shut_out + other.shut_out,
   }
 }
 
 spec fn adds_up(day: Day, crop: Crop, step: Step, later: [Step]) -> Bool {
   step.next < later.size
     and step.total.score()
-      == plus(rules.day_score(day, crop, step.lamps), later[step.next].total.score())
+      == plus(rules.day_score(day, crop, step.lamps, [false; 24]), later[step.next].total.score())
 }
 
 // However the day is lit between `darkness` and `next`, `total` is at least as good.
 spec fn beats_route(day: Day, crop: Crop, total: Tally, darkness: Darkness, next: Step) -> Bool {
   every other: Hours {
     if stays_between(other, darkness, next.darkness) {
-      rules.is_no_worse(total.score(), plus(rules.day_score(day, crop, other), next.total.score()))
+      rules.is_no_worse(
+        total.score(),
+        plus(rules.day_score(day, crop, other, [false; 24]), next.total.score()),
+      )
     }
   }
 }

@@ -12,7 +12,14 @@ spec fn cost_until(day: Day, crop: Crop, lamps: Hours, end: Int) -> Int {
 
 // No lit hour costs more than `dearest`. Unless that's negative, no hour that was passed over costs
 // less, and the target would be missed with one lamp hour fewer.
-spec fn took_cheapest(day: Day, crop: Crop, allowed: Hours, lamps: Hours, dearest: Int) -> Bool {
+spec fn took_cheapest(
+  day: Day,
+  crop: Crop,
+  screen: Hours,
+  allowed: Hours,
+  lamps: Hours,
+  dearest: Int,
+) -> Bool {
   dearest >= -1
     and is_within(lamps, allowed)
     and every hour in 0..24 {
@@ -20,7 +27,7 @@ spec fn took_cheapest(day: Day, crop: Crop, allowed: Hours, lamps: Hours, deares
     }
     and if dearest >= 0 {
       crop.lamp_output > 0
-        and day_light(day, crop, lamps) - crop.lamp_output.units < crop.target.units
+        and day_light(day, crop, lamps, screen) - crop.lamp_output.units < crop.target.units
         and every hour in 0..24 {
           if allowed[hour] and not lamps[hour] { cost_of_hour(day, crop, hour) >= dearest }
         }
@@ -28,11 +35,12 @@ spec fn took_cheapest(day: Day, crop: Crop, allowed: Hours, lamps: Hours, deares
 }
 
 // No hour that's left would help the crop or save money.
-spec fn is_finished(day: Day, crop: Crop, allowed: Hours, lamps: Hours) -> Bool {
+spec fn is_finished(day: Day, crop: Crop, screen: Hours, allowed: Hours, lamps: Hours) -> Bool {
   is_within(allowed, lamps)
-    or ((day_shortfall(day, crop, lamps) == 0 or crop.lamp_output == 0) and every hour in 0..24 {
-      if allowed[hour] and not lamps[hour] { cost_of_hour(day, crop, hour) >= 0 }
-    })
+    or ((day_shortfall(day, crop, lamps, screen) == 0 or crop.lamp_output == 0)
+      and every hour in 0..24 {
+        if allowed[hour] and not lamps[hour] { cost_of_hour(day, crop, hour) >= 0 }
+      })
 }
 
 proof fn one_more_lamp(before: Hours, after: Hours, added: Int, end: Int) {
@@ -63,15 +71,16 @@ proof fn swapping_hours(day: Day, crop: Crop, lamps: Hours, other: Hours, line: 
 proof fn cheapest_is_best(
   day: Day,
   crop: Crop,
+  screen: Hours,
   allowed: Hours,
   lamps: Hours,
   dearest: Int,
   other: Hours,
 ) {
-  require took_cheapest(day, crop, allowed, lamps, dearest)
-    and is_finished(day, crop, allowed, lamps)
+  require took_cheapest(day, crop, screen, allowed, lamps, dearest)
+    and is_finished(day, crop, screen, allowed, lamps)
   require is_within(other, allowed)
-  claim does_as_well(day, crop, lamps, other)
+  claim does_as_well(day, crop, screen, lamps, other)
 
   swapping_hours(day, crop, lamps, other, dearest, 24)
 
@@ -81,6 +90,6 @@ proof fn cheapest_is_best(
 
   // Otherwise, lighting fewer hours leaves the crop shorter.
   prove if dearest >= 0 and lamp_count(other) < lamp_count(lamps) {
-    day_shortfall(day, crop, lamps) < day_shortfall(day, crop, other)
+    day_shortfall(day, crop, lamps, screen) < day_shortfall(day, crop, other, screen)
   }
 }

@@ -14,7 +14,7 @@ spec fn passes_over(day: Day, crop: Crop, step: Step, next: Step) -> Bool {
   every other: Hours {
     if stays_between(other, step.darkness, next.darkness) {
       not rules.is_no_worse(
-        plus(rules.day_score(day, crop, other), next.total.score()),
+        plus(rules.day_score(day, crop, other, [false; 24]), next.total.score()),
         step.total.score(),
       )
     }

@@ -3,7 +3,7 @@ part of planner
 
 spec fn meets_targets(days: [Day], crop: Crop, lamps: [Hours], count: Int) -> Bool {
   count <= min(days.size, lamps.size) and every at in 0..count {
-    rules.day_light(days[at], crop, lamps[at]) >= crop.target.units
+    rules.day_light(days[at], crop, lamps[at], [false; 24]) >= crop.target.units
   }
 }
 
