@@ -13,12 +13,18 @@ pub const max_kw: Amount = 1_000_000
 
 pub type HourCount = Int where 0 <= it <= 24
 pub type EveningHours = Int where 0 <= it <= 12
+pub type MorningHour = Int where 0 <= it <= 12
+pub type AfternoonHour = Int where 12 <= it <= 24
 
 // Some of the hours of a day, or of a night.
 pub type Hours = [Bool; 24]
 
 // One calendar day of the forecast, hour by hour from midnight.
 pub data Day { date: time.Date, sun: [Light; 24], prices: [Price; 24] }
+
+// A blackout screen may be closed from an hour of the afternoon or evening until an hour of the
+// next morning.
+pub data Screen { from: AfternoonHour, until: MorningHour }
 
 pub data Crop {
   name: Text,
@@ -28,4 +34,5 @@ pub data Crop {
   lamp_kw: Power,
   // of the first night's dark period, before the forecast begins
   dark_before: EveningHours? = none,
+  screen: Screen? = none,
 }

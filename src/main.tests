@@ -220,7 +220,10 @@ fn expect_best_plan(
   expect sections.size == crops.size + 1
   schedules = List.filled_by(crops.size, at => {
     rows = sections[at].lines()[3..][..days.size]
-    rows.map(row => read_lamp_times(row["Wed 2027-01-06  ".size..].cut_text("  ").0))
+    model.Schedule {
+      lamps: rows.map(row => read_lamp_times(row["Wed 2027-01-06  ".size..].cut_text("  ").0)),
+      screen: List.filled(days.size + 1, [false; 24]),
+    }
   })
 
   for at, basil in crops {

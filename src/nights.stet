@@ -2,6 +2,9 @@
 //
 // A night runs from noon to noon, so its hour 0 begins at noon and its hour 12 at midnight. Night n
 // is the one that ends on day n, and one more follows the last day.
+//
+// An hour in which the crop's screen may be closed counts as sunless here. The screen then closes
+// in whichever sunny hours a night keeps its lamps off for.
 import ./greenhouse { Crop, Day, EveningHours, Hours }
 import ./rules
 
@@ -13,8 +16,13 @@ pub data Darkness { start: Int, end: Int, lamps_off: Hours }
 
 pub fn Darkness.length(self) -> Int { @end - @start }
 
-// Returns the hours of a night that are free of sun. Of the evening before the forecast, only those
-// that the grower vouches for count. The morning after it is taken to be like the last morning.
+fn may_close(crop: Crop, clock_hour: Int) -> Bool {
+  crop.screen is some(screen) and (clock_hour >= screen.from or clock_hour < screen.until)
+}
+
+// Returns the hours of a night that are free of sun, or that the screen can make so. Of the evening
+// before the forecast, only those that the grower vouches for count. The morning after it is taken
+// to be like the last morning.
 pub fn sunless_hours(days: [Day], crop: Crop, night: Int) -> Hours {
   require days.size > 0 and 0 <= night <= days.size
   claim every hour in 0..24 { result[hour] == rules.is_sunless(days, crop, night, hour) }
@@ -22,9 +30,9 @@ pub fn sunless_hours(days: [Day], crop: Crop, night: Int) -> Hours {
   var sunless = [false; 24]
   for hour in 0..24 {
     sunless[hour] = if hour >= midnight {
-      days[min(night, days.size - 1)].sun[hour - 12] == 0
+      days[min(night, days.size - 1)].sun[hour - 12] == 0 or may_close(crop, hour - 12)
     } else if night > 0 {
-      days[night - 1].sun[hour + 12] == 0
+      days[night - 1].sun[hour + 12] == 0 or may_close(crop, hour + 12)
     } else {
       midnight - hour <= (crop.dark_before else 0)
     }
@@ -154,4 +162,17 @@ pub fn allowed_between(before: Darkness, after: Darkness) -> Hours {
   }
 
   allowed
+}
+
+// Returns the hours of a day in which the screen has to be closed, given those that are `allowed`
+// to be light.
+pub fn screen_hours(day: Day, allowed: Hours) -> Hours {
+  var screen = [false; 24]
+  for hour in 0..24 { screen[hour] = not allowed[hour] and day.sun[hour] > 0 }
+  screen
+}
+
+// The same for the morning after the forecast, which has the last day's sun and no night after it.
+pub fn screen_after_forecast(last_day: Day, last_night: Darkness) -> Hours {
+  screen_hours(last_day, allowed_between(last_night, stretch(0, 0)))
 }

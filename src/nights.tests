@@ -1,4 +1,4 @@
-import ./samples { crop, day, hours, span }
+import ./samples { crop, day, hours, screened, span }
 
 test "a night joins one day's evening to the next day's morning" {
   expect sunless_hours([day(8, 16), day(7, 18)], crop(0), 1) == span(4, 19)
@@ -11,6 +11,13 @@ test "the evening before the forecast is dark only if the grower says so" {
 
 test "the morning after the forecast is like the last one" {
   expect sunless_hours([day(8, 16), day(7, 18)], crop(0), 2) == span(6, 19)
+}
+
+test "an hour that the screen may cover counts as sunless, but not before the forecast" {
+  expect sunless_hours([day(4, 22)], screened(crop(0), 17, 8), 1) == span(5, 20)
+  expect sunless_hours([day(4, 22)], screened(crop(0), 17, 8), 0) == span(12, 20)
+  expect sunless_hours([day(0, 24)], screened(crop(0), 12, 12), 1) == span(0, 24)
+  expect sunless_hours([day(0, 24)], screened(crop(0), 24, 0), 1) == hours([])
 }
 
 test "the faintest sun isn't darkness" {

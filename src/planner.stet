@@ -2,7 +2,8 @@
 //
 // A night's dark period takes hours from both the day before and the day after, and nothing else
 // ties one day to another. So the planner works back from the last night, and for each place that
-// a night's dark period could go, it finds the best way through all the days that follow.
+// a night's dark period could go, it finds the best way through all the days that follow. The
+// screen needs no search of its own, as it's closed in just the dark periods' sunny hours.
 import ./daily { Tally }
 import ./greenhouse { Crop, Day, Hours }
 import ./nights { Darkness }
@@ -10,16 +11,25 @@ import ./rules { Score }
 
 part proofs/darkness, proofs/cheapest, proofs/earliest, proofs/harm
 
-// `lamps` has an item for each day, and `nights` has one more.
-pub data Plan { lamps: List<Hours>, nights: List<Darkness>, total: Tally }
+// `lamps` has an item for each day, and `nights` has one more. So has `screen`, whose last is for
+// the morning after the forecast.
+pub data Plan { lamps: List<Hours>, screen: List<Hours>, nights: List<Darkness>, total: Tally }
 
-// The best way on from a night that's kept dark by `darkness`. It lights `lamps` the next day, and
-// then takes the next night's step number `next`. `total` covers every day that's left.
+// The best way on from a night that's kept dark by `darkness`. It lights `lamps` and closes
+// `screen` the next day, and then takes the next night's step number `next`. `total` covers every
+// day that's left, and the morning after.
 data Step {
   darkness: Darkness,
   lamps: Hours = [false; 24],
+  screen: Hours,
   next: Size = 0,
-  total: Tally = Tally {},
+  total: Tally,
+}
+
+// The morning after the forecast has no light to plan, but its sun still counts as shut out.
+fn last_step(last_day: Day, darkness: Darkness) -> Step {
+  screen = nights.screen_after_forecast(last_day, darkness)
+  Step { darkness, screen, total: Tally { shut_out: daily.shut_out(last_day, screen) } }
 }
 
 fn step_toward(day: Day, crop: Crop, darkness: Darkness, later: [Step], next: Size) -> Step {
@@ -28,15 +38,11 @@ fn step_toward(day: Day, crop: Crop, darkness: Darkness, later: [Step], next: Si
     and beats_route(day, crop, result.total, darkness, later[next])
 
   allowed = nights.allowed_between(darkness, later[next].darkness)
-  screen = [false; 24]
+  screen = nights.screen_hours(day, allowed)
   lamps = daily.best_lamps(day, crop, screen, allowed)
+  total = daily.tally(day, crop, lamps, screen).plus(later[next].total)
 
-  Step {
-    darkness,
-    lamps,
-    next,
-    total: daily.tally(day, crop, lamps, screen).plus(later[next].total),
-  }
+  Step { darkness, lamps, screen, next, total }
 }
 
 fn best_step(day: Day, crop: Crop, darkness: Darkness, later: [Step]) -> Step {
@@ -70,7 +76,8 @@ fn all_steps(days: [Day], crop: Crop) -> List<List<Step>> {
   claim favors_earliest(days, crop, result, 0)
 
   var steps = List.filled(days.size + 1, List<Step>())
-  steps[days.size] = choices_for(days, crop, days.size).map(darkness => Step { darkness })
+  steps[days.size] =
+    choices_for(days, crop, days.size).map(darkness => last_step(days[days.size - 1], darkness))
   for night in reverse 0..days.size {
     invariant is_worked_out(days, crop, steps, night) and is_best_table(days, crop, steps, night)
     invariant favors_earliest(days, crop, steps, night)
@@ -153,7 +160,13 @@ pub fn plan(days: [Day], crop: Crop) -> Plan {
     nothing_is_better(days, crop, steps, other, steps[0][at].total)
   }
 
-  var planned = Plan { lamps: [], nights: [steps[0][at].darkness], total: steps[0][at].total }
+  var planned = Plan {
+    lamps: [],
+    screen: [steps[0][at].screen],
+    nights: [steps[0][at].darkness],
+    total: steps[0][at].total,
+  }
+
   spec var route: List<Int> = [Int(at)]
   for night in 0..days.size {
     invariant planned.lamps.size == night and follows(planned, steps, route) and route[night] == at
@@ -161,6 +174,7 @@ pub fn plan(days: [Day], crop: Crop) -> Plan {
 
     planned.lamps.push(steps[night][at].lamps)
     at = steps[night][at].next
+    planned.screen.push(steps[night + 1][at].screen)
     planned.nights.push(steps[night + 1][at].darkness)
     spec route = route + [Int(at)]
   }

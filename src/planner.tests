@@ -1,6 +1,6 @@
 import random
 import ./model
-import ./samples { crop, day, hours, random_crop, random_days, span }
+import ./samples { crop, day, hours, random_crop, random_days, random_screen, screened, span }
 
 fn stretches(planned: Plan) -> List<(Int, Int)> {
   planned.nights.map(dark => (dark.start, dark.end))
@@ -50,18 +50,66 @@ test "with no sun at all, every night still has a dark period of its own" {
   expect plan([day(0, 0)], crop(24, dark_hours: 0)).lamps == [span(0, 24)]
 }
 
+test "the screen makes room in a summer night, and the lamps make up its sun" {
+  basil = screened(Crop { ..crop(17, dark_hours: 8), dark_before: 4 }, 20, 4)
+  planned = plan([day(4, 22)], basil)
+  expect planned.screen == [span(20, 22), hours([])]
+  expect planned.lamps == [hours([4])]
+  expect stretches(planned) == [(8, 16), (8, 16)]
+}
+
+test "the screen shuts out the least sun, even on the morning after the forecast" {
+  var today = day(4, 22)
+  today.sun[4] = each(0.5, 2)
+  planned = plan([today], screened(Crop { ..crop(0, dark_hours: 7), dark_before: 3 }, 12, 12))
+  expect planned.screen
+    == if today.sun[4] < 1 { [hours([]), hours([4])] } else { [hours([21]), hours([])] }
+}
+
+test "the screen closes on a night that's long enough, if that frees a cheap hour" {
+  var today = day(8, 16, price: 9)
+  today.prices[7] = 1
+  today.sun[15] = 0.1
+  planned = plan([today, today], screened(Crop { ..crop(8, 16), dark_before: 12 }, 15, 0))
+  expect planned.lamps == [hours([7]), hours([7])]
+  expect planned.screen == [hours([15]), hours([]), hours([])]
+}
+
+test "a night that's too short even with the screen is closed and unlit wherever it can be" {
+  // The longest stretch is in the afternoon, and the screen can't join up with it.
+  var today = day(0, 24)
+  for hour in 13..19 { today.sun[hour] = 0 }
+  planned = plan([today], screened(crop(100, dark_hours: 12), 22, 2))
+  expect planned.screen == [hours([0, 1, 22, 23]), hours([0, 1])]
+  expect planned.lamps == [hours([2, 3, 4, 5, 6, 7, 8, 9, 10, 11, 12, 19, 20, 21])]
+  expect stretches(planned) == [(12, 14), (1, 7)]
+}
+
 test "the plan keeps the darkness, and scores as well as the model's best" (seed: u64) {
   var rng = random.new(seed)
   days = random_days(edit rng)
-  basil = random_crop(edit rng)
-  planned = plan(days, basil)
-  score = (planned.total.shortfall, planned.total.cost, planned.total.lamp_hours)
-  expect model.best_score(days, basil, only: planned.lamps) == score
-  expect model.best_score(days, basil) == score
+  basil = Crop { ..random_crop(edit rng), screen: random_screen(edit rng) }
+  Plan { lamps, screen, total, .. } = plan(days, basil)
+  best = model.best_score(days, basil) else panic("some schedule keeps the darkness")
+  expect model.best_score(days, basil, only: model.Schedule { lamps, screen }) == best
+  expect (total.shortfall, total.cost, total.lamp_hours, total.shut_out)
+    == (best.0, best.1, best.2, best.3)
 }
 
 test "the model refuses a schedule that splits the darkness" {
   days = [day(8, 16), day(8, 16)]
-  expect model.best_score(days, crop(0, 8), only: [hours([23]), hours([0])]) is none
-  expect model.best_score(days, crop(0, 8), only: [hours([23]), hours([])]) is not none
+  var schedule = model.Schedule {
+    lamps: [hours([23]), hours([])],
+    screen: List.filled(3, hours([])),
+  }
+
+  expect model.best_score(days, crop(0, 8), only: schedule) is not none
+  schedule.lamps[1] = hours([0])
+  expect model.best_score(days, crop(0, 8), only: schedule) is none
+}
+
+test "the model refuses a screen that's closed outside its hours" {
+  schedule = model.Schedule { lamps: [hours([])], screen: [hours([17]), hours([])] }
+  expect model.best_score([day(4, 22)], screened(crop(0), 17, 0), only: schedule) is not none
+  expect model.best_score([day(4, 22)], screened(crop(0), 18, 0), only: schedule) is none
 }

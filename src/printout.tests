@@ -5,7 +5,7 @@ import unicode
 import zone
 import server/scenarios { CommandResult }
 import ./greenhouse { Crop, Day, Hours }
-import ./model
+import ./model { Schedule }
 
 fn light(millionths: Int) -> Text {
   whole = "{millionths / 1_000_000}"
@@ -49,7 +49,7 @@ fn cost_of(day: Day, crop: Crop, lamps: Hours) -> i128 {
 // `lack` is only there if the sun leaves the night too short.
 data Night { cell: Text = "none", end: Int? = none, lack: Text? }
 
-fn night_of(days: [Day], crop: Crop, lamps: [Hours], night: Int) -> Night {
+fn night_of(days: [Day], crop: Crop, schedule: Schedule, night: Int) -> Night {
   length = min(model.longest_sunless(days, crop, night), crop.dark_hours)
   lack: Text? = if length < crop.dark_hours {
     "only {length} of the {counted(crop.dark_hours, "dark hour")}"
@@ -58,20 +58,21 @@ fn night_of(days: [Day], crop: Crop, lamps: [Hours], night: Int) -> Night {
   }
 
   if length == 0 { return Night { lack } }
-  start = model.first_dark(days, crop, lamps, night, length)
+  start = model.first_dark(days, crop, schedule, night, length)
   end = start + length
   Night { cell: "{time_name(days, start)} to {time_name(days, end)}", end, lack }
 }
 
 data Section { text: Text, warning_count: Int, cost: i128 }
 
-fn section(days: [Day], crop: Crop, lamps: [Hours]) -> Section {
-  nights = List.filled_by(days.size + 1, night => night_of(days, crop, lamps, night))
+fn section(days: [Day], crop: Crop, schedule: Schedule) -> Section {
+  lamps = schedule.lamps
+  nights = List.filled_by(days.size + 1, night => night_of(days, crop, schedule, night))
   var warnings = List<Text>(), notes = List<Text>(), total: i128 = 0
   if nights[0].lack is some(lack) {
     if crop.dark_before is not none {
       warnings.push("the night before {date_name(days[0])} has {lack}")
-    } else if model.evening_needed(days, crop, lamps) is some(hours) {
+    } else if model.evening_needed(days, crop, schedule) is some(hours) {
       from = time_name(days, -hours)
       notes.push("the first morning has {lack}, so the evening before has to be dark from {from}")
     } else {
@@ -125,11 +126,11 @@ fn section(days: [Day], crop: Crop, lamps: [Hours]) -> Section {
   Section { text, warning_count: warnings.size, cost: total }
 }
 
-// `schedules` has each crop's lamp hours.
+// `schedules` has each crop's lamp and screen hours.
 pub fn expected(
   days: [Day],
   crops: [Crop],
-  schedules: [List<Hours>],
+  schedules: [Schedule],
   unused_columns: [Text],
 ) -> CommandResult {
   sections = List.filled_by(crops.size, at => section(days, crops[at], schedules[at]))

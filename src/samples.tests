@@ -1,7 +1,7 @@
 // Short ways for the tests to write days, crops and hours, or to make them up.
 import random
 import time
-import ./greenhouse { Amount, Crop, Day, HourCount, Hours, Light, Price }
+import ./greenhouse { Amount, Crop, Day, HourCount, Hours, Light, Price, Screen }
 
 // A day with one unit of sun in each hour from sunrise until sunset, and power at one price.
 pub fn day(sunrise: Int, sunset: Int, price: Price = 1) -> Day {
@@ -13,6 +13,10 @@ pub fn day(sunrise: Int, sunset: Int, price: Price = 1) -> Day {
 // A crop whose lamps draw 1 kW, and give one unit of light in an hour.
 pub fn crop(target: Light, dark_hours: HourCount = 0) -> Crop {
   Crop { name: "Basil", target, dark_hours, lamp_output: 1, lamp_kw: 1 }
+}
+
+pub fn screened(basil: Crop, from: Int, until: Int) -> Crop {
+  Crop { ..basil, screen: Screen { from, until } }
 }
 
 pub fn hours(chosen: [Int]) -> Hours {
@@ -57,6 +61,10 @@ pub fn random_crop(edit rng: random.Rng) -> Crop {
     lamp_kw: tenths(rng.below(20)),
     dark_before: if rng.below(2) == 0 { none } else { rng.below(13) },
   }
+}
+
+pub fn random_screen(edit rng: random.Rng) -> Screen? {
+  if rng.below(2) == 0 { none } else { Screen { from: 12 + rng.below(13), until: rng.below(13) } }
 }
 
 pub data Greenhouse { days: List<Day>, crops: List<Crop> }
