@@ -64,12 +64,12 @@ fn schedule(days: [Day], crop: Crop, plan: Plan) -> Text {
     ["Night before", "", dark_period(days, plan, 0)],
   ]
   for at, day in days {
-    tally = daily.tally(day, crop, plan.lamps[at], [false; 24])
+    tally = daily.tally(day, crop, plan.lamps[at], plan.screen[at])
     rows.push([
       date_name(day.date),
-      lamp_times(plan.lamps[at]),
+      hour_runs(plan.lamps[at]),
       dark_period(days, plan, at + 1),
-      light(daily.sunlight(day, [false; 24])),
+      light(daily.sunlight(day, plan.screen[at])),
       light(daily.lamplight(crop, tally.lamp_hours)),
       light(Int(tally.shortfall)),
       money(tally.cost),
@@ -85,7 +85,21 @@ fn schedule(days: [Day], crop: Crop, plan: Plan) -> Text {
     "",
     money(plan.total.cost),
   ])
-  unicode.format_table(rows, [:left, :left, :left, :right, :right, :right, :right])
+  var alignments: List<unicode.Align> = [:left, :left, :left, :right, :right, :right, :right]
+  if crop.screen is not none {
+    for at, cell in screen_column(plan.screen[..days.size]) { rows[at].insert(2, cell) }
+    alignments.insert(2, :left)
+  }
+
+  unicode.format_table(rows, alignments)
+}
+
+// Returns a cell for each row of the schedule.
+fn screen_column(screen: [Hours]) -> List<Text> {
+  var cells: List<Text> = ["Screen closed", ""]
+  for hours in screen { cells.push(hour_runs(hours)) }
+  cells.push(screen.sum(hours => hours.count(is_closed => is_closed)).with_noun("hour", "hours"))
+  cells
 }
 
 fn warnings(days: [Day], crop: Crop, plan: Plan) -> List<Text> {
@@ -103,7 +117,7 @@ fn warnings(days: [Day], crop: Crop, plan: Plan) -> List<Text> {
   }
 
   for at, day in days {
-    shortfall = Int(daily.tally(day, crop, plan.lamps[at], [false; 24]).shortfall)
+    shortfall = Int(daily.tally(day, crop, plan.lamps[at], plan.screen[at]).shortfall)
     if shortfall > 0 {
       found.push("{date_name(day.date)} is {light(shortfall)} short of the light target.")
     }
@@ -134,6 +148,11 @@ fn notes(days: [Day], crop: Crop, plan: Plan) -> List<Text> {
     )
   }
 
+  if plan.screen[days.size].has(true) {
+    closed = hour_runs(plan.screen[days.size])
+    found.push("on the morning after the forecast, the screen has to be closed {closed}.")
+  }
+
   found
 }
 
@@ -141,12 +160,12 @@ fn too_few(crop: Crop, night: Darkness) -> Text {
   "only {night.length()} of the {crop.dark_hours.with_noun("dark hour", "dark hours")}"
 }
 
-fn lamp_times(lamps: Hours) -> Text {
+fn hour_runs(hours: Hours) -> Text {
   var runs = List<Text>(), start = 0
   for hour in 0..24 {
-    if not lamps[hour] {
+    if not hours[hour] {
       start = hour + 1
-    } else if hour == 23 or not lamps[hour + 1] {
+    } else if hour == 23 or not hours[hour + 1] {
       runs.push("{clock(start)}-{clock(hour + 1)}")
     }
   }

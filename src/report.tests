@@ -1,4 +1,4 @@
-import ./samples { crop, day, hours, span }
+import ./samples { crop, day, hours, screened, span }
 
 fn report_for(days: [Day], basil: Crop) -> Report {
   of_plans(days, [(basil, planner.plan(days, basil))], unused_columns: [])
@@ -9,9 +9,9 @@ fn remarks(report: Report) -> List<Str> {
 }
 
 test "hours that follow one another are shown as one run" {
-  expect lamp_times(hours([])) == "none"
-  expect lamp_times(hours([0, 5, 6, 7, 23])) == "00:00-01:00, 05:00-08:00, 23:00-24:00"
-  expect lamp_times(span(0, 24)) == "00:00-24:00"
+  expect hour_runs(hours([])) == "none"
+  expect hour_runs(hours([0, 5, 6, 7, 23])) == "00:00-01:00, 05:00-08:00, 23:00-24:00"
+  expect hour_runs(span(0, 24)) == "00:00-24:00"
 }
 
 test "a night's hours carry the right weekday, from one week into the next" {
@@ -77,6 +77,30 @@ test "the evening has to make up for morning hours that the sun cuts off from it
     "Note: the first morning has only 6 of the 8 dark hours, so the evening before has to be dark from Tue 17:00.",
   ]
   expect report.warning_count == 0
+}
+
+test "a screen has its own column, and the morning after the forecast is a note" {
+  var today = day(4, 22)
+  today.sun[5] = 0
+  basil = screened(Crop { ..crop(0, dark_hours: 10), dark_before: 6 }, 21, 7)
+  expect report_for([today], basil).text == """
+    Basil: a light target of 0 a day, and 10 dark hours a night
+    Date            Lamps on  Screen closed  Dark that night         Sunlight  Lamplight  Short  Cost
+    Night before                             Tue 18:00 to Wed 04:00
+    Wed 2027-01-06  none      21:00-22:00    Wed 21:00 to Thu 07:00        16          0      0  0.00
+    Total           0 hours   1 hour                                                             0.00
+    Note: the last dark period ends after the forecast, and needs no sun or lamps until Thu 07:00.
+    Note: on the morning after the forecast, the screen has to be closed 04:00-05:00, 06:00-07:00.
+
+    Total cost: 0.00
+
+    """
+}
+
+test "a shortfall that the screen causes is a warning" {
+  basil = screened(Crop { ..crop(18, dark_hours: 7), lamp_output: 0, dark_before: 3 }, 21, 0)
+  expect remarks(report_for([day(4, 22)], basil))[0]
+    == "Warning: Wed 2027-01-06 is 1 short of the light target."
 }
 
 test "a crop's name can't control the terminal" {
