@@ -2,7 +2,7 @@
 import csv
 import time
 import unicode
-import ./greenhouse { Amount, Crop, Day, Light, Price, max_amount, max_kw }
+import ./greenhouse { Amount, Crop, Day, Light, Price, Screen, max_amount, max_kw }
 
 // What's wrong with a file, in words for the grower.
 pub data Invalid { message: Text }
@@ -103,12 +103,16 @@ fn read_amount(row: Sheet, column: Str, low: Amount, high: Amount) -> Amount {
   fail invalid_row(row, "{column} has to be a number {range}, with at most 6 decimal places")
 }
 
-fn read_whole_number(row: Sheet, column: Str, high: Int) -> Int {
-  claim succeeds == (cell(row, column).to_int() is some(number) and 0 <= number <= high)
+fn read_whole_number(row: Sheet, column: Str, low: Int, high: Int) -> Int {
+  claim succeeds == (cell(row, column).to_int() is some(number) and low <= number <= high)
   claim if succeeds { cell(row, column).to_int() == result }
 
-  if cell(row, column).to_int() is some(number) and 0 <= number <= high { return number }
-  fail invalid_row(row, "{column} has to be a whole number from 0 to {high}")
+  if cell(row, column).to_int() is some(number) and low <= number <= high { return number }
+  fail invalid_row(row, "{column} has to be a whole number from {low} to {high}")
+}
+
+fn read_optional_hours(row: Sheet, column: Str, low: Int, high: Int) -> Int? {
+  if cell(row, column).is_empty() { none } else { read_whole_number(row, column, low, high) }
 }
 
 data Reading { sun: Light, price: Price }
@@ -126,7 +130,7 @@ pub fn read_forecast(text: Str) -> List<Day> {
   while next_row(edit rows) {
     date = time.Date.parse(cell(rows, "date"))
       else fail invalid_row(rows, "date has to be a real date, written like 2027-01-06")
-    hour = read_whole_number(rows, "hour", 23)
+    hour = read_whole_number(rows, "hour", 0, 23)
     if readings.has((date, hour)) {
       fail invalid_row(rows, "hour {hour} of {date} was already given")
     }
@@ -176,6 +180,7 @@ fn whole_day(readings: Map<(time.Date, Int), Reading>, date: time.Date) -> Day {
 pub data CropsFile { crops: List<Crop>, unused_columns: List<Text> }
 
 const required_crop_columns = ["name", "target", "dark_hours", "lamp_output", "lamp_kw"]
+const optional_crop_columns = ["dark_before", "screen_from", "screen_until"]
 
 // Returns at least one crop.
 pub fn read_crops(text: Str) -> CropsFile {
@@ -202,7 +207,8 @@ pub fn read_crops(text: Str) -> CropsFile {
 
 fn is_crop_column(heading: Str) -> Bool {
   name = heading.lower_ascii()
-  name == "dark_before" or required_crop_columns.any(column => column == name)
+  required_crop_columns.any(column => column == name)
+    or optional_crop_columns.any(column => column == name)
 }
 
 fn read_crop(row: Sheet) -> Crop {
@@ -212,13 +218,21 @@ fn read_crop(row: Sheet) -> Crop {
   Crop {
     name,
     target: read_amount(row, "target", 0, max_amount),
-    dark_hours: read_whole_number(row, "dark_hours", 24),
+    dark_hours: read_whole_number(row, "dark_hours", 0, 24),
     lamp_output: read_amount(row, "lamp_output", 0, max_amount),
     lamp_kw: read_amount(row, "lamp_kw", 0, max_kw),
-    dark_before: if cell(row, "dark_before").is_empty() {
-      none
-    } else {
-      read_whole_number(row, "dark_before", 12)
-    },
+    dark_before: read_optional_hours(row, "dark_before", 0, 12),
+    screen: read_screen(row),
+  }
+}
+
+fn read_screen(row: Sheet) -> Screen? {
+  match (
+    read_optional_hours(row, "screen_from", 12, 24),
+    read_optional_hours(row, "screen_until", 0, 12),
+  ) {
+    (some(from), some(until)) => Screen { from, until }
+    (none, none) => none
+    else => fail invalid_row(row, "screen_from and screen_until have to be given together")
   }
 }

@@ -103,6 +103,25 @@ test "a crop that makes no sense is refused" {
     == "line 2: dark_before has to be a whole number from 0 to 12"
 }
 
+fn screen_problem(cells: Str, columns: Str = "screen_from,screen_until") -> Text {
+  crops_problem("Mum,9,13,0.54,25,{cells}", "{crops_header.trim()},{columns}\n")
+}
+
+test "a screen needs both of its hours or neither" {
+  together = "line 2: screen_from and screen_until have to be given together"
+  expect screen_problem(each("17,", ",8", "24, ", ",0")) == together
+  expect screen_problem("12", each("screen_from", "screen_until")) == together
+  expect screen_problem(each(",", "12,12", "24,0")) == "none"
+  expect screen_problem("", each("screen_from", "screen_until")) == "none"
+}
+
+test "a screen's bad hour is told before its missing one" {
+  expect screen_problem("{each("5", "11", "25", "17:00")},{each("", "8", "13")}")
+    == "line 2: screen_from has to be a whole number from 12 to 24"
+  expect screen_problem("{each("", "17")},{each("-1", "13", "7.5")}")
+    == "line 2: screen_until has to be a whole number from 0 to 12"
+}
+
 test "a file of the wrong shape is refused" {
   expect crops_problem("", each("", forecast_header)) == "the first line has no column named name"
   expect crops_problem("Kale,1,6,0,5,1")

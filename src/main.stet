@@ -7,10 +7,14 @@ import ./planner
 import ./report
 
 // Picks the cheapest lamp hours that meet each crop's daily light target, and keeps its dark period
-// unbroken. Exits with 1 if a crop goes short of light or darkness.
+// unbroken. If a crop has a blackout screen, it also plans when to close that, between the hour
+// screen_from (12 to 24) and the hour screen_until (0 to 12) the next morning. Exits with 1 if a
+// crop goes short of light or darkness.
 data Options {
   forecast: cli.File,  // CSV with the columns date, hour, sun and price
-  crops: cli.File,  // CSV with name, target, dark_hours, lamp_output, lamp_kw and maybe dark_before
+  // CSV with name, target, dark_hours, lamp_output and lamp_kw, and maybe dark_before, screen_from
+  // and screen_until
+  crops: cli.File,
 }
 
 Options is cli.Cli { forecast as "FORECAST", crops as "CROPS" }
