@@ -1,6 +1,6 @@
 import random
 import ./reference
-import ./samples { random_crop, random_days, random_greenhouse }
+import ./samples { crop_cells, crop_columns, random_crop, random_days, random_greenhouse }
 
 const forecast_header = "date,hour,sun,price\n"
 const crops_header = "name,target,dark_hours,lamp_output,lamp_kw\n"
@@ -35,9 +35,8 @@ test "a forecast reads back, whatever the order of its rows" (seed: u64) {
 test "a crop reads back, whatever the order of its columns" (seed: u64) {
   var rng = random.new(seed)
   crop = random_crop(edit rng)
-  before = crop.dark_before.map(count => "{count}") else ""
-  text = "dark_before,lamp_kw,lamp_output,dark_hours,target,name\n"
-    + "{before},{crop.lamp_kw},{crop.lamp_output},{crop.dark_hours},{crop.target},{crop.name}"
+  text =
+    joined([crop_columns.split(',').map(name => "{name}").reversed(), crop_cells(crop).reversed()])
   expect read_crops(text) == CropsFile { crops: [crop], unused_columns: [] }
 }
 
@@ -175,20 +174,10 @@ fn forecast_rows(edit rng: random.Rng) -> List<List<Text>> {
 }
 
 fn crop_rows(edit rng: random.Rng) -> List<List<Text>> {
-  random_greenhouse(edit rng).crops.map(crop => {
-    before = crop.dark_before.map(count => "{count}") else ""
-    [
-      "{crop.name}",
-      "{crop.target}",
-      "{crop.dark_hours}",
-      "{crop.lamp_output}",
-      "{crop.lamp_kw}",
-      before,
-    ]
-  })
+  random_greenhouse(edit rng).crops.map(crop_cells)
 }
 
-const full_header = "name,target,dark_hours,lamp_output,lamp_kw,dark_before\n"
+const full_header = "{crop_columns}\n"
 
 fn joined(rows: [List<Text>]) -> Text { rows.map(row => row.join(",") + "\n").join("") }
 
@@ -300,7 +289,7 @@ test "any crop that's given twice is named" (seed: u64) {
   var rng = random.new(seed), rows = crop_rows(edit rng)
   first = rng.below(rows.size)
   second = first + 1 + rng.below(rows.size - first)
-  rows.insert(second, [" {rows[first][0]} ", "7", "7", "7", "7", ""])
+  rows.insert(second, [" {rows[first][0]} ", "7", "7", "7", "7", "", "", ""])
   expect crops_problem(joined(rows), full_header)
     == "line {second + 2}: an earlier crop has the same name"
 }
@@ -312,7 +301,8 @@ fn nonsense_for(column: Str) -> List<Text> {
     "date" => ["", "2027-02-29", "2100-02-29", "2027-04-31", "2027-13-01", "2027-1-6", "06/01/2027"]
     "hour" => ["", "-1", "24", "1.5", "1:00"]
     "dark_hours" => ["", "-1", "25", "1.5"]
-    "dark_before" => ["-1", "13", "1.5"]
+    "dark_before" | "screen_until" => ["-1", "13", "1.5"]
+    "screen_from" => ["0", "11", "25", "17.5"]
     "price" => ["", "-1000000000.000001", "1000000000.000001"]
     "lamp_kw" => ["", "-0.000001", "1000000.000001"]
     else => ["", "-0.000001", "1000000000.000001"]

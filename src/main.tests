@@ -7,7 +7,7 @@ import ./greenhouse { Crop, Day, Hours, Light }
 import ./model
 import ./printout
 import ./reference
-import ./samples { Greenhouse, crop, day, random_greenhouse }
+import ./samples { Greenhouse, crop, crop_cells, crop_columns, day, random_greenhouse, screened }
 
 fn forecast_csv(days: [Day]) -> Text {
   var text = "date,hour,sun,price\n"
@@ -21,13 +21,7 @@ fn forecast_csv(days: [Day]) -> Text {
 }
 
 fn crops_csv(crops: [Crop]) -> Text {
-  var text = "name,target,dark_hours,lamp_output,lamp_kw,dark_before\n"
-  for c in crops {
-    before = c.dark_before.map(count => "{count}") else ""
-    text.add("{c.name},{c.target},{c.dark_hours},{c.lamp_output},{c.lamp_kw},{before}\n")
-  }
-
-  text
+  "{crop_columns}\n" + crops.map(basil => crop_cells(basil).join(",") + "\n").join("")
 }
 
 fn with_tool(days: [Day], crops: [Crop], scene: fn()) {
@@ -413,19 +407,34 @@ test "a plan that couldn't be printed exits with 3" with scenarios {
   })
 }
 
-fn read_lamp_times(cell: Str) -> Hours {
-  var lamps = [false; 24]
-  if cell == "none" { return lamps }
+fn read_times(cell: Str) -> Hours {
+  var hours = [false; 24]
+  if cell == "none" { return hours }
   for run in cell.split_text(", ") {
     (some(start), some(end)) = (run[..2].to_int(), run[6..8].to_int()) else panic("not a run")
-    for hour in start..end { lamps[hour] = true }
+    for hour in start..end { hours[hour] = true }
   }
 
-  lamps
+  hours
 }
 
-// Several schedules may be equally good, so the lamp hours are read from what was printed, and the
-// model judges them. Everything else that's printed, and the exit code, has to follow from them.
+// Reads the lamp and screen hours back from one crop's part of the plan.
+fn read_schedule(section: Str, day_count: Int) -> model.Schedule {
+  lines = section.lines()
+  var schedule = model.Schedule { lamps: [], screen: [] }
+  for row in lines[3..][..day_count] {
+    cells = row.split_text("  ").map(cell => cell.trim()).filter(cell => not cell.is_empty())
+    schedule.lamps.push(read_times(cells[1]))
+    schedule.screen.push(read_times(if lines[1].contains("Screen") { cells[2] } else { "none" }))
+  }
+
+  schedule.screen.push(read_times(section.cut_text("the screen has to be closed ").1 else "none"))
+  schedule
+}
+
+// Several schedules may be equally good, so the lamp and screen hours are read from what was
+// printed, and the model judges them. Everything else that's printed, and the exit code, has to
+// follow from them.
 fn expect_best_plan(
   printed: CommandResult,
   days: [Day],
@@ -434,14 +443,7 @@ fn expect_best_plan(
 ) {
   sections = printed.stdout.split_text("\n\n").list()
   expect sections.size == crops.size + 1
-  schedules = List.filled_by(crops.size, at => {
-    rows = sections[at].lines()[3..][..days.size]
-    model.Schedule {
-      lamps: rows.map(row => read_lamp_times(row["Wed 2027-01-06  ".size..].cut_text("  ").0)),
-      screen: List.filled(days.size + 1, [false; 24]),
-    }
-  })
-
+  schedules = sections[..crops.size].map(section => read_schedule(section, days.size))
   for at, basil in crops {
     best = model.best_score(days, basil) else panic("lamps that stay off keep the darkness")
     expect model.best_score(days, basil, only: schedules[at]) == best
@@ -478,7 +480,11 @@ test "the largest numbers are printed in full" with scenarios {
     lamp_kw: 1_000_000,
   }
 
-  crops = [largest, Crop { ..largest, name: "Kale" }]
+  crops = [
+    largest,
+    Crop { ..largest, name: "Kale" },
+    screened(Crop { ..largest, name: "Mum", dark_hours: 24 }, 12, 12),
+  ]
   with_tool([today], crops, () => expect_best_plan(run_command("forecast crops"), [today], crops))
 }
 
@@ -500,6 +506,8 @@ fn random_columns(edit rng: random.Rng) -> List<Column> {
     "dark_befor",
     "dark_before_",
     "dark_hour",
+    "screen",
+    "screen from",
     "names",
     "lamp_\u{212a}w",
     "price",
@@ -510,6 +518,11 @@ fn random_columns(edit rng: random.Rng) -> List<Column> {
   ]
   for name in others {
     if rng.below(4) == 0 { columns.push(Column { name, cell: ["2", ""][rng.below(2)] }) }
+  }
+
+  if rng.below(2) == 0 {
+    columns.push(Column { name: "screen_from", cell: "15" })
+    columns.push(Column { name: "screen_until", cell: "9" })
   }
 
   for edit column in columns {
@@ -663,9 +676,9 @@ test "after any single edit, a forecast reads as the reference reads it" {
 test "after any single edit, a crops file reads as the reference reads it" {
   // After the blank line, the second crop's line isn't its row's number. A name that takes two
   // lines is refused, unless the edit mends it.
-  file = "name,target,dark_hours,lamp_output,lamp_kw,dark_before\n"
-    + "\"K{each("", "\n")}\",12.5,8,0.000001,100000,2\n\n"
-    + "\"K2\",9,14,1e2,1,\n"
+  file = "name,target,dark_hours,lamp_output,lamp_kw,dark_before,screen_from,screen_until\n"
+    + "\"K{each("", "\n")}\",12.5,8,0.000001,100000,2,,\n\n"
+    + "\"K2\",9,14,1e2,1,,21,1\n"
   expect_same_reading(file, input.read_crops, bytes => input.CropsFile {
     crops: reference.crops(bytes),
     unused_columns: reference.unused_columns(bytes),

@@ -1,6 +1,6 @@
 import random
 import ./model
-import ./samples { crop, day, hours, random_crop, random_days, random_screen, screened, span }
+import ./samples { crop, day, hours, random_crop, random_days, screened, span }
 
 fn stretches(planned: Plan) -> List<(Int, Int)> {
   planned.nights.map(dark => (dark.start, dark.end))
@@ -88,7 +88,7 @@ test "a night that's too short even with the screen is closed and unlit wherever
 test "the plan keeps the darkness, and scores as well as the model's best" (seed: u64) {
   var rng = random.new(seed)
   days = random_days(edit rng)
-  basil = Crop { ..random_crop(edit rng), screen: random_screen(edit rng) }
+  basil = random_crop(edit rng)
   Plan { lamps, screen, total, .. } = plan(days, basil)
   best = model.best_score(days, basil) else panic("some schedule keeps the darkness")
   expect model.best_score(days, basil, only: model.Schedule { lamps, screen }) == best

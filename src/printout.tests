@@ -1,4 +1,4 @@
-// What the command has to print for given lamp hours, down to the last character. It's written from
+// What the command has to print for a given schedule, down to the last character. It's written from
 // README.md and NOTES.md, and shares no code with the planner or the report.
 import printf
 import unicode
@@ -30,20 +30,20 @@ fn time_name(days: [Day], hour: Int) -> Text {
   zone.format("%a %H:%M", days[0].date.start_of_day() + 1h * hour)
 }
 
-fn lit_hours(lamps: Hours) -> List<Int> { List.filled_by(24, hour => hour).filter(at => lamps[at]) }
+fn listed(hours: Hours) -> List<Int> { List.filled_by(24, hour => hour).filter(at => hours[at]) }
 
-fn lamp_times(lamps: Hours) -> Text {
-  lit = lit_hours(lamps)
-  if lit.is_empty() { return "none" }
-  starts = lit.filter(hour => not lit.has(hour - 1))
-  ends = lit.filter(hour => not lit.has(hour + 1)).map(hour => hour + 1)
+fn times(hours: Hours) -> Text {
+  on = listed(hours)
+  if on.is_empty() { return "none" }
+  starts = on.filter(hour => not on.has(hour - 1))
+  ends = on.filter(hour => not on.has(hour + 1)).map(hour => hour + 1)
   List
     .filled_by(starts.size, at => "{starts[at].zero_pad(2)}:00-{ends[at].zero_pad(2)}:00")
     .join(", ")
 }
 
 fn cost_of(day: Day, crop: Crop, lamps: Hours) -> i128 {
-  i128(lit_hours(lamps).sum(hour => day.prices[hour].units)) * crop.lamp_kw.units
+  i128(listed(lamps).sum(hour => day.prices[hour].units)) * crop.lamp_kw.units
 }
 
 // `lack` is only there if the sun leaves the night too short.
@@ -66,7 +66,7 @@ fn night_of(days: [Day], crop: Crop, schedule: Schedule, night: Int) -> Night {
 data Section { text: Text, warning_count: Int, cost: i128 }
 
 fn section(days: [Day], crop: Crop, schedule: Schedule) -> Section {
-  lamps = schedule.lamps
+  Schedule { lamps, screen } = schedule
   nights = List.filled_by(days.size + 1, night => night_of(days, crop, schedule, night))
   var warnings = List<Text>(), notes = List<Text>(), total: i128 = 0
   if nights[0].lack is some(lack) {
@@ -81,18 +81,22 @@ fn section(days: [Day], crop: Crop, schedule: Schedule) -> Section {
   }
 
   var rows: List<List<Text>> = [
-    ["Date", "Lamps on", "Dark that night", "Sunlight", "Lamplight", "Short", "Cost"],
-    ["Night before", "", nights[0].cell],
+    [
+      "Date", "Lamps on", "Screen closed", "Dark that night", "Sunlight", "Lamplight", "Short",
+      "Cost",
+    ],
+    ["Night before", "", "", nights[0].cell],
   ]
   for at, day in days {
-    sun = day.sun.sum(hourly => hourly.units)
-    lamplight = lit_hours(lamps[at]).size * crop.lamp_output.units
+    sun = day.sun.sum(hourly => hourly.units) - listed(screen[at]).sum(hour => day.sun[hour].units)
+    lamplight = listed(lamps[at]).size * crop.lamp_output.units
     short = max(crop.target.units - sun - lamplight, 0)
     cost = cost_of(day, crop, lamps[at])
     total += cost
     rows.push([
       date_name(day),
-      lamp_times(lamps[at]),
+      times(lamps[at]),
+      times(screen[at]),
       nights[at + 1].cell,
       light(sun),
       light(lamplight),
@@ -108,8 +112,18 @@ fn section(days: [Day], crop: Crop, schedule: Schedule) -> Section {
     }
   }
 
-  lamp_hours = lamps.sum(hours => lit_hours(hours).size)
-  rows.push(["Total", counted(lamp_hours, "hour"), "", "", "", "", money(total)])
+  lamp_hours = lamps.sum(hours => listed(hours).size)
+  screen_hours = screen[..days.size].sum(hours => listed(hours).size)
+  rows.push([
+    "Total",
+    counted(lamp_hours, "hour"),
+    counted(screen_hours, "hour"),
+    "",
+    "",
+    "",
+    "",
+    money(total),
+  ])
   if nights[days.size].end is some(end) and end > 24 * days.size {
     until = time_name(days, end)
     notes.push(
@@ -117,10 +131,22 @@ fn section(days: [Day], crop: Crop, schedule: Schedule) -> Section {
     )
   }
 
+  if times(screen[days.size]) != "none" {
+    notes.push(
+      "on the morning after the forecast, the screen has to be closed {times(screen[days.size])}"
+    )
+  }
+
+  var alignments: List<unicode.Align> = [:left, :left, :left, :left, :right, :right, :right, :right]
+  if crop.screen is none {
+    for edit row in rows { _ = row.remove(2) }
+    _ = alignments.remove(2)
+  }
+
   name = printf.replace_control_chars(crop.name)
   var text = "{name}: a light target of {light(crop.target.units)} a day, "
   text.add("and {counted(crop.dark_hours, "dark hour")} a night\n")
-  text.add(unicode.format_table(rows, [:left, :left, :left, :right, :right, :right, :right]))
+  text.add(unicode.format_table(rows, alignments))
   for warning in warnings { text.add("Warning: {warning}.\n") }
   for note in notes { text.add("Note: {note}.\n") }
   Section { text, warning_count: warnings.size, cost: total }

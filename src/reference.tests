@@ -2,7 +2,7 @@
 // with the real one, and uses none of the libraries' parsers for CSV, numbers or dates.
 import time
 import unicode
-import ./greenhouse { Amount, Crop, Day }
+import ./greenhouse { Amount, Crop, Day, Screen }
 
 // A refusal has to hold these words, which say where the file's first fault is.
 pub data Fault { place: Text }
@@ -126,9 +126,9 @@ fn Record.amount(self, column: Str, low: Int, high: Int) -> Amount {
   Amount.units(value)
 }
 
-fn Record.count(self, column: Str, high: Int) -> Int {
+fn Record.count(self, column: Str, high: Int, low: Int = 0) -> Int {
   value = signed(@text(column), digits) else fail @fault(column)
-  if not 0 <= value <= high { fail @fault(column) }
+  if not low <= value <= high { fail @fault(column) }
   value
 }
 
@@ -173,6 +173,15 @@ pub fn forecast(bytes: [u8]) -> List<Day> {
   days
 }
 
+fn Record.screen(self) -> Screen? {
+  var given = List<Int>()
+  if @text("screen_from") != "" { given.push(@count("screen_from", 24, low: 12)) }
+  if @text("screen_until") != "" { given.push(@count("screen_until", 12)) }
+  if given.size == 1 { fail @fault("screen_from and screen_until") }
+  [from, until] = given else return none
+  Screen { from, until }
+}
+
 pub fn crops(bytes: [u8]) -> List<Crop> {
   var found = List<Crop>()
   each_record(bytes, ["name", "target", "dark_hours", "lamp_output", "lamp_kw"], record => {
@@ -187,6 +196,7 @@ pub fn crops(bytes: [u8]) -> List<Crop> {
     }
 
     if record.text("dark_before") != "" { crop.dark_before = record.count("dark_before", 12) }
+    crop.screen = record.screen()
     if found.any(other => other.name == name) { fail on_line(record.line) }
     found.push(crop)
   })
@@ -202,6 +212,7 @@ pub fn unused_columns(crops_file: [u8]) -> List<Text> {
   header = cursor.row() else panic("the file was accepted")
   header.cells.filter(name => match name.lower_ascii() {
     "" | "name" | "target" | "dark_hours" | "lamp_output" | "lamp_kw" | "dark_before" => false
+    "screen_from" | "screen_until" => false
     else => true
   })
 }

@@ -60,12 +60,30 @@ pub fn random_crop(edit rng: random.Rng) -> Crop {
     lamp_output: tenths(rng.below(20)),
     lamp_kw: tenths(rng.below(20)),
     dark_before: if rng.below(2) == 0 { none } else { rng.below(13) },
+    screen: if rng.below(2) == 0 {
+      none
+    } else {
+      Screen { from: 12 + rng.below(13), until: rng.below(13) }
+    },
   }
 }
 
-pub fn random_screen(edit rng: random.Rng) -> Screen? {
-  if rng.below(2) == 0 { none } else { Screen { from: 12 + rng.below(13), until: rng.below(13) } }
+// A crop's row, in the order of `crop_columns`.
+pub fn crop_cells(basil: Crop) -> List<Text> {
+  [
+    basil.name,
+    "{basil.target}",
+    "{basil.dark_hours}",
+    "{basil.lamp_output}",
+    "{basil.lamp_kw}",
+    basil.dark_before.map(count => "{count}") else "",
+    basil.screen.map(screen => "{screen.from}") else "",
+    basil.screen.map(screen => "{screen.until}") else "",
+  ]
 }
+
+pub const crop_columns =
+  "name,target,dark_hours,lamp_output,lamp_kw,dark_before,screen_from,screen_until"
 
 pub data Greenhouse { days: List<Day>, crops: List<Crop> }
 

@@ -28,3 +28,14 @@ code=0
 "$PROGRAM" forecast.csv crops.csv > plan || code=$?
 test "$code" = 1
 test "$(tail -n 1 plan)" = "See the 365 warnings above."
+
+# Under a sun that never sets, a screen that may close at any hour has as many places to go. It
+# closes for the 4 dear hours, and the lamps make up their sun for 0.40 a day.
+awk -F, -v OFS=, 'NR > 1 { $3 = ($2 < 4 ? 1 : 2) } { print }' forecast.csv > sunny.csv
+awk 'BEGIN {
+  print "name,target,dark_hours,lamp_output,lamp_kw,screen_from,screen_until"
+  for (crop = 1; crop <= 20; crop++) print "crop " crop ",44,4,1,1,12,12"
+}' > crops.csv
+"$PROGRAM" sunny.csv crops.csv > plan
+test "$(grep -c ' 04:00-08:00  00:00-04:00 ' plan)" = 7300
+test "$(tail -n 1 plan)" = "Total cost: 2920.00"
