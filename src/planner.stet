@@ -45,6 +45,14 @@ fn step_toward(day: Day, crop: Crop, darkness: Darkness, later: [Step], next: Si
   Step { darkness, lamps, screen, next, total }
 }
 
+// Two steps that keep the same evening hours dark leave the day before them the same choices, so
+// the later one only needs trying if its total is better.
+fn is_outdone(step: Step, earlier: Step) -> Bool {
+  not step.total.is_better_than(earlier.total) and every hour in 0..nights.midnight {
+    step.darkness.lamps_off[hour] == earlier.darkness.lamps_off[hour]
+  }
+}
+
 fn best_step(day: Day, crop: Crop, darkness: Darkness, later: [Step]) -> Step {
   claim result.darkness == darkness and leads_on(result, later)
   claim is_best_step(day, crop, result, later) and takes_first_best(day, crop, result, later)
@@ -55,6 +63,7 @@ fn best_step(day: Day, crop: Crop, darkness: Darkness, later: [Step]) -> Step {
     invariant best.darkness == darkness and best.next < next
     invariant every tried in 0..next { beats_route(day, crop, best.total, darkness, later[tried]) }
 
+    if is_outdone(later[next], later[next - 1]) { continue }
     step = step_toward(day, crop, darkness, later, next)
     if step.total.is_better_than(best.total) { best = step }
   }
