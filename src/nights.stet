@@ -25,7 +25,9 @@ fn may_close(crop: Crop, clock_hour: Int) -> Bool {
 // to be like the last morning.
 pub fn sunless_hours(days: [Day], crop: Crop, night: Int) -> Hours {
   require days.size > 0 and 0 <= night <= days.size
-  claim every hour in 0..24 { result[hour] == rules.is_sunless(days, crop, night, hour) }
+  claim every hour in 0..24 {
+    result[hour] == rules.can_be_sunless(days, crop, night, hour)
+  }
 
   var sunless = [false; 24]
   for hour in 0..24 {
@@ -167,12 +169,23 @@ pub fn allowed_between(before: Darkness, after: Darkness) -> Hours {
 // Returns the hours of a day in which the screen has to be closed, given those that are `allowed`
 // to be light.
 pub fn screen_hours(day: Day, allowed: Hours) -> Hours {
+  claim every hour in 0..24 { result[hour] == (not allowed[hour] and day.sun[hour] > 0) }
+
   var screen = [false; 24]
   for hour in 0..24 { screen[hour] = not allowed[hour] and day.sun[hour] > 0 }
   screen
 }
 
-// The same for the morning after the forecast, which has the last day's sun and no night after it.
+pub spec fn is_screen_after(last_day: Day, last_night: Darkness, screen: Hours) -> Bool {
+  every hour in 0..24 {
+    screen[hour] == (hour < 12 and last_night.lamps_off[hour + 12] and last_day.sun[hour] > 0)
+  }
+}
+
+// Returns the screen's hours on the morning after the forecast, which has the last day's sun and no
+// night after it.
 pub fn screen_after_forecast(last_day: Day, last_night: Darkness) -> Hours {
+  claim is_screen_after(last_day, last_night, result)
+
   screen_hours(last_day, allowed_between(last_night, stretch(0, 0)))
 }

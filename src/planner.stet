@@ -7,13 +7,15 @@
 import ./daily { Tally }
 import ./greenhouse { Crop, Day, Hours }
 import ./nights { Darkness }
-import ./rules { Score }
+import ./rules { Schedule, Score }
 
 part proofs/darkness, proofs/cheapest, proofs/earliest, proofs/harm
 
 // `lamps` has an item for each day, and `nights` has one more. So has `screen`, whose last is for
 // the morning after the forecast.
 pub data Plan { lamps: List<Hours>, screen: List<Hours>, nights: List<Darkness>, total: Tally }
+
+pub spec fn Plan.schedule(self) -> Schedule { Schedule { lamps: @lamps, screen: @screen } }
 
 // The best way on from a night that's kept dark by `darkness`. It lights `lamps` and closes
 // `screen` the next day, and then takes the next night's step number `next`. `total` covers every
@@ -28,12 +30,14 @@ data Step {
 
 // The morning after the forecast has no light to plan, but its sun still counts as shut out.
 fn last_step(last_day: Day, darkness: Darkness) -> Step {
+  claim result.darkness == darkness and is_last_step(last_day, result)
+
   screen = nights.screen_after_forecast(last_day, darkness)
   Step { darkness, screen, total: Tally { shut_out: daily.shut_out(last_day, screen) } }
 }
 
 fn step_toward(day: Day, crop: Crop, darkness: Darkness, later: [Step], next: Size) -> Step {
-  claim result.darkness == darkness and result.next == next and leads_on(result, later)
+  claim result.darkness == darkness and result.next == next and leads_on(day, result, later)
   claim adds_up(day, crop, result, later)
     and beats_route(day, crop, result.total, darkness, later[next])
 
@@ -41,6 +45,9 @@ fn step_toward(day: Day, crop: Crop, darkness: Darkness, later: [Step], next: Si
   screen = nights.screen_hours(day, allowed)
   lamps = daily.best_lamps(day, crop, screen, allowed)
   total = daily.tally(day, crop, lamps, screen).plus(later[next].total)
+  prove beats_route(day, crop, total, darkness, later[next]) by {
+    least_screen_is_best(day, crop, lamps, screen, allowed)
+  }
 
   Step { darkness, lamps, screen, next, total }
 }
@@ -54,7 +61,7 @@ fn is_outdone(step: Step, earlier: Step) -> Bool {
 }
 
 fn best_step(day: Day, crop: Crop, darkness: Darkness, later: [Step]) -> Step {
-  claim result.darkness == darkness and leads_on(result, later)
+  claim result.darkness == darkness and leads_on(day, result, later)
   claim is_best_step(day, crop, result, later) and takes_first_best(day, crop, result, later)
 
   var best = step_toward(day, crop, darkness, later, 0)
@@ -63,7 +70,11 @@ fn best_step(day: Day, crop: Crop, darkness: Darkness, later: [Step]) -> Step {
     invariant best.darkness == darkness and best.next < next
     invariant every tried in 0..next { beats_route(day, crop, best.total, darkness, later[tried]) }
 
-    if is_outdone(later[next], later[next - 1]) { continue }
+    if is_outdone(later[next], later[next - 1]) {
+      proof beats_outdone(day, crop, best.total, darkness, later[next], later[next - 1])
+      continue
+    }
+
     step = step_toward(day, crop, darkness, later, next)
     if step.total.is_better_than(best.total) { best = step }
   }
@@ -114,12 +125,12 @@ fn find_best(steps: [Step]) -> Size {
 pub spec fn is_true_stretch(
   days: [Day],
   crop: Crop,
-  lamps: [Hours],
+  schedule: Schedule,
   night: Int,
   dark: Darkness,
 ) -> Bool {
   0 <= dark.start <= dark.end <= 24
-    and rules.is_dark(days, crop, lamps, night, dark.start, dark.end)
+    and rules.is_dark(days, crop, schedule, night, dark.start, dark.end)
     and if rules.has_room(days, crop, night) {
       dark.end - dark.start == crop.dark_hours
     } else {
@@ -128,40 +139,66 @@ pub spec fn is_true_stretch(
     }
 }
 
+// The screen is closed in just the sunny hours of the dark period. If the night has no room for
+// one, it's closed in all the sunny hours that the grower allows.
+pub spec fn closes_for(
+  days: [Day],
+  crop: Crop,
+  schedule: Schedule,
+  night: Int,
+  dark: Darkness,
+) -> Bool {
+  every hour in 0..24 {
+    rules.is_closed(schedule, night, hour)
+      == (not rules.is_sunless(days, crop, night, hour)
+        and if rules.has_room(days, crop, night) {
+          dark.start <= hour < dark.end
+        } else {
+          rules.may_close(crop, night, hour)
+        })
+  }
+}
+
 pub fn plan(days: [Day], crop: Crop) -> Plan {
   require days.size > 0
-  claim rules.keeps_darkness(days, crop, result.lamps)
+  claim rules.keeps_darkness(days, crop, result.schedule())
 
-  // Each stretch that's reported is dark, and it's whole unless the sun leaves no room for that.
-  // Then it's the longest that the sun does leave.
+  // Each stretch that's reported is dark, and it's whole unless even the screen can't make room
+  // for that. Then it's the longest that there can be.
   claim result.nights.size == days.size + 1
   claim every night, dark in result.nights {
-    is_true_stretch(days, crop, result.lamps, night, dark)
+    is_true_stretch(days, crop, result.schedule(), night, dark)
   }
 
-  // A whole dark period is the earliest that the lamp hours allow.
+  // The screen closes for nothing else, and isn't planned beyond the last night.
+  claim every night, dark in result.nights {
+    closes_for(days, crop, result.schedule(), night, dark)
+  }
+
+  claim result.screen.size == days.size + 1
+    and every hour in 12..24 { not result.screen[days.size][hour] }
+
+  // A whole dark period is the earliest that the lamp and screen hours allow.
   claim every night, dark in result.nights {
     if rules.has_room(days, crop, night) {
-      rules.is_earliest_dark(days, crop, result.lamps, night, dark.start)
+      rules.is_earliest_dark(days, crop, result.schedule(), night, dark.start)
     }
   }
 
-  // The totals are those of the lamp hours.
-  claim result.total.shortfall == rules.total_shortfall(days, crop, result.lamps, days.size)
-  claim result.total.cost == rules.total_cost(days, crop, result.lamps, days.size)
-  claim result.total.lamp_hours == rules.total_lamp_hours(result.lamps, days.size)
+  // The totals are those of the lamp and screen hours.
+  claim result.total.score() == rules.whole_score(days, crop, result.schedule())
 
   // No schedule that keeps the darkness falls less short, or falls as short and costs less, or ties
-  // on both and has fewer lamp hours.
-  claim every other: List<Hours> {
+  // on both and has fewer lamp hours, or ties on all three and shuts out less sun.
+  claim every other: Schedule {
     if rules.keeps_darkness(days, crop, other) {
-      rules.is_no_worse(result.total.score(), rules.total_score(days, crop, other, days.size))
+      rules.is_no_worse(result.total.score(), rules.whole_score(days, crop, other))
     }
   }
 
   steps = all_steps(days, crop)
   var at = find_best(steps[0])
-  prove every other: List<Hours> {
+  prove every other: Schedule {
     if rules.keeps_darkness(days, crop, other) {
       beats_from(days, crop, steps[0][at].total, other, 0)
     }
@@ -190,15 +227,16 @@ pub fn plan(days: [Day], crop: Crop) -> Plan {
 
   proof route_adds_up(days, crop, planned, steps, route, days.size)
   prove every night in 0..days.size + 1 {
-    rules.keeps_night(days, crop, planned.lamps, night)
-      and is_true_stretch(days, crop, planned.lamps, night, planned.nights[night])
+    rules.keeps_night(days, crop, planned.schedule(), night)
+      and is_true_stretch(days, crop, planned.schedule(), night, planned.nights[night])
+      and closes_for(days, crop, planned.schedule(), night, planned.nights[night])
   } by {
-    night_is_kept(days, crop, planned.lamps, planned.nights, night)
+    night_is_kept(days, crop, planned.schedule(), planned.nights, night)
   }
 
   prove every night in 0..days.size + 1 {
     if rules.has_room(days, crop, night) {
-      rules.is_earliest_dark(days, crop, planned.lamps, night, planned.nights[night].start)
+      rules.is_earliest_dark(days, crop, planned.schedule(), night, planned.nights[night].start)
     }
   } by {
     night_is_earliest(days, crop, planned, steps, route, night)

@@ -11,9 +11,11 @@ import ./rules
 // A warning says that a crop goes short of light or of darkness.
 pub data Report { text: Text, warning_count: Int }
 
-// A night's stretch is too short exactly when the sun leaves no room for a whole one.
+// A night's stretch is too short exactly when there's no room for a whole one, even with the
+// screen.
 pub spec fn shows_short_nights(days: [Day], crop: Crop, plan: Plan) -> Bool {
   plan.lamps.size == days.size
+    and plan.screen.size == days.size + 1
     and plan.nights.size == days.size + 1
     and every night, dark in plan.nights {
       (dark.end - dark.start >= crop.dark_hours) == rules.has_room(days, crop, night)
@@ -22,8 +24,9 @@ pub spec fn shows_short_nights(days: [Day], crop: Crop, plan: Plan) -> Bool {
 
 pub fn of_plans(days: [Day], plans: [(Crop, Plan)], unused_columns: [Text]) -> Report {
   proved require every pair in plans { shows_short_nights(days, pair.0, pair.1) }
-  claim (result.warning_count == 0)
-    == every pair in plans { rules.is_all_well(days, pair.0, pair.1.lamps, days.size) }
+  claim (result.warning_count == 0) == every pair in plans {
+    rules.is_all_well(days, pair.0, pair.1.schedule(), days.size)
+  }
 
   var text = "", warning_count = 0, cost: i128 = 0
   for (crop, plan) in plans {
@@ -104,7 +107,7 @@ fn screen_column(screen: [Hours]) -> List<Text> {
 
 fn warnings(days: [Day], crop: Crop, plan: Plan) -> List<Text> {
   proved require shows_short_nights(days, crop, plan)
-  claim result.is_empty() == rules.is_all_well(days, crop, plan.lamps, days.size)
+  claim result.is_empty() == rules.is_all_well(days, crop, plan.schedule(), days.size)
 
   var found = List<Text>()
   first = plan.nights[0]

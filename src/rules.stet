@@ -2,6 +2,10 @@
 // the planner's code.
 import ./greenhouse { Crop, Day, EveningHours, Hours }
 
+// When the lamps burn and the screen is closed, day by day. `screen` has one more item, for the
+// morning after the forecast.
+pub spec data Schedule { lamps: List<Hours>, screen: List<Hours> }
+
 // Counts hours from the start of the forecast. A night begins at the noon before its day.
 spec fn time_of(night: Int, hour: Int) -> Int { 24 * night - 12 + hour }
 
@@ -11,31 +15,57 @@ pub spec fn is_sunless(days: [Day], crop: Crop, night: Int, hour: Int) -> Bool {
   days.size > 0 and days[min(time / 24, days.size - 1)].sun[time % 24] == 0
 }
 
-pub spec fn is_lit(lamps: [Hours], night: Int, hour: Int) -> Bool {
-  time = time_of(night, hour)
-  0 <= time < 24 * lamps.size and lamps[time / 24][time % 24]
+// Whether the grower lets the screen close. It can't change the evening before the forecast.
+pub spec fn may_close(crop: Crop, night: Int, hour: Int) -> Bool {
+  time_of(night, hour) >= 0
+    and crop.screen is some(screen)
+    and screen.from - 12 <= hour < screen.until + 12
 }
 
-pub spec fn is_sunless_from(days: [Day], crop: Crop, night: Int, start: Int, end: Int) -> Bool {
-  every hour in start..end { is_sunless(days, crop, night, hour) }
+pub spec fn can_be_sunless(days: [Day], crop: Crop, night: Int, hour: Int) -> Bool {
+  is_sunless(days, crop, night, hour) or may_close(crop, night, hour)
+}
+
+pub spec fn is_lit(schedule: Schedule, night: Int, hour: Int) -> Bool {
+  time = time_of(night, hour)
+  0 <= time < 24 * schedule.lamps.size and schedule.lamps[time / 24][time % 24]
+}
+
+pub spec fn is_closed(schedule: Schedule, night: Int, hour: Int) -> Bool {
+  time = time_of(night, hour)
+  0 <= time < 24 * schedule.screen.size and schedule.screen[time / 24][time % 24]
+}
+
+pub spec fn is_dark_hour(
+  days: [Day],
+  crop: Crop,
+  schedule: Schedule,
+  night: Int,
+  hour: Int,
+) -> Bool {
+  (is_sunless(days, crop, night, hour) or is_closed(schedule, night, hour))
+    and not is_lit(schedule, night, hour)
+}
+
+pub spec fn can_be_sunless_from(days: [Day], crop: Crop, night: Int, start: Int, end: Int) -> Bool {
+  every hour in start..end { can_be_sunless(days, crop, night, hour) }
 }
 
 pub spec fn is_dark(
   days: [Day],
   crop: Crop,
-  lamps: [Hours],
+  schedule: Schedule,
   night: Int,
   start: Int,
   end: Int,
 ) -> Bool {
-  is_sunless_from(days, crop, night, start, end)
-    and every hour in start..end { not is_lit(lamps, night, hour) }
+  every hour in start..end { is_dark_hour(days, crop, schedule, night, hour) }
 }
 
-// Whether the sun leaves room for the crop's dark period.
+// Whether the sun leaves room for the crop's dark period, or the screen can make it.
 pub spec fn has_room(days: [Day], crop: Crop, night: Int) -> Bool {
   any start in 0..25 - crop.dark_hours {
-    is_sunless_from(days, crop, night, start, start + crop.dark_hours)
+    can_be_sunless_from(days, crop, night, start, start + crop.dark_hours)
   }
 }
 
@@ -44,45 +74,61 @@ pub spec fn has_room_after(days: [Day], crop: Crop, evening: EveningHours) -> Bo
   has_room(days, Crop { ..crop, dark_before: evening }, 0)
 }
 
-// The lamps and the sun leave no whole dark period that begins before `start`.
+// The lamps, the screen and the sun leave no whole dark period that begins before `start`.
 pub spec fn is_earliest_dark(
   days: [Day],
   crop: Crop,
-  lamps: [Hours],
+  schedule: Schedule,
   night: Int,
   start: Int,
 ) -> Bool {
   every earlier in 0..start {
-    not is_dark(days, crop, lamps, night, earlier, earlier + crop.dark_hours)
+    not is_dark(days, crop, schedule, night, earlier, earlier + crop.dark_hours)
   }
 }
 
-// No sunless stretch of the night is longer than this one, and none that's as long begins earlier.
+// No stretch of the night that can be sunless is longer than this one, and none that's as long
+// begins earlier.
 pub spec fn is_longest_sunless(days: [Day], crop: Crop, night: Int, start: Int, end: Int) -> Bool {
   every from in 0..25 {
     every to in from..25 {
-      if is_sunless_from(days, crop, night, from, to) {
+      if can_be_sunless_from(days, crop, night, from, to) {
         to - from < end - start or (to - from == end - start and start <= from)
       }
     }
   }
 }
 
-pub spec fn keeps_night(days: [Day], crop: Crop, lamps: [Hours], night: Int) -> Bool {
-  if has_room(days, crop, night) {
-    any start in 0..25 - crop.dark_hours {
-      is_dark(days, crop, lamps, night, start, start + crop.dark_hours)
-    }
-  } else {
-    every hour in 0..24 {
-      not (is_sunless(days, crop, night, hour) and is_lit(lamps, night, hour))
-    }
+pub spec fn keeps_screen_hours(crop: Crop, schedule: Schedule, night: Int) -> Bool {
+  every hour in 0..24 {
+    if is_closed(schedule, night, hour) { may_close(crop, night, hour) }
   }
 }
 
-pub spec fn keeps_darkness(days: [Day], crop: Crop, lamps: [Hours]) -> Bool {
-  lamps.size == days.size
-    and every night in 0..days.size + 1 { keeps_night(days, crop, lamps, night) }
+pub spec fn keeps_night(days: [Day], crop: Crop, schedule: Schedule, night: Int) -> Bool {
+  keeps_screen_hours(crop, schedule, night)
+    and if has_room(days, crop, night) {
+      any start in 0..25 - crop.dark_hours {
+        is_dark(days, crop, schedule, night, start, start + crop.dark_hours)
+      }
+    } else {
+      every hour in 0..24 {
+        if can_be_sunless(days, crop, night, hour) {
+          is_dark_hour(days, crop, schedule, night, hour)
+        }
+      }
+    }
+}
+
+// Whether the schedule has the hours of at least `count` days.
+pub spec fn covers(schedule: Schedule, count: Int) -> Bool {
+  count <= min(schedule.lamps.size, schedule.screen.size)
+}
+
+pub spec fn keeps_darkness(days: [Day], crop: Crop, schedule: Schedule) -> Bool {
+  schedule.lamps.size == days.size
+    and schedule.screen.size == days.size + 1
+    and every night in 0..days.size + 1 { keeps_night(days, crop, schedule, night) }
 }
 
 pub spec fn lamp_count(lamps: Hours) -> Int { range_list(0, 24).count(hour => lamps[hour]) }
@@ -113,29 +159,38 @@ pub spec fn day_cost(day: Day, crop: Crop, lamps: Hours) -> Int {
 
 // None of the first `count` days is short of light, and no night beside them is short of darkness.
 // Unless the grower has said how dark the first evening was, all of it may yet be dark.
-pub spec fn is_all_well(days: [Day], crop: Crop, lamps: [Hours], count: Int) -> Bool {
-  count <= min(days.size, lamps.size)
+pub spec fn is_all_well(days: [Day], crop: Crop, schedule: Schedule, count: Int) -> Bool {
+  count <= days.size
+    and covers(schedule, count)
     and has_room_after(days, crop, crop.dark_before else 12)
     and every at in 0..count {
-      day_shortfall(days[at], crop, lamps[at], [false; 24]) == 0 and has_room(days, crop, at + 1)
+      day_shortfall(days[at], crop, schedule.lamps[at], schedule.screen[at]) == 0
+        and has_room(days, crop, at + 1)
     }
 }
 
-// These three add up the first `count` days.
-pub spec fn total_shortfall(days: [Day], crop: Crop, lamps: [Hours], count: Int) -> Int {
-  if not 0 < count <= min(days.size, lamps.size) { return 0 }
-  total_shortfall(days, crop, lamps, count - 1)
-    + day_shortfall(days[count - 1], crop, lamps[count - 1], [false; 24])
+// These four add up the first `count` days.
+pub spec fn total_shortfall(days: [Day], crop: Crop, schedule: Schedule, count: Int) -> Int {
+  if not (0 < count <= days.size and covers(schedule, count)) { return 0 }
+  total_shortfall(days, crop, schedule, count - 1)
+    + day_shortfall(days[count - 1], crop, schedule.lamps[count - 1], schedule.screen[count - 1])
 }
 
-pub spec fn total_cost(days: [Day], crop: Crop, lamps: [Hours], count: Int) -> Int {
-  if not 0 < count <= min(days.size, lamps.size) { return 0 }
-  total_cost(days, crop, lamps, count - 1) + day_cost(days[count - 1], crop, lamps[count - 1])
+pub spec fn total_cost(days: [Day], crop: Crop, schedule: Schedule, count: Int) -> Int {
+  if not (0 < count <= days.size and covers(schedule, count)) { return 0 }
+  total_cost(days, crop, schedule, count - 1)
+    + day_cost(days[count - 1], crop, schedule.lamps[count - 1])
 }
 
-pub spec fn total_lamp_hours(lamps: [Hours], count: Int) -> Int {
-  if not 0 < count <= lamps.size { return 0 }
-  total_lamp_hours(lamps, count - 1) + lamp_count(lamps[count - 1])
+pub spec fn total_lamp_hours(schedule: Schedule, count: Int) -> Int {
+  if not (0 < count and covers(schedule, count)) { return 0 }
+  total_lamp_hours(schedule, count - 1) + lamp_count(schedule.lamps[count - 1])
+}
+
+pub spec fn total_shut_out(days: [Day], schedule: Schedule, count: Int) -> Int {
+  if not (0 < count <= days.size and covers(schedule, count)) { return 0 }
+  total_shut_out(days, schedule, count - 1)
+    + sun_shut_out(days[count - 1], schedule.screen[count - 1])
 }
 
 // What a schedule is judged by.
@@ -150,13 +205,21 @@ pub spec fn day_score(day: Day, crop: Crop, lamps: Hours, screen: Hours) -> Scor
   }
 }
 
-pub spec fn total_score(days: [Day], crop: Crop, lamps: [Hours], count: Int) -> Score {
+pub spec fn total_score(days: [Day], crop: Crop, schedule: Schedule, count: Int) -> Score {
   Score {
-    shortfall: total_shortfall(days, crop, lamps, count),
-    cost: total_cost(days, crop, lamps, count),
-    lamp_hours: total_lamp_hours(lamps, count),
-    shut_out: 0,
+    shortfall: total_shortfall(days, crop, schedule, count),
+    cost: total_cost(days, crop, schedule, count),
+    lamp_hours: total_lamp_hours(schedule, count),
+    shut_out: total_shut_out(days, schedule, count),
   }
+}
+
+// The morning after the forecast has the last morning's sun, and only what's shut out counts.
+pub spec fn whole_score(days: [Day], crop: Crop, schedule: Schedule) -> Score {
+  score = total_score(days, crop, schedule, days.size)
+  if not 0 < days.size < schedule.screen.size { return score }
+  last_morning = sun_shut_out(days[days.size - 1], schedule.screen[days.size])
+  Score { ..score, shut_out: score.shut_out + last_morning }
 }
 
 // A smaller shortfall is better at any price, and a lower cost in any number of lamp hours. The

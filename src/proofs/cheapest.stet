@@ -1,7 +1,8 @@
 // Why no schedule that keeps the darkness is better than the plan.
 //
-// Any such schedule leaves the lamps off for one of each night's choices, so it follows some route
-// through the steps. Each step is at least as good as every route from it.
+// Any such schedule is dark for one of each night's choices, so it follows some route through the
+// steps. Each step is at least as good as every route from it, and a screen that's closed for
+// longer than the step's only loses light.
 part of planner
 
 spec fn is_no_worse(total: Tally, other: Tally) -> Bool {
@@ -20,18 +21,67 @@ spec fn plus(one: Score, other: Score) -> Score {
 spec fn adds_up(day: Day, crop: Crop, step: Step, later: [Step]) -> Bool {
   step.next < later.size
     and step.total.score()
-      == plus(rules.day_score(day, crop, step.lamps, [false; 24]), later[step.next].total.score())
+      == plus(rules.day_score(day, crop, step.lamps, step.screen), later[step.next].total.score())
 }
 
-// However the day is lit between `darkness` and `next`, `total` is at least as good.
-spec fn beats_route(day: Day, crop: Crop, total: Tally, darkness: Darkness, next: Step) -> Bool {
-  every other: Hours {
-    if stays_between(other, darkness, next.darkness) {
-      rules.is_no_worse(
-        total.score(),
-        plus(rules.day_score(day, crop, other, [false; 24]), next.total.score()),
-      )
+spec fn is_last_step(last_day: Day, step: Step) -> Bool {
+  nights.is_screen_after(last_day, step.darkness, step.screen)
+    and step.total.score() == Score {
+      shortfall: 0,
+      cost: 0,
+      lamp_hours: 0,
+      shut_out: rules.sun_shut_out(last_day, step.screen),
     }
+}
+
+// However the day is lit and screened between `darkness` and `next`, `total` is at least as good.
+spec fn beats_route(day: Day, crop: Crop, total: Tally, darkness: Darkness, next: Step) -> Bool {
+  every lamps: Hours {
+    every screen: Hours {
+      if stays_between(day, lamps, screen, darkness, next.darkness) {
+        rules.is_no_worse(
+          total.score(),
+          plus(rules.day_score(day, crop, lamps, screen), next.total.score()),
+        )
+      }
+    }
+  }
+}
+
+proof fn least_screen_is_best(day: Day, crop: Crop, lamps: Hours, screen: Hours, allowed: Hours) {
+  require every other: Hours {
+    if daily.is_within(other, allowed) { daily.does_as_well(day, crop, screen, lamps, other) }
+  }
+
+  claim every other: Hours {
+    every wider: Hours {
+      if daily.is_within(other, allowed) and daily.is_within(screen, wider) {
+        rules.is_no_worse(
+          rules.day_score(day, crop, lamps, screen),
+          rules.day_score(day, crop, other, wider),
+        )
+      }
+    }
+  } by {
+    if daily.is_within(screen, wider) { daily.wider_screen(day, screen, wider) }
+    prove if daily.is_within(other, allowed) { daily.does_as_well(day, crop, screen, lamps, other) }
+  }
+}
+
+proof fn beats_outdone(
+  day: Day,
+  crop: Crop,
+  total: Tally,
+  darkness: Darkness,
+  step: Step,
+  earlier: Step,
+) {
+  require is_outdone(step, earlier) and beats_route(day, crop, total, darkness, earlier)
+  claim beats_route(day, crop, total, darkness, step)
+
+  prove every hour in 0..24 {
+    nights.is_allowed(darkness, step.darkness, hour)
+      == nights.is_allowed(darkness, earlier.darkness, hour)
   }
 }
 
@@ -42,7 +92,7 @@ spec fn is_best_step(day: Day, crop: Crop, step: Step, later: [Step]) -> Bool {
 
 spec fn has_every_choice(days: [Day], crop: Crop, night: Int, darks: [Darkness]) -> Bool {
   darks.size > 0 and every start in 0..25 - crop.dark_hours {
-    if rules.is_sunless_from(days, crop, night, start, start + crop.dark_hours) {
+    if rules.can_be_sunless_from(days, crop, night, start, start + crop.dark_hours) {
       any dark in darks { dark.start == start }
     }
   }
@@ -53,7 +103,8 @@ spec fn darknesses(steps: [Step]) -> [Darkness] { steps.map(step => step.darknes
 spec fn is_best_table(days: [Day], crop: Crop, steps: [List<Step>], first: Int) -> Bool {
   steps.size == days.size + 1
     and first >= 0
-    and every step in steps[days.size] { step.total == Tally {} }
+    and days.size > 0
+    and every step in steps[days.size] { is_last_step(days[days.size - 1], step) }
     and every night in first..days.size + 1 {
       has_every_choice(days, crop, night, darknesses(steps[night]))
     }
@@ -62,56 +113,135 @@ spec fn is_best_table(days: [Day], crop: Crop, steps: [List<Step>], first: Int) 
     }
 }
 
-spec fn leaves_dark(lamps: [Hours], night: Int, dark: Darkness) -> Bool {
+spec fn leaves_dark(
+  days: [Day],
+  crop: Crop,
+  schedule: Schedule,
+  night: Int,
+  dark: Darkness,
+) -> Bool {
   every hour in 0..24 {
-    if dark.lamps_off[hour] { not rules.is_lit(lamps, night, hour) }
+    if dark.lamps_off[hour] { rules.is_dark_hour(days, crop, schedule, night, hour) }
   }
 }
 
 // `total` is at least as good as what `other` comes to from day `first` on.
-spec fn beats_from(days: [Day], crop: Crop, total: Tally, other: [Hours], first: Int) -> Bool {
+spec fn beats_from(days: [Day], crop: Crop, total: Tally, other: Schedule, first: Int) -> Bool {
   rules.is_no_worse(
     plus(rules.total_score(days, crop, other, first), total.score()),
-    rules.total_score(days, crop, other, days.size),
+    rules.whole_score(days, crop, other),
   )
 }
 
-proof fn follows_a_step(days: [Day], crop: Crop, steps: [Step], other: [Hours], night: Int) {
+proof fn follows_a_step(days: [Day], crop: Crop, steps: [Step], other: Schedule, night: Int) {
   require rules.keeps_night(days, crop, other, night)
   require has_every_choice(days, crop, night, darknesses(steps))
   require every step in steps { is_choice_for(days, crop, night, step.darkness) }
-  claim any step in steps { leaves_dark(other, night, step.darkness) }
+  claim any step in steps { leaves_dark(days, crop, other, night, step.darkness) }
 }
 
-proof fn lit_between(other: [Hours], day: Int, before: Darkness, after: Darkness) {
-  require 0 <= day < other.size
-    and leaves_dark(other, day, before)
-    and leaves_dark(other, day + 1, after)
-  claim stays_between(other[day], before, after)
+proof fn lit_between(
+  days: [Day],
+  crop: Crop,
+  other: Schedule,
+  day: Int,
+  before: Darkness,
+  after: Darkness,
+) {
+  require 0 <= day < days.size
+    and rules.covers(other, days.size)
+    and leaves_dark(days, crop, other, day, before)
+    and leaves_dark(days, crop, other, day + 1, after)
+  claim stays_between(days[day], other.lamps[day], other.screen[day], before, after)
+}
+
+proof fn last_morning_is_screened(days: [Day], crop: Crop, other: Schedule, step: Step) {
+  require days.size > 0 and other.screen.size == days.size + 1
+  require is_last_step(days[days.size - 1], step)
+    and leaves_dark(days, crop, other, days.size, step.darkness)
+  claim beats_from(days, crop, step.total, other, days.size)
+
+  prove every hour in 0..12 {
+    if step.screen[hour] { rules.is_dark_hour(days, crop, other, days.size, hour + 12) }
+  }
+
+  daily.wider_screen(days[days.size - 1], step.screen, other.screen[days.size])
+}
+
+// What `other` comes to on day `at`.
+spec fn score_on(days: [Day], crop: Crop, other: Schedule, at: Int) -> Score {
+  require 0 <= at < days.size and rules.covers(other, days.size)
+
+  rules.day_score(days[at], crop, other.lamps[at], other.screen[at])
+}
+
+proof fn one_more_day(days: [Day], crop: Crop, other: Schedule, at: Int) {
+  require 0 <= at < days.size and rules.covers(other, days.size)
+  claim rules.total_score(days, crop, other, at + 1)
+    == plus(rules.total_score(days, crop, other, at), score_on(days, crop, other, at))
+}
+
+proof fn beats_one_more_day(
+  days: [Day],
+  crop: Crop,
+  other: Schedule,
+  at: Int,
+  step: Step,
+  next: Step,
+) {
+  require 0 <= at < days.size and rules.covers(other, days.size)
+  require stays_between(days[at], other.lamps[at], other.screen[at], step.darkness, next.darkness)
+  require beats_route(days[at], crop, step.total, step.darkness, next)
+  require beats_from(days, crop, next.total, other, at + 1)
+  claim beats_from(days, crop, step.total, other, at)
+
+  one_more_day(days, crop, other, at)
+  ranks_chain(
+    rules.total_score(days, crop, other, at),
+    step.total.score(),
+    plus(score_on(days, crop, other, at), next.total.score()),
+    rules.whole_score(days, crop, other),
+  )
+}
+
+proof fn ranks_chain(done: Score, rest: Score, worse: Score, whole: Score) {
+  require rules.is_no_worse(rest, worse) and rules.is_no_worse(plus(done, worse), whole)
+  claim rules.is_no_worse(plus(done, rest), whole)
 }
 
 proof fn step_is_better(
   days: [Day],
   crop: Crop,
   steps: [List<Step>],
-  other: [Hours],
+  other: Schedule,
   night: Int,
   at: Int,
 ) {
   require is_worked_out(days, crop, steps, 0) and is_best_table(days, crop, steps, 0)
   require rules.keeps_darkness(days, crop, other)
   require 0 <= night <= days.size and 0 <= at < steps[night].size
-  require leaves_dark(other, night, steps[night][at].darkness)
+  require leaves_dark(days, crop, other, night, steps[night][at].darkness)
   claim beats_from(days, crop, steps[night][at].total, other, night)
   decreases days.size - night
 
   if night < days.size {
     later = steps[night + 1]
     follows_a_step(days, crop, later, other, night + 1)
-    if later.find_where(step => leaves_dark(other, night + 1, step.darkness)) is some(next) {
+    if later.find_where(step => leaves_dark(days, crop, other, night + 1, step.darkness))
+        is some(next) {
       step_is_better(days, crop, steps, other, night + 1, next)
-      lit_between(other, night, steps[night][at].darkness, later[next].darkness)
+      lit_between(days, crop, other, night, steps[night][at].darkness, later[next].darkness)
+      prove beats_route(
+        days[night],
+        crop,
+        steps[night][at].total,
+        steps[night][at].darkness,
+        later[next],
+      )
+      beats_one_more_day(days, crop, other, night, steps[night][at], later[next])
     }
+  } else {
+    last_morning_is_screened(days, crop, other, steps[night][at])
   }
 }
 
@@ -119,7 +249,7 @@ proof fn nothing_is_better(
   days: [Day],
   crop: Crop,
   steps: [List<Step>],
-  other: [Hours],
+  other: Schedule,
   best: Tally,
 ) {
   require is_worked_out(days, crop, steps, 0) and is_best_table(days, crop, steps, 0)
@@ -128,7 +258,7 @@ proof fn nothing_is_better(
   claim beats_from(days, crop, best, other, 0)
 
   follows_a_step(days, crop, steps[0], other, 0)
-  if steps[0].find_where(step => leaves_dark(other, 0, step.darkness)) is some(at) {
+  if steps[0].find_where(step => leaves_dark(days, crop, other, 0, step.darkness)) is some(at) {
     step_is_better(days, crop, steps, other, 0, at)
   }
 }
@@ -137,10 +267,12 @@ proof fn nothing_is_better(
 spec fn follows(planned: Plan, steps: [List<Step>], route: [Int]) -> Bool {
   route.size == planned.lamps.size + 1
     and route.size == planned.nights.size
+    and route.size == planned.screen.size
     and route.size <= steps.size
     and every night in 0..route.size {
       0 <= route[night] < steps[night].size
         and planned.nights[night] == steps[night][route[night]].darkness
+        and planned.screen[night] == steps[night][route[night]].screen
     }
     and every night in 0..planned.lamps.size {
       planned.lamps[night] == steps[night][route[night]].lamps
@@ -160,7 +292,7 @@ proof fn route_adds_up(
   require is_best_table(days, crop, steps, 0) and follows(planned, steps, route)
   require 0 <= night < route.size
   claim planned.total.score() == plus(
-    rules.total_score(days, crop, planned.lamps, night),
+    rules.total_score(days, crop, planned.schedule(), night),
     steps[night][route[night]].total.score(),
   )
 

@@ -3,24 +3,49 @@ part of planner
 
 spec fn is_choice_for(days: [Day], crop: Crop, night: Int, dark: Darkness) -> Bool {
   0 <= dark.start <= dark.end <= 24
-    and rules.is_sunless_from(days, crop, night, dark.start, dark.end)
+    and rules.can_be_sunless_from(days, crop, night, dark.start, dark.end)
     and if rules.has_room(days, crop, night) {
       nights.is_stretch(dark, dark.start, dark.start + crop.dark_hours)
     } else {
       rules.is_longest_sunless(days, crop, night, dark.start, dark.end) and every hour in 0..24 {
-        dark.lamps_off[hour] == rules.is_sunless(days, crop, night, hour)
+        dark.lamps_off[hour] == rules.can_be_sunless(days, crop, night, hour)
       }
     }
 }
 
-spec fn stays_between(lamps: Hours, before: Darkness, after: Darkness) -> Bool {
+// The day is dark in all the hours that the nights on either side of it need.
+spec fn stays_between(
+  day: Day,
+  lamps: Hours,
+  screen: Hours,
+  before: Darkness,
+  after: Darkness,
+) -> Bool {
   every hour in 0..24 {
-    if lamps[hour] { nights.is_allowed(before, after, hour) }
+    if not nights.is_allowed(before, after, hour) {
+      not lamps[hour] and (screen[hour] or day.sun[hour] == 0)
+    }
   }
 }
 
-spec fn leads_on(step: Step, later: [Step]) -> Bool {
-  step.next < later.size and stays_between(step.lamps, step.darkness, later[step.next].darkness)
+// The same, with the screen closed no more than that takes.
+spec fn just_stays_between(
+  day: Day,
+  lamps: Hours,
+  screen: Hours,
+  before: Darkness,
+  after: Darkness,
+) -> Bool {
+  stays_between(day, lamps, screen, before, after) and every hour in 0..24 {
+    if screen[hour] {
+      day.sun[hour] > 0 and not nights.is_allowed(before, after, hour)
+    }
+  }
+}
+
+spec fn leads_on(day: Day, step: Step, later: [Step]) -> Bool {
+  step.next < later.size
+    and just_stays_between(day, step.lamps, step.screen, step.darkness, later[step.next].darkness)
 }
 
 // The steps of night `first`, and of all the later ones, are filled in.
@@ -31,14 +56,33 @@ spec fn is_worked_out(days: [Day], crop: Crop, steps: [List<Step>], first: Int) 
       every step in steps[night] { is_choice_for(days, crop, night, step.darkness) }
     }
     and every night in first..days.size {
-      every step in steps[night] { leads_on(step, steps[night + 1]) }
+      every step in steps[night] { leads_on(days[night], step, steps[night + 1]) }
     }
 }
 
-proof fn night_is_kept(days: [Day], crop: Crop, lamps: [Hours], darks: [Darkness], night: Int) {
-  require lamps.size == days.size and darks.size == days.size + 1 and 0 <= night <= days.size
+proof fn night_is_kept(days: [Day], crop: Crop, schedule: Schedule, darks: [Darkness], night: Int) {
+  require days.size > 0 and darks.size == days.size + 1 and 0 <= night <= days.size
+  require schedule.lamps.size == days.size and schedule.screen.size == days.size + 1
   require is_choice_for(days, crop, night, darks[night])
-  require every day in 0..days.size { stays_between(lamps[day], darks[day], darks[day + 1]) }
-  claim rules.keeps_night(days, crop, lamps, night)
-  claim is_true_stretch(days, crop, lamps, night, darks[night])
+  require every at, day in days {
+    just_stays_between(day, schedule.lamps[at], schedule.screen[at], darks[at], darks[at + 1])
+  }
+
+  require nights.is_screen_after(days[days.size - 1], darks[days.size], schedule.screen[days.size])
+  claim rules.keeps_night(days, crop, schedule, night)
+  claim is_true_stretch(days, crop, schedule, night, darks[night])
+  claim closes_for(days, crop, schedule, night, darks[night])
+
+  prove every hour in 0..24 {
+    rules.is_closed(schedule, night, hour)
+      == (darks[night].lamps_off[hour] and not rules.is_sunless(days, crop, night, hour))
+  }
+
+  prove leaves_dark(days, crop, schedule, night, darks[night])
+
+  spec start = darks[night].start
+  prove if rules.has_room(days, crop, night) {
+    0 <= start < 25 - crop.dark_hours
+      and rules.is_dark(days, crop, schedule, night, start, start + crop.dark_hours)
+  }
 }

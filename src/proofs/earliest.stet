@@ -1,4 +1,4 @@
-// Why the dark period that's shown is the earliest that the lamp hours allow.
+// Why the dark period that's shown is the earliest that the lamp and screen hours allow.
 //
 // If they allowed an earlier one, the step for that one would be at least as good as the step that
 // was taken. But a night's steps are in order, and a later one is only taken if it's better.
@@ -9,14 +9,17 @@ spec fn is_first_best(steps: [Step], at: Int) -> Bool {
     and every earlier in 0..at { not is_no_worse(steps[earlier].total, steps[at].total) }
 }
 
-// However the day is lit between `step` and `next`, `step` does better by its own route.
+// However the day is lit and screened between `step` and `next`, `step` does better by its own
+// route.
 spec fn passes_over(day: Day, crop: Crop, step: Step, next: Step) -> Bool {
-  every other: Hours {
-    if stays_between(other, step.darkness, next.darkness) {
-      not rules.is_no_worse(
-        plus(rules.day_score(day, crop, other, [false; 24]), next.total.score()),
-        step.total.score(),
-      )
+  every lamps: Hours {
+    every screen: Hours {
+      if stays_between(day, lamps, screen, step.darkness, next.darkness) {
+        not rules.is_no_worse(
+          plus(rules.day_score(day, crop, lamps, screen), next.total.score()),
+          step.total.score(),
+        )
+      }
     }
   }
 }
@@ -48,7 +51,7 @@ spec fn is_read_from(
     and favors_earliest(days, crop, steps, 0)
     and follows(planned, steps, route)
     and is_first_best(steps[0], route[0])
-    and rules.keeps_darkness(days, crop, planned.lamps)
+    and rules.keeps_darkness(days, crop, planned.schedule())
 }
 
 proof fn earlier_step_is_lit(
@@ -62,16 +65,22 @@ proof fn earlier_step_is_lit(
 ) {
   require is_read_from(days, crop, planned, steps, route)
   require 0 <= night <= days.size and 0 <= earlier < route[night]
-  claim not leaves_dark(planned.lamps, night, steps[night][earlier].darkness)
+  claim not leaves_dark(days, crop, planned.schedule(), night, steps[night][earlier].darkness)
 
-  if leaves_dark(planned.lamps, night, steps[night][earlier].darkness) {
-    step_is_better(days, crop, steps, planned.lamps, night, earlier)
+  if leaves_dark(days, crop, planned.schedule(), night, steps[night][earlier].darkness) {
+    step_is_better(days, crop, steps, planned.schedule(), night, earlier)
     route_adds_up(days, crop, planned, steps, route, night)
     route_adds_up(days, crop, planned, steps, route, days.size)
     prove is_no_worse(steps[night][earlier].total, steps[night][route[night]].total)
     if night > 0 {
       before = steps[night - 1][route[night - 1]]
-      prove stays_between(before.lamps, before.darkness, steps[night][earlier].darkness)
+      prove stays_between(
+        days[night - 1],
+        before.lamps,
+        before.screen,
+        before.darkness,
+        steps[night][earlier].darkness,
+      )
       prove passes_over(days[night - 1], crop, before, steps[night][earlier])
     }
   }
@@ -87,11 +96,11 @@ proof fn night_is_earliest(
 ) {
   require is_read_from(days, crop, planned, steps, route) and 0 <= night <= days.size
   claim if rules.has_room(days, crop, night) {
-    rules.is_earliest_dark(days, crop, planned.lamps, night, planned.nights[night].start)
+    rules.is_earliest_dark(days, crop, planned.schedule(), night, planned.nights[night].start)
   }
 
   prove every earlier in 0..route[night] {
-    not leaves_dark(planned.lamps, night, steps[night][earlier].darkness)
+    not leaves_dark(days, crop, planned.schedule(), night, steps[night][earlier].darkness)
   } by {
     earlier_step_is_lit(days, crop, planned, steps, route, night, earlier)
   }

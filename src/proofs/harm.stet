@@ -1,73 +1,154 @@
 // What must never happen to a grower, whatever the planner takes "best" to mean.
 part of planner
 
-spec fn meets_targets(days: [Day], crop: Crop, lamps: [Hours], count: Int) -> Bool {
-  count <= min(days.size, lamps.size) and every at in 0..count {
-    rules.day_light(days[at], crop, lamps[at], [false; 24]) >= crop.target.units
+spec fn meets_targets(days: [Day], crop: Crop, schedule: Schedule, count: Int) -> Bool {
+  count <= days.size and rules.covers(schedule, count) and every at in 0..count {
+    rules.day_light(days[at], crop, schedule.lamps[at], schedule.screen[at]) >= crop.target.units
   }
 }
 
 // No day goes short of light, however dear the power, if there's a way to meet every target.
-pub proof fn never_saves_by_starving(days: [Day], crop: Crop, other: [Hours]) {
+pub proof fn never_saves_by_starving(days: [Day], crop: Crop, other: Schedule) {
   require days.size > 0
   require rules.keeps_darkness(days, crop, other) and meets_targets(days, crop, other, days.size)
-  claim if plan(days, crop) returns planned { meets_targets(days, crop, planned.lamps, days.size) }
+  claim if plan(days, crop) returns planned {
+    meets_targets(days, crop, planned.schedule(), days.size)
+  }
 
   no_shortfall(days, crop, other, days.size)
-  if plan(days, crop) returns planned { no_shortfall(days, crop, planned.lamps, days.size) }
+  if plan(days, crop) returns planned { no_shortfall(days, crop, planned.schedule(), days.size) }
 }
 
-// Nobody pays for lamps when the sun alone meets every target.
+spec fn is_screen_hour(crop: Crop, hour: Int) -> Bool {
+  crop.screen is some(screen) and (hour >= screen.from or hour < screen.until)
+}
+
+// The sun that no screen could shut out, which is all of it for a crop that has none.
+spec fn sure_sun(day: Day, crop: Crop) -> Int {
+  range_list(0, 24).sum(hour => if is_screen_hour(crop, hour) { 0 } else { day.sun[hour].units })
+}
+
+// Nobody pays for lamps when the sun outside the screen's hours meets every target.
 pub proof fn never_pays_for_nothing(days: [Day], crop: Crop) {
   require days.size > 0
-  require every day in days { day.sun.sum(light => light.units) >= crop.target.units }
+  require every day in days { sure_sun(day, crop) >= crop.target.units }
   claim if plan(days, crop) returns planned { planned.total.cost <= 0 }
 
-  off = days.map(_ => [false; 24])
-  prove rules.keeps_darkness(days, crop, off)
-  no_cost(days, crop, off, days.size)
+  if plan(days, crop) returns planned { can_go_unlit(days, crop, planned) }
 }
 
-// Even free power isn't burned when the sun meets every target, unless the grower is paid for it.
+// Even free power isn't burned when that sun meets every target, unless the grower is paid for it.
 pub proof fn never_burns_for_nothing(days: [Day], crop: Crop) {
   require days.size > 0
-  require every day in days { day.sun.sum(light => light.units) >= crop.target.units }
+  require every day in days { sure_sun(day, crop) >= crop.target.units }
   require every day in days {
     every hour in 0..24 { day.prices[hour] >= 0 }
   }
 
   claim if plan(days, crop) returns planned { planned.total.lamp_hours == 0 }
 
-  off = days.map(_ => [false; 24])
-  prove rules.keeps_darkness(days, crop, off)
-  no_cost(days, crop, off, days.size)
-  if plan(days, crop) returns planned { no_profit(days, crop, planned.lamps, days.size) }
+  if plan(days, crop) returns planned {
+    can_go_unlit(days, crop, planned)
+    no_profit(days, crop, planned.schedule(), days.size)
+  }
 }
 
-proof fn no_shortfall(days: [Day], crop: Crop, lamps: [Hours], count: Int) {
-  require 0 <= count <= min(days.size, lamps.size)
-  claim rules.total_shortfall(days, crop, lamps, count) >= 0
-  claim (rules.total_shortfall(days, crop, lamps, count) == 0)
-    == meets_targets(days, crop, lamps, count)
-
-  if count > 0 { no_shortfall(days, crop, lamps, count - 1) }
+spec fn unlit(planned: Plan) -> Schedule {
+  Schedule { lamps: planned.lamps.map(_ => [false; 24]), screen: planned.screen }
 }
 
-proof fn no_cost(days: [Day], crop: Crop, lamps: [Hours], count: Int) {
-  require every hours in lamps { hours == [false; 24] }
-  claim rules.total_cost(days, crop, lamps, count) == 0
-    and rules.total_lamp_hours(lamps, count) == 0
+// The plan's own screen hours with no lamps would do, and cost nothing.
+proof fn can_go_unlit(days: [Day], crop: Crop, planned: Plan) {
+  require rules.keeps_darkness(days, crop, planned.schedule())
+  require every day in days { sure_sun(day, crop) >= crop.target.units }
+  claim rules.keeps_darkness(days, crop, unlit(planned))
+  claim rules.total_shortfall(days, crop, unlit(planned), days.size) == 0
+  claim rules.total_shortfall(days, crop, planned.schedule(), days.size) >= 0
+  claim rules.total_cost(days, crop, unlit(planned), days.size) == 0
+  claim rules.total_lamp_hours(unlit(planned), days.size) == 0
 
-  if count > 0 { no_cost(days, crop, lamps, count - 1) }
+  prove every night in 0..days.size + 1 {
+    rules.keeps_night(days, crop, unlit(planned), night)
+  } by {
+    darker_without_lamps(days, crop, planned, night)
+  }
+
+  prove every at, day in days {
+    rules.sun_let_in(day, planned.screen[at]) >= sure_sun(day, crop)
+  } by {
+    day_keeps_screen_hours(days, crop, planned.schedule(), at)
+    lets_in_sure_sun(day, crop, planned.screen[at], 24)
+  }
+
+  no_shortfall(days, crop, unlit(planned), days.size)
+  no_shortfall(days, crop, planned.schedule(), days.size)
+  no_cost(days, crop, unlit(planned), days.size)
 }
 
-proof fn no_profit(days: [Day], crop: Crop, lamps: [Hours], count: Int) {
+proof fn darker_without_lamps(days: [Day], crop: Crop, planned: Plan, night: Int) {
+  require rules.keeps_night(days, crop, planned.schedule(), night)
+  claim rules.keeps_night(days, crop, unlit(planned), night)
+
+  prove every hour in 0..24 {
+    if rules.is_dark_hour(days, crop, planned.schedule(), night, hour) {
+      rules.is_dark_hour(days, crop, unlit(planned), night, hour)
+    }
+  }
+}
+
+proof fn day_keeps_screen_hours(days: [Day], crop: Crop, schedule: Schedule, at: Int) {
+  require rules.keeps_darkness(days, crop, schedule) and 0 <= at < days.size
+  claim every hour in 0..24 {
+    if schedule.screen[at][hour] { is_screen_hour(crop, hour) }
+  }
+
+  prove rules.keeps_screen_hours(crop, schedule, at)
+    and rules.keeps_screen_hours(crop, schedule, at + 1)
+  prove every hour in 0..12 {
+    schedule.screen[at][hour] == rules.is_closed(schedule, at, hour + 12)
+  }
+
+  prove every hour in 12..24 {
+    schedule.screen[at][hour] == rules.is_closed(schedule, at + 1, hour - 12)
+  }
+}
+
+proof fn lets_in_sure_sun(day: Day, crop: Crop, screen: Hours, end: Int) {
+  require 0 <= end <= 24 and every hour in 0..24 {
+    if screen[hour] { is_screen_hour(crop, hour) }
+  }
+
+  claim range_list(0, end).sum(hour => if screen[hour] { 0 } else { day.sun[hour].units })
+    >= range_list(0, end)
+      .sum(hour => if is_screen_hour(crop, hour) { 0 } else { day.sun[hour].units })
+
+  if end > 0 { lets_in_sure_sun(day, crop, screen, end - 1) }
+}
+
+proof fn no_shortfall(days: [Day], crop: Crop, schedule: Schedule, count: Int) {
+  require 0 <= count <= days.size and rules.covers(schedule, count)
+  claim rules.total_shortfall(days, crop, schedule, count) >= 0
+  claim (rules.total_shortfall(days, crop, schedule, count) == 0)
+    == meets_targets(days, crop, schedule, count)
+
+  if count > 0 { no_shortfall(days, crop, schedule, count - 1) }
+}
+
+proof fn no_cost(days: [Day], crop: Crop, schedule: Schedule, count: Int) {
+  require every hours in schedule.lamps { hours == [false; 24] }
+  claim rules.total_cost(days, crop, schedule, count) == 0
+    and rules.total_lamp_hours(schedule, count) == 0
+
+  if count > 0 { no_cost(days, crop, schedule, count - 1) }
+}
+
+proof fn no_profit(days: [Day], crop: Crop, schedule: Schedule, count: Int) {
   require every day in days {
     every hour in 0..24 { day.prices[hour] >= 0 }
   }
 
-  claim rules.total_cost(days, crop, lamps, count) >= 0
-    and rules.total_lamp_hours(lamps, count) >= 0
+  claim rules.total_cost(days, crop, schedule, count) >= 0
+    and rules.total_lamp_hours(schedule, count) >= 0
 
-  if count > 0 { no_profit(days, crop, lamps, count - 1) }
+  if count > 0 { no_profit(days, crop, schedule, count - 1) }
 }
