@@ -227,6 +227,15 @@ fn read_crop(row: Sheet) -> Crop {
 }
 
 fn read_screen(row: Sheet) -> Screen? {
+  claim if succeeds {
+    if result is some(screen) {
+      cell(row, "screen_from").to_int() == screen.from
+        and cell(row, "screen_until").to_int() == screen.until
+    } else {
+      cell(row, "screen_from").is_empty() and cell(row, "screen_until").is_empty()
+    }
+  }
+
   match (
     read_optional_hours(row, "screen_from", 12, 24),
     read_optional_hours(row, "screen_until", 0, 12),

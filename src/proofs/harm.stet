@@ -23,6 +23,44 @@ spec fn is_screen_hour(crop: Crop, hour: Int) -> Bool {
   crop.screen is some(screen) and (hour >= screen.from or hour < screen.until)
 }
 
+// The screen never overheats a crop, on any day or on the morning after. So for a crop that has
+// none, no plan counts on one.
+pub proof fn never_closes_out_of_hours(days: [Day], crop: Crop, at: Int, hour: Int) {
+  require days.size > 0 and 0 <= at <= days.size and 0 <= hour < 24
+  claim if plan(days, crop) returns planned and planned.screen[at][hour] {
+    is_screen_hour(crop, hour)
+  }
+
+  if plan(days, crop) returns planned {
+    if at < days.size { day_keeps_screen_hours(days, crop, planned.schedule(), at) }
+    prove rules.keeps_screen_hours(crop, planned.schedule(), at)
+    prove if hour < 12 {
+      planned.screen[at][hour] == rules.is_closed(planned.schedule(), at, hour + 12)
+    }
+  }
+}
+
+// No night goes short of darkness if there's any way to give it, whatever light that would lose.
+pub proof fn never_trades_darkness(
+  days: [Day],
+  crop: Crop,
+  other: Schedule,
+  night: Int,
+  start: Int,
+) {
+  require days.size > 0 and 0 <= night <= days.size and 0 <= start <= 24 - crop.dark_hours
+  require rules.keeps_screen_hours(crop, other, night)
+  require rules.is_dark(days, crop, other, night, start, start + crop.dark_hours)
+  claim if plan(days, crop) returns planned {
+    any from in 0..25 - crop.dark_hours {
+      rules.is_dark(days, crop, planned.schedule(), night, from, from + crop.dark_hours)
+    }
+  }
+
+  prove rules.can_be_sunless_from(days, crop, night, start, start + crop.dark_hours)
+  prove rules.has_room(days, crop, night)
+}
+
 // The sun that no screen could shut out, which is all of it for a crop that has none.
 spec fn sure_sun(day: Day, crop: Crop) -> Int {
   range_list(0, 24).sum(hour => if is_screen_hour(crop, hour) { 0 } else { day.sun[hour].units })
