@@ -159,6 +159,31 @@ pub spec fn closes_for(
   }
 }
 
+// `other` is as good as the plan, and has the plan's dark periods in the nights before `night`.
+pub spec fn ties_until(
+  days: [Day],
+  crop: Crop,
+  planned: Plan,
+  other: Schedule,
+  night: Int,
+) -> Bool {
+  rules.keeps_darkness(days, crop, other)
+    and rules.whole_score(days, crop, other) == planned.total.score()
+    and night <= planned.nights.size
+    and every past in 0..night {
+      rules.is_dark(days, crop, other, past, planned.nights[past].start, planned.nights[past].end)
+    }
+}
+
+// Nothing that ties with the plan until `night` has an earlier dark period in that night.
+pub spec fn wins_ties(days: [Day], crop: Crop, planned: Plan, night: Int) -> Bool {
+  0 <= night < planned.nights.size and every other: Schedule {
+    if ties_until(days, crop, planned, other, night) and rules.has_room(days, crop, night) {
+      rules.is_earliest_dark(days, crop, other, night, planned.nights[night].start)
+    }
+  }
+}
+
 pub fn plan(days: [Day], crop: Crop) -> Plan {
   require days.size > 0
   claim rules.keeps_darkness(days, crop, result.schedule())
@@ -195,6 +220,9 @@ pub fn plan(days: [Day], crop: Crop) -> Plan {
       rules.is_no_worse(result.total.score(), rules.whole_score(days, crop, other))
     }
   }
+
+  // Of the schedules that tie on all four, it has the earliest dark periods, first night first.
+  claim every night in 0..days.size + 1 { wins_ties(days, crop, result, night) }
 
   steps = all_steps(days, crop)
   var at = find_best(steps[0])
@@ -239,7 +267,11 @@ pub fn plan(days: [Day], crop: Crop) -> Plan {
       rules.is_earliest_dark(days, crop, planned.schedule(), night, planned.nights[night].start)
     }
   } by {
-    night_is_earliest(days, crop, planned, steps, route, night)
+    night_is_earliest(days, crop, planned, steps, route, planned.schedule(), night)
+  }
+
+  prove every night in 0..days.size + 1 { wins_ties(days, crop, planned, night) } by {
+    night_wins_ties(days, crop, planned, steps, route, night)
   }
 
   planned

@@ -1,6 +1,6 @@
-// Why the dark period that's shown is the earliest that the lamp and screen hours allow.
+// Why the dark periods are the earliest of any schedule that's as good, the plan's own included.
 //
-// If they allowed an earlier one, the step for that one would be at least as good as the step that
+// If one had an earlier dark period, the step for that would be at least as good as the step that
 // was taken. But a night's steps are in order, and a later one is only taken if it's better.
 part of planner
 
@@ -54,34 +54,87 @@ spec fn is_read_from(
     and rules.keeps_darkness(days, crop, planned.schedule())
 }
 
+proof fn shares_night(days: [Day], crop: Crop, other: Schedule, night: Int, dark: Darkness) {
+  require is_choice_for(days, crop, night, dark) and rules.keeps_night(days, crop, other, night)
+  require rules.is_dark(days, crop, other, night, dark.start, dark.end)
+  claim leaves_dark(days, crop, other, night, dark)
+}
+
+// While `other` has the plan's dark periods, it gains nothing on the plan.
+proof fn keeps_pace(
+  days: [Day],
+  crop: Crop,
+  planned: Plan,
+  steps: [List<Step>],
+  route: [Int],
+  other: Schedule,
+  night: Int,
+) {
+  require is_best_table(days, crop, steps, 0) and follows(planned, steps, route)
+  require 0 <= night < route.size and rules.covers(other, days.size)
+  require every past in 0..night + 1 { leaves_dark(days, crop, other, past, planned.nights[past]) }
+  claim rules.is_no_worse(
+    planned.total.score(),
+    plus(rules.total_score(days, crop, other, night), steps[night][route[night]].total.score()),
+  )
+
+  if night > 0 {
+    before = steps[night - 1][route[night - 1]]
+    step = steps[night][route[night]]
+    keeps_pace(days, crop, planned, steps, route, other, night - 1)
+    lit_between(days, crop, other, night - 1, before.darkness, step.darkness)
+    one_more_day(days, crop, other, night - 1)
+    prove beats_route(days[night - 1], crop, before.total, before.darkness, step)
+    rest = plus(score_on(days, crop, other, night - 1), step.total.score())
+    prove rules.is_no_worse(before.total.score(), rest)
+    ranks_chain_on(
+      planned.total.score(),
+      rules.total_score(days, crop, other, night - 1),
+      before.total.score(),
+      rest,
+    )
+  }
+}
+
+proof fn ranks_chain_on(best: Score, done: Score, rest: Score, worse: Score) {
+  require rules.is_no_worse(best, plus(done, rest)) and rules.is_no_worse(rest, worse)
+  claim rules.is_no_worse(best, plus(done, worse))
+}
+
 proof fn earlier_step_is_lit(
   days: [Day],
   crop: Crop,
   planned: Plan,
   steps: [List<Step>],
   route: [Int],
+  other: Schedule,
   night: Int,
   earlier: Int,
 ) {
   require is_read_from(days, crop, planned, steps, route)
   require 0 <= night <= days.size and 0 <= earlier < route[night]
-  claim not leaves_dark(days, crop, planned.schedule(), night, steps[night][earlier].darkness)
+  require ties_until(days, crop, planned, other, night)
+  claim not leaves_dark(days, crop, other, night, steps[night][earlier].darkness)
 
-  if leaves_dark(days, crop, planned.schedule(), night, steps[night][earlier].darkness) {
-    step_is_better(days, crop, steps, planned.schedule(), night, earlier)
-    route_adds_up(days, crop, planned, steps, route, night)
-    route_adds_up(days, crop, planned, steps, route, days.size)
-    prove is_no_worse(steps[night][earlier].total, steps[night][route[night]].total)
+  prove every past in 0..night { leaves_dark(days, crop, other, past, planned.nights[past]) } by {
+    shares_night(days, crop, other, past, planned.nights[past])
+  }
+
+  step = steps[night][earlier]
+  if leaves_dark(days, crop, other, night, step.darkness) {
+    step_is_better(days, crop, steps, other, night, earlier)
     if night > 0 {
       before = steps[night - 1][route[night - 1]]
-      prove stays_between(
-        days[night - 1],
-        before.lamps,
-        before.screen,
-        before.darkness,
-        steps[night][earlier].darkness,
+      keeps_pace(days, crop, planned, steps, route, other, night - 1)
+      lit_between(days, crop, other, night - 1, before.darkness, step.darkness)
+      one_more_day(days, crop, other, night - 1)
+      prove passes_over(days[night - 1], crop, before, step)
+      rest = plus(score_on(days, crop, other, night - 1), step.total.score())
+      prove not rules.is_no_worse(rest, before.total.score())
+      prove not rules.is_no_worse(
+        plus(rules.total_score(days, crop, other, night - 1), rest),
+        planned.total.score(),
       )
-      prove passes_over(days[night - 1], crop, before, steps[night][earlier])
     }
   }
 }
@@ -92,20 +145,42 @@ proof fn night_is_earliest(
   planned: Plan,
   steps: [List<Step>],
   route: [Int],
+  other: Schedule,
   night: Int,
 ) {
   require is_read_from(days, crop, planned, steps, route) and 0 <= night <= days.size
+  require ties_until(days, crop, planned, other, night)
   claim if rules.has_room(days, crop, night) {
-    rules.is_earliest_dark(days, crop, planned.schedule(), night, planned.nights[night].start)
+    rules.is_earliest_dark(days, crop, other, night, planned.nights[night].start)
   }
 
   prove every earlier in 0..route[night] {
-    not leaves_dark(days, crop, planned.schedule(), night, steps[night][earlier].darkness)
+    not leaves_dark(days, crop, other, night, steps[night][earlier].darkness)
   } by {
-    earlier_step_is_lit(days, crop, planned, steps, route, night, earlier)
+    earlier_step_is_lit(days, crop, planned, steps, route, other, night, earlier)
   }
 
   prove has_every_choice(days, crop, night, darknesses(steps[night]))
   prove nights.is_in_order(darknesses(steps[night]))
   prove every step in steps[night] { is_choice_for(days, crop, night, step.darkness) }
+}
+
+proof fn night_wins_ties(
+  days: [Day],
+  crop: Crop,
+  planned: Plan,
+  steps: [List<Step>],
+  route: [Int],
+  night: Int,
+) {
+  require is_read_from(days, crop, planned, steps, route) and 0 <= night <= days.size
+  claim wins_ties(days, crop, planned, night)
+
+  prove every other: Schedule {
+    if ties_until(days, crop, planned, other, night) and rules.has_room(days, crop, night) {
+      rules.is_earliest_dark(days, crop, other, night, planned.nights[night].start)
+    }
+  } by {
+    night_is_earliest(days, crop, planned, steps, route, other, night)
+  }
 }
