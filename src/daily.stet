@@ -125,6 +125,7 @@ pub fn best_lamps(day: Day, crop: Crop, screen: Hours, allowed: Hours) -> Hours 
     spec dearest = max(dearest, cost_of_hour(day, crop, hour))
   }
 
+  // The loop only stops when no hour that's left is worth lighting.
   prove is_finished(day, crop, screen, allowed, lamps)
   prove every other: Hours {
     if is_within(other, allowed) { does_as_well(day, crop, screen, lamps, other) }

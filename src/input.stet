@@ -193,6 +193,10 @@ pub fn read_crops(text: Str) -> CropsFile {
   var rows = open(text, required_crop_columns)
   var crops = List<Crop>(), names = Set<Text>()
   while next_row(edit rows) {
+    invariant every at, seen in crops {
+      names.has(seen.name) and every earlier in 0..at { crops[earlier].name != seen.name }
+    }
+
     crop = read_crop(rows)
     if names.has(crop.name) { fail invalid_row(rows, "an earlier crop has the same name") }
     names.add(crop.name)

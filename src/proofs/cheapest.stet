@@ -48,6 +48,7 @@ spec fn beats_route(day: Day, crop: Crop, total: Tally, darkness: Darkness, next
   }
 }
 
+// Closing the screen for longer never helps a day.
 proof fn least_screen_is_best(day: Day, crop: Crop, lamps: Hours, screen: Hours, allowed: Hours) {
   require every other: Hours {
     if daily.is_within(other, allowed) { daily.does_as_well(day, crop, screen, lamps, other) }
@@ -62,9 +63,6 @@ proof fn least_screen_is_best(day: Day, crop: Crop, lamps: Hours, screen: Hours,
         )
       }
     }
-  } by {
-    if daily.is_within(screen, wider) { daily.wider_screen(day, screen, wider) }
-    prove if daily.is_within(other, allowed) { daily.does_as_well(day, crop, screen, lamps, other) }
   }
 }
 
@@ -78,11 +76,6 @@ proof fn beats_outdone(
 ) {
   require is_outdone(step, earlier) and beats_route(day, crop, total, darkness, earlier)
   claim beats_route(day, crop, total, darkness, step)
-
-  prove every hour in 0..24 {
-    nights.is_allowed(darkness, step.darkness, hour)
-      == nights.is_allowed(darkness, earlier.darkness, hour)
-  }
 }
 
 spec fn is_best_step(day: Day, crop: Crop, step: Step, later: [Step]) -> Bool {
@@ -164,8 +157,6 @@ proof fn last_morning_is_screened(days: [Day], crop: Crop, other: Schedule, step
   prove every hour in 0..12 {
     if step.screen[hour] { rules.is_dark_hour(days, crop, other, days.size, hour + 12) }
   }
-
-  daily.wider_screen(days[days.size - 1], step.screen, other.screen[days.size])
 }
 
 // What `other` comes to on day `at`.
@@ -194,19 +185,6 @@ proof fn beats_one_more_day(
   require beats_route(days[at], crop, step.total, step.darkness, next)
   require beats_from(days, crop, next.total, other, at + 1)
   claim beats_from(days, crop, step.total, other, at)
-
-  one_more_day(days, crop, other, at)
-  ranks_chain(
-    rules.total_score(days, crop, other, at),
-    step.total.score(),
-    plus(score_on(days, crop, other, at), next.total.score()),
-    rules.whole_score(days, crop, other),
-  )
-}
-
-proof fn ranks_chain(done: Score, rest: Score, worse: Score, whole: Score) {
-  require rules.is_no_worse(rest, worse) and rules.is_no_worse(plus(done, worse), whole)
-  claim rules.is_no_worse(plus(done, rest), whole)
 }
 
 proof fn step_is_better(
@@ -230,14 +208,6 @@ proof fn step_is_better(
     if later.find_where(step => leaves_dark(days, crop, other, night + 1, step.darkness))
         is some(next) {
       step_is_better(days, crop, steps, other, night + 1, next)
-      lit_between(days, crop, other, night, steps[night][at].darkness, later[next].darkness)
-      prove beats_route(
-        days[night],
-        crop,
-        steps[night][at].total,
-        steps[night][at].darkness,
-        later[next],
-      )
       beats_one_more_day(days, crop, other, night, steps[night][at], later[next])
     }
   } else {

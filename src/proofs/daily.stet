@@ -93,30 +93,3 @@ proof fn cheapest_is_best(
     day_shortfall(day, crop, lamps, screen) < day_shortfall(day, crop, other, screen)
   }
 }
-
-spec fn let_in_until(day: Day, screen: Hours, end: Int) -> Int {
-  if not 0 <= end <= 24 { return 0 }
-  range_list(0, end).sum(hour => if screen[hour] { 0 } else { day.sun[hour].units })
-}
-
-spec fn shut_out_until(day: Day, screen: Hours, end: Int) -> Int {
-  if not 0 <= end <= 24 { return 0 }
-  range_list(0, end).sum(hour => if screen[hour] { day.sun[hour].units } else { 0 })
-}
-
-proof fn wider_until(day: Day, screen: Hours, wider: Hours, end: Int) {
-  require is_within(screen, wider) and 0 <= end <= 24
-  claim let_in_until(day, wider, end) <= let_in_until(day, screen, end)
-  claim shut_out_until(day, wider, end) >= shut_out_until(day, screen, end)
-
-  if end > 0 { wider_until(day, screen, wider, end - 1) }
-}
-
-// Closing the screen for longer never helps a day.
-pub proof fn wider_screen(day: Day, screen: Hours, wider: Hours) {
-  require is_within(screen, wider)
-  claim rules.sun_let_in(day, wider) <= rules.sun_let_in(day, screen)
-  claim rules.sun_shut_out(day, wider) >= rules.sun_shut_out(day, screen)
-
-  wider_until(day, screen, wider, 24)
-}

@@ -73,13 +73,6 @@ proof fn night_is_kept(days: [Day], crop: Crop, schedule: Schedule, darks: [Dark
   claim is_true_stretch(days, crop, schedule, night, darks[night])
   claim closes_for(days, crop, schedule, night, darks[night])
 
-  prove every hour in 0..24 {
-    rules.is_closed(schedule, night, hour)
-      == (darks[night].lamps_off[hour] and not rules.is_sunless(days, crop, night, hour))
-  }
-
-  prove leaves_dark(days, crop, schedule, night, darks[night])
-
   spec start = darks[night].start
   prove if rules.has_room(days, crop, night) {
     0 <= start < 25 - crop.dark_hours

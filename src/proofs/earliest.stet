@@ -85,20 +85,7 @@ proof fn keeps_pace(
     lit_between(days, crop, other, night - 1, before.darkness, step.darkness)
     one_more_day(days, crop, other, night - 1)
     prove beats_route(days[night - 1], crop, before.total, before.darkness, step)
-    rest = plus(score_on(days, crop, other, night - 1), step.total.score())
-    prove rules.is_no_worse(before.total.score(), rest)
-    ranks_chain_on(
-      planned.total.score(),
-      rules.total_score(days, crop, other, night - 1),
-      before.total.score(),
-      rest,
-    )
   }
-}
-
-proof fn ranks_chain_on(best: Score, done: Score, rest: Score, worse: Score) {
-  require rules.is_no_worse(best, plus(done, rest)) and rules.is_no_worse(rest, worse)
-  claim rules.is_no_worse(best, plus(done, worse))
 }
 
 proof fn earlier_step_is_lit(
@@ -129,12 +116,6 @@ proof fn earlier_step_is_lit(
       lit_between(days, crop, other, night - 1, before.darkness, step.darkness)
       one_more_day(days, crop, other, night - 1)
       prove passes_over(days[night - 1], crop, before, step)
-      rest = plus(score_on(days, crop, other, night - 1), step.total.score())
-      prove not rules.is_no_worse(rest, before.total.score())
-      prove not rules.is_no_worse(
-        plus(rules.total_score(days, crop, other, night - 1), rest),
-        planned.total.score(),
-      )
     }
   }
 }

@@ -34,9 +34,6 @@ pub proof fn never_closes_out_of_hours(days: [Day], crop: Crop, at: Int, hour: I
   if plan(days, crop) returns planned {
     if at < days.size { day_keeps_screen_hours(days, crop, planned.schedule(), at) }
     prove rules.keeps_screen_hours(crop, planned.schedule(), at)
-    prove if hour < 12 {
-      planned.screen[at][hour] == rules.is_closed(planned.schedule(), at, hour + 12)
-    }
   }
 }
 
@@ -58,7 +55,6 @@ pub proof fn never_trades_darkness(
   }
 
   prove rules.can_be_sunless_from(days, crop, night, start, start + crop.dark_hours)
-  prove rules.has_room(days, crop, night)
 }
 
 // The sun that no screen could shut out, which is all of it for a crop that has none.
@@ -115,7 +111,6 @@ proof fn can_go_unlit(days: [Day], crop: Crop, planned: Plan) {
     rules.sun_let_in(day, planned.screen[at]) >= sure_sun(day, crop)
   } by {
     day_keeps_screen_hours(days, crop, planned.schedule(), at)
-    lets_in_sure_sun(day, crop, planned.screen[at], 24)
   }
 
   no_shortfall(days, crop, unlit(planned), days.size)
@@ -126,12 +121,6 @@ proof fn can_go_unlit(days: [Day], crop: Crop, planned: Plan) {
 proof fn darker_without_lamps(days: [Day], crop: Crop, planned: Plan, night: Int) {
   require rules.keeps_night(days, crop, planned.schedule(), night)
   claim rules.keeps_night(days, crop, unlit(planned), night)
-
-  prove every hour in 0..24 {
-    if rules.is_dark_hour(days, crop, planned.schedule(), night, hour) {
-      rules.is_dark_hour(days, crop, unlit(planned), night, hour)
-    }
-  }
 }
 
 proof fn day_keeps_screen_hours(days: [Day], crop: Crop, schedule: Schedule, at: Int) {
@@ -139,28 +128,6 @@ proof fn day_keeps_screen_hours(days: [Day], crop: Crop, schedule: Schedule, at:
   claim every hour in 0..24 {
     if schedule.screen[at][hour] { is_screen_hour(crop, hour) }
   }
-
-  prove rules.keeps_screen_hours(crop, schedule, at)
-    and rules.keeps_screen_hours(crop, schedule, at + 1)
-  prove every hour in 0..12 {
-    schedule.screen[at][hour] == rules.is_closed(schedule, at, hour + 12)
-  }
-
-  prove every hour in 12..24 {
-    schedule.screen[at][hour] == rules.is_closed(schedule, at + 1, hour - 12)
-  }
-}
-
-proof fn lets_in_sure_sun(day: Day, crop: Crop, screen: Hours, end: Int) {
-  require 0 <= end <= 24 and every hour in 0..24 {
-    if screen[hour] { is_screen_hour(crop, hour) }
-  }
-
-  claim range_list(0, end).sum(hour => if screen[hour] { 0 } else { day.sun[hour].units })
-    >= range_list(0, end)
-      .sum(hour => if is_screen_hour(crop, hour) { 0 } else { day.sun[hour].units })
-
-  if end > 0 { lets_in_sure_sun(day, crop, screen, end - 1) }
 }
 
 proof fn no_shortfall(days: [Day], crop: Crop, schedule: Schedule, count: Int) {
