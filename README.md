@@ -1,6 +1,6 @@
 # lightplan
 
-Picks the cheapest greenhouse lamp hours that meet each crop's daily light target, and gives the crop an unbroken dark period every night. If a target is out of reach, the darkness stays and the shortfall is reported.
+Picks the cheapest greenhouse lamp hours that meet each crop's daily light target, and gives the crop an unbroken dark period every night. If a crop has a blackout screen, that's planned along with the lamps. If a target is out of reach, the darkness stays and the shortfall is reported.
 
     stet build -o tmp/lightplan
     tmp/lightplan example/forecast.csv example/crops.csv
@@ -43,6 +43,8 @@ The crops file has a row for each crop.
 | `lamp_output` | The light that its lamps give in an hour |
 | `lamp_kw` | The power that its lamps draw |
 | `dark_before` | Optional. How many hours of the first night's dark period it has had by the midnight when the forecast begins, from 0 to 12 |
+| `screen_from` | Optional. The hour from which its blackout screen may be closed, from 12 to 24 |
+| `screen_until` | The hour of the next morning until which it may be closed, from 0 to 12. Give both of these, or neither for a crop with no screen |
 
 Any other column of the crops file that has a name gets a note above the total cost, in case it's misspelled. The note changes neither the plan nor the exit code.
 
@@ -55,30 +57,54 @@ A night runs from noon to noon, so a dark period never crosses noon, even where 
 
 **The last night** ends after the forecast. The next morning is taken to have the same sun as the last one, and a note says how long it has to stay dark. That morning's own light isn't planned, so give one more day than you mean to use.
 
+## The screen
+With a `screen_from` of 17 and a `screen_until` of 8, a crop's screen may be closed in any hours from 17:00 to 08:00. It's open or closed for a whole hour, and costs nothing. It closes only in hours that have sun, and only for the night's dark period. Such a crop's schedule has one more column:
+
+    Mum: a light target of 9 a day, and 13 dark hours a night
+    Date            Lamps on     Screen closed             Dark that night         Sunlight  Lamplight  Short   Cost
+    Night before                                           Wed 00:00 to Wed 08:00
+    Wed 2027-06-16  11:00-15:00  05:00-08:00, 18:00-21:00  Wed 18:00 to Thu 07:00      7.25       2.16      0  11.55
+    Thu 2027-06-17  12:00-14:00  05:00-07:00, 19:00-21:00  Thu 19:00 to Fri 08:00      7.95       1.08      0   5.78
+    Total           6 hours      10 hours                                                                      17.33
+    Note: the first morning has only 8 of the 13 dark hours, so the evening before has to be dark from Tue 19:00.
+    Note: the last dark period ends after the forecast, and needs no sun or lamps until Fri 08:00.
+    Note: on the morning after the forecast, the screen has to be closed 05:00-08:00.
+
+An hour under the closed screen counts as sunless. `Sunlight` is the sun that reaches the crop, so lamps may be needed even on a day whose sun would have been enough. Darkness still comes before light.
+
+Screen and lamps are chosen together: the least total shortfall, then the lowest cost, then the fewest lamp hours, then the least sun shut out, then the earliest dark periods. So the screen may close on a night that's already long enough, if that frees cheaper hours for the lamps.
+
+If even the screen can't make room for the whole dark period, it closes in every sunny hour of that night that you allow, the lamps stay off in those hours too, and the plan warns you.
+
+The screen changes nothing before the forecast. So if the first night doesn't fit, it closes for all of the first morning's sun that you allow, and giving `dark_before` can save some of that light. It may also close on the morning after the forecast, and then a note gives the hours.
+
 ## What's proved, and what's tested
 **Proved of every plan,** with nights taken as above: a schedule only counts as keeping the darkness if it follows those rules. The claims are in src/planner.stet and src/proofs/harm.stet, and their terms in src/rules.stet.
-- Every night that the sun leaves room in has its whole dark period, in one stretch with no sun and no lamp. In any other night, no lamp burns in a sunless hour.
-- The dark period that the plan gives for a night is the earliest that its lamp hours allow. For a night that's too short, it's the longest sunless stretch, and the first on a tie.
-- No schedule that keeps the darkness has a smaller total shortfall, or the same shortfall and a lower cost, or the same of both and fewer lamp hours.
+- Every night that the sun leaves room in, or that the screen can make room in, has its whole dark period, in one stretch with no lamp and no sun that reaches the crop. In any other night, every hour that's sunless or that the screen may cover is dark.
+- The screen is never closed outside its hours, or for a crop that has none. It's closed in just the sunny hours of each dark period, or in a night that's too short, in all the sunny hours that are allowed.
+- The dark period that the plan gives for a night is the earliest that its lamp and screen hours allow. For a night that's too short, it's the longest that there can be, and the first on a tie.
+- No schedule of lamps and screen that keeps the darkness has a smaller total shortfall, or the same shortfall and a lower cost, or the same of both and fewer lamp hours, or the same of all three and less sun shut out. Of those that tie on all four, none has earlier dark periods, first night first.
 - If some such schedule meets every day's target, the plan does too.
-- If the sun alone meets every target, the grower pays nothing, and no lamp burns unless a price is negative.
-- The plan's total shortfall, cost and number of lamp hours are exactly those of its schedule.
+- If the sun outside the screen's hours meets every target, the grower pays nothing, and no lamp burns unless a price is negative. For a crop with no screen, that's all of the sun.
+- The plan's total shortfall, cost, number of lamp hours and sun shut out are exactly those of its schedule, and sun that's shut out is never counted as light.
 
-**Proved of the report,** in src/report.stet: it has a warning exactly when some crop has a day that's short of light, or a night that the sun leaves too short. Without `dark_before`, the first night counts only if no evening could make it whole, and the evening hours that are worked out for it are the fewest that leave room (src/nights.stet). The proof stops there. Which warnings there are, their words, the notes, the tables, the rounding, the total over all crops and the exit code are only tested.
+**Proved of the report,** in src/report.stet: it has a warning exactly when some crop has a day that's short of light, or a night that's too short even with its screen. Without `dark_before`, the first night counts only if no evening could make it whole, and the evening hours that are worked out for it are the fewest that leave room (src/nights.stet). The proof stops there. Which warnings there are, their words, the notes, the tables, the rounding, the total over all crops and the exit code are only tested.
 
 **Proved of the reader,** in src/input.stet:
 - A number's cell is accepted exactly when it parses, as a whole number or to 6 places, within the limits that the reader is given. It's never rounded or clamped.
+- An accepted row has a screen with just the hours in its two cells, or has no screen and both are blank.
 - A day is accepted exactly when all of its 24 hours were read, and it holds those readings.
 - An accepted forecast has at least one day, and its dates follow one another. An accepted crops file has at least one crop, and no name twice.
 
 Splitting a file into rows and cells, refusing a cell with a line break, which column and which limits go with each number, finding the unused columns, refusing an hour that's given twice, reading the file to its end, accepting a good file and the words of a refusal are only tested.
 
 **How the rest is tested:**
-- On generated forecasts for one to three crops, a separate hour-by-hour planner (src/model.tests) judges the printed lamp hours. Every other character, and the exit code, has to match what src/printout.tests works out from them.
+- On generated forecasts for one to three crops, a separate hour-by-hour planner (src/model.tests) judges the printed lamp and screen hours. Every other character, and the exit code, has to match what src/printout.tests works out from them.
 - A gap, a repeat or nonsense is put at a random place in a good file, and the refusal has to name that place. Stray space, empty columns and blank lines have to change nothing.
 - A column of remarks, some with stray quotes, is added to a good file. The refusal has to name the first line that has one, and with none the file has to say what it did before.
 - Nonsense is put in each column of a generated crops file in turn. The named columns where that changes nothing have to be just those that get a note.
 - Files with damaged bytes are also read by a separate reader (src/reference.tests). The command has to refuse at the same place, or plan for just what the file now says. Damage that leaves a good file, such as one digit changed to another, can't be noticed.
-- test/run.sh runs the built program on a year's forecast for 20 crops.
+- test/run.sh runs the built program on a year's forecast for 20 crops, with screens and without.
+- test/no_screen.sh checks that 200 crops with no screen get, to the character, the plans that they got before screens were planned.
 
 **Checked at run time:** indexes and overflow. The proofs are about calls that return, so they don't rule out a crash.
