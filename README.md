@@ -51,7 +51,7 @@ Any other column of the crops file that has a name gets a note above the total c
     Note: the crops file's column "dark before" isn't used.
 
 ## Nights
-A night runs from noon to noon, so a dark period never crosses noon, even where a day with no sun would make that cheaper. If the sun leaves it no room for the whole dark period, the lamps stay off in all of its sunless hours, and the plan warns you.
+A night runs from noon to noon, so a dark period never crosses noon, even where a day with no sun would make that cheaper. If the sun leaves it no room for the whole dark period, and no screen can make room, the lamps stay off in all of its sunless hours, and the plan warns you.
 
 **The first night** began before the forecast. Unless you give `dark_before`, none of that evening counts, so the dark period has to fit in the first morning. If it doesn't, that morning's sunless hours stay unlit, and a note says from when the evening has to be dark. If even a dark evening from noon wouldn't be enough, it's a warning. Giving `dark_before` can free some cheap hours: if yesterday's plan was dark from 22:00, it's 2.
 
