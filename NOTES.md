@@ -1,29 +1,34 @@
 # Notes
 
 ## Open questions
-None.
+1. **Should work hours ever cut into a crop's darkness?** They were asked to be lit always, but rule 1 can need some of them dark, as with 14 dark hours and work from 05:00 to 18:00. For now the darkness wins: the fewest work hours that it needs stay dark, and a note names them. It's a note and not a warning, so the exit code is still only about the crop.
+2. **Should work hours be lit in a night that's too short anyway?** For now they don't make it any shorter, by a lamp or by an open screen. Rule 1 only names lamps there, so keeping the screen closed is a choice, and the safer one for the crop. This also covers a first morning that needs the evening before, when `dark_before` isn't given.
 
 ## Rules that must always hold
 1. Every night, my crop gets its hours of darkness in one unbroken stretch, with no sun and no lamp, whenever the sun leaves room or its screen can make room. If not, no lamp makes it worse.
-2. My crop is never left short of light that the lamps could have given it without breaking its darkness.
-3. I never pay more than I have to: no schedule of lamps and screen that keeps the darkness is less short, or as short and cheaper.
+2. My crop is never left short of light that the lamps could have given it without breaking its darkness or leaving more work hours dark.
+3. I never pay more than I have to: no schedule of lamps and screen that keeps the darkness and the work hours is less short, or as short and cheaper.
 4. The light, the shortfall and the cost that I'm shown are those of the lamp and screen hours that I'm shown, and no shortfall is hidden.
 5. If my files have a gap, a repeat or a number that makes no sense, I'm told where, and I get no plan built on a guess.
 6. Every line of my files that isn't blank is read as a row of its own, or the file is refused and I'm told where.
 7. Each named column of my crops file is either used or pointed out to me.
 8. The screen closes only in hours that I allow, and sun that it shuts out is never counted as my crop's light.
-9. A crop with no screen gets exactly the plan that it got before screens were planned.
+9. A crop with no screen and no work hours gets exactly the plan that it got before screens were planned.
+10. The light and the cost that I'm shown include each work hour in which the lamps are on, just once.
+11. A crop with no work hours gets exactly the plan that it got before work hours were planned.
 
 ## Other rules
 - A night runs from noon to noon, and each one holds its own dark period. So a dark period can cross midnight but not noon, even where that would be cheaper.
-- In a night that's too short even with the screen, the screen closes in every sunny hour that's allowed, and no lamp burns in those hours or the sunless ones. That goes for all of them, and not just the longest stretch, even if a day then goes short of light.
+- In a night that's too short even with the screen, the screen closes in every sunny hour that's allowed, and no lamp burns in those hours or the sunless ones. That goes for all of them, and not just the longest stretch, even if they're work hours or a day then goes short of light.
+- In any other night, the dark period takes as few work hours as it can, which is none if it fits around them. That comes before shortfall and cost. Every other work hour has its lamps on if it has no sun, and its screen open if it has.
+- Work hours before the forecast don't count: `dark_before` alone speaks for that evening, and the note on when it has to be dark takes no account of them.
 - The shortfall over all of a crop's days is made least, and then the cost. So two days may each fall a little short where one could have taken it all, and a day whose own target was in reach may be one of them.
 - Lamps may burn past the target at a negative price, outside the dark period.
 - Lamps are on or off for a whole hour, and may burn while the sun shines.
 - Among schedules with the same shortfall and cost, the one with the fewest lamp hours is chosen, then the one that shuts out the least sun, and then the one with the earliest dark periods, first night first. Sun on the morning after the forecast counts as shut out, though no day's light loses it.
 - The dark period that's shown is the earliest one that the lamp and screen hours allow. The crop may be dark for longer. For a night that's too short, it's the longest dark stretch, and the first of them on a tie.
 - A crop that has a screen gets the `Screen closed` column even if it's never closed, as with 24 and 0, which allow no hour. The `Total` row leaves out the morning after the forecast, whose hours are in the crop's last note.
-- A bad `screen_from` is told before a bad `screen_until`, and either of them before one that's given without the other.
+- A bad `screen_from` is told before a bad `screen_until`, and either of them before one that's given without the other. The work hours' refusals come next, in the same order, and then a `work_from` that isn't before `work_until`.
 - Costs are worked out exactly, and each is rounded to hundredths, with halves away from zero, only when it's shown, so a total can differ a little from the sum of its rows. Light is never rounded.
 - Rows and columns can be in any order. The forecast's other columns, capitals in a column's name, columns with no name, lines with nothing but space, and any kind of space around a name or a cell are ignored. But nothing may stand between a quoted cell's quotes and its commas, not even a space. Two columns with the same name are refused, even if neither is used.
 - The notes on a crops file's unused columns are in the file's order, and come even if a column's cells are all blank. Each gives the name as it's written, without the space around it. A control character in a column's name or a crop's is shown as �.
