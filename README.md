@@ -105,6 +105,6 @@ Splitting a file into rows and cells, refusing a cell with a line break, which c
 - Nonsense is put in each column of a generated crops file in turn. The named columns where that changes nothing have to be just those that get a note.
 - Files with damaged bytes are also read by a separate reader (src/reference.tests). The command has to refuse at the same place, or plan for just what the file now says. Damage that leaves a good file, such as one digit changed to another, can't be noticed.
 - test/run.sh runs the built program on a year's forecast for 20 crops, with screens and without.
-- test/no_screen.sh checks that 200 crops with no screen get, to the character, the plans that they got before screens were planned.
+- test/old_plans.sh checks that 200 crops get, to the character, the plans that they got before screens were planned, and with screens, those that they got before work hours were.
 
 **Checked at run time:** indexes and overflow. The proofs are about calls that return, so they don't rule out a crash.

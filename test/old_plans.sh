@@ -1,7 +1,7 @@
 #!/bin/sh
-# A crop with no screen has to get exactly the plan that it got before screens were planned, even
-# where another is as good. The checksum is of what that program printed for these files, whose few
-# prices make ties common.
+# A crop has to get exactly the plan that it got before screens or work hours were planned, if it
+# has none, even where another is as good. Each checksum is of what the program of that time printed
+# for these files, whose few prices make ties common.
 set -e
 
 # awk's own random numbers differ from one machine to the next.
@@ -30,7 +30,16 @@ awk "$below"' BEGIN {
   }
 }' > crops.csv
 
-code=0
-"$PROGRAM" forecast.csv crops.csv > plan || code=$?
-test "$code" = 1
-test "$(cksum < plan)" = "2822514268 2627641"
+expect_plan() {
+  code=0
+  "$PROGRAM" forecast.csv "$1" > plan || code=$?
+  test "$code" = 1
+  test "$(cksum < plan)" = "$2"
+}
+
+expect_plan crops.csv "2822514268 2627641"
+
+# The same crops with screens, from before work hours were planned.
+awk "$below"' NR == 1 { print $0 ",screen_from,screen_until" }
+  NR > 1 { printf "%s,%d,", $0, 12 + below(13); print below(13) }' crops.csv > screened.csv
+expect_plan screened.csv "2167717695 2695372"
