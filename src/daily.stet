@@ -71,6 +71,16 @@ pub fn tally(day: Day, crop: Crop, lamps: Hours, screen: Hours) -> Tally {
   Tally { shortfall, cost, lamp_hours, shut_out: shut_out(day, screen) }
 }
 
+// Returns the allowed hours in which people work with no sun.
+pub fn work_lamps(day: Day, crop: Crop, allowed: Hours) -> Hours {
+  var lamps = [false; 24]
+  for hour in 0..24 {
+    lamps[hour] = crop.has_work_at(hour) and allowed[hour] and day.sun[hour] == 0
+  }
+
+  lamps
+}
+
 // Returns the cheapest allowed hour that isn't lit yet, and the earliest if several cost the same.
 fn cheapest_unlit(day: Day, allowed: Hours, lamps: Hours) -> Int? {
   claim if result is some(hour) { 0 <= hour < 24 and allowed[hour] and not lamps[hour] }
@@ -100,15 +110,17 @@ pub spec fn does_as_well(day: Day, crop: Crop, screen: Hours, lamps: Hours, othe
   is_no_worse(day_score(day, crop, lamps, screen), day_score(day, crop, other, screen))
 }
 
-// Every lamp hour gives the same light, so the best schedule takes the cheapest hours until the
-// target is met, along with any that the grower is paid to take.
+// Every lamp hour gives the same light, so after those that the work needs, the best schedule takes
+// the cheapest hours until the target is met, along with any that the grower is paid to take.
 pub fn best_lamps(day: Day, crop: Crop, screen: Hours, allowed: Hours) -> Hours {
   claim is_within(result, allowed)
   claim every other: Hours {
     if is_within(other, allowed) { does_as_well(day, crop, screen, result, other) }
   }
 
-  var lamps = [false; 24], missing = crop.target.units - sunlight(day, screen)
+  var lamps = work_lamps(day, crop, allowed)
+  var missing =
+    crop.target.units - sunlight(day, screen) - lamplight(crop, lamps.count(is_lit => is_lit))
   spec var dearest = -1
   while cheapest_unlit(day, allowed, lamps) is some(hour) {
     invariant missing == crop.target.units - day_light(day, crop, lamps, screen)

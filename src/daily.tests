@@ -1,4 +1,4 @@
-import ./samples { crop, day, hours }
+import ./samples { crop, day, hours, worked }
 
 const any_hour = [true; 24]
 const open = [false; 24]
@@ -27,6 +27,25 @@ test "sun that the screen shuts out isn't light, so the lamps make it up" {
   expect sunlight(day(8, 16), screen) == 6_000_000
   expect tally(day(8, 16), crop(9), lamps, screen)
     == Tally { shortfall: 1_000_000, cost: 2_000_000_000_000, lamp_hours: 2, shut_out: 2_000_000 }
+}
+
+test "a work hour with no sun is lit at any price, even if that does the crop no good" {
+  basil = worked(Crop { ..crop(0), lamp_output: each(0, 1) }, 6, 17)
+  expect best_lamps(day(8, 16, price: 1000), basil, open, any_hour) == hours([6, 7, 16])
+}
+
+test "the work's light counts toward the target once, even if its hour is the cheapest" {
+  var today = day(8, 16, price: 5)
+  today.prices[7] = 1
+  today.prices[9] = 2
+  basil = worked(crop(11), 6, 14)
+  lamps = best_lamps(today, basil, open, any_hour)
+  expect lamps == hours([6, 7, 9])
+  expect tally(today, basil, lamps, open) == Tally { cost: 8_000_000_000_000, lamp_hours: 3 }
+}
+
+test "a work hour that isn't allowed stays off" {
+  expect best_lamps(day(8, 16), worked(crop(0), 5, 14), open, hours([7, 8])) == hours([7])
 }
 
 test "the sun that's shut out only settles a tie" {

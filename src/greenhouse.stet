@@ -26,6 +26,9 @@ pub data Day { date: time.Date, sun: [Light; 24], prices: [Price; 24] }
 // next morning.
 pub data Screen { from: AfternoonHour, until: MorningHour }
 
+// People work among a crop from one hour until a later one, the same on every day.
+pub data Work { from: HourCount, until: HourCount } where from < until
+
 pub data Crop {
   name: Text,
   target: Light,          // for each day
@@ -35,4 +38,9 @@ pub data Crop {
   // of the first night's dark period, before the forecast begins
   dark_before: EveningHours? = none,
   screen: Screen? = none,
+  work: Work? = none,
+}
+
+pub fn Crop.has_work_at(self, clock_hour: Int) -> Bool {
+  @work is some(work) and work.from <= clock_hour < work.until
 }

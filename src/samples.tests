@@ -1,7 +1,7 @@
 // Short ways for the tests to write days, crops and hours, or to make them up.
 import random
 import time
-import ./greenhouse { Amount, Crop, Day, HourCount, Hours, Light, Price, Screen }
+import ./greenhouse { Amount, Crop, Day, HourCount, Hours, Light, Price, Screen, Work }
 
 // A day with one unit of sun in each hour from sunrise until sunset, and power at one price.
 pub fn day(sunrise: Int, sunset: Int, price: Price = 1) -> Day {
@@ -17,6 +17,10 @@ pub fn crop(target: Light, dark_hours: HourCount = 0) -> Crop {
 
 pub fn screened(basil: Crop, from: Int, until: Int) -> Crop {
   Crop { ..basil, screen: Screen { from, until } }
+}
+
+pub fn worked(basil: Crop, from: Int, until: Int) -> Crop {
+  Crop { ..basil, work: Work { from, until } }
 }
 
 pub fn hours(chosen: [Int]) -> Hours {
