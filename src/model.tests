@@ -3,15 +3,21 @@
 // the screen open and closed.
 import ./greenhouse { Crop, Day, Hours }
 
-// The shortfall, the cost, the number of lamp hours, the sun that's shut out, and the hour at which
-// each whole dark period is over. The least is the best.
-pub type Score = (i128, i128, Int, i128, List<Int>)
+// The work hours that are left dark, the shortfall, the cost, the number of lamp hours, the sun
+// that's shut out, and the hour at which each whole dark period is over. The least is the best.
+pub type Score = (Int, i128, i128, Int, i128, List<Int>)
 
 // `screen` has one more item than there are days, for the morning after the forecast.
 pub data Schedule { lamps: List<Hours>, screen: List<Hours> }
 
-// The hours outside the forecast have no price, and can't be lit.
-data Hour { clock: Int, sun: Int, price: Int?, is_screen_allowed: Bool = false }
+// The hours outside the forecast have no price, and can't be lit, except for work.
+data Hour {
+  clock: Int,
+  sun: Int,
+  price: Int?,
+  is_screen_allowed: Bool = false,
+  is_work: Bool = false,
+}
 
 fn Hour.is_always_sunny(self) -> Bool { @sun > 0 and not @is_screen_allowed }
 
@@ -23,6 +29,12 @@ fn Schedule.setting(self, at: Int, hour: Hour) -> Setting {
     is_lit: hour.price is not none and @lamps[(at - 12) / 24][hour.clock],
     is_closed: at >= 12 and @screen[(at - 12) / 24][hour.clock],
   }
+}
+
+// The lamps of the morning after the forecast aren't printed, so they may be either way.
+fn Schedule.allows(self, at: Int, hour: Hour, setting: Setting) -> Bool {
+  given = @setting(at, hour)
+  given.is_closed == setting.is_closed and (given.is_lit == setting.is_lit or hour.price is none)
 }
 
 // All that the future depends on.
@@ -54,6 +66,10 @@ fn timeline(days: [Day], crop: Crop) -> List<Hour> {
     }
   }
 
+  if crop.work is some(work) {
+    for edit hour in hours[12..] { hour.is_work = work.from <= hour.clock < work.until }
+  }
+
   hours
 }
 
@@ -71,22 +87,25 @@ fn advance(
   score: Score,
 ) -> (State, Score)? {
   if setting.is_closed and not (hour.is_screen_allowed and hour.sun > 0) { return none }
+  if setting.is_lit and setting.is_closed and hour.is_work { return none }
+  if setting.is_lit and hour.price is none and not hour.is_work { return none }
   sun = if setting.is_closed { 0 } else { hour.sun }
   is_dark = sun == 0 and not setting.is_lit
   if not (is_roomy or is_dark or hour.is_always_sunny()) { return none }
 
   var next = state, total = score
-  total.3 += hour.sun - sun
-  if setting.is_lit {
-    total.1 += i128(try hour.price) * crop.lamp_kw.units
-    total.2 += 1
+  if is_dark and hour.is_work { total.0 += 1 }
+  total.4 += hour.sun - sun
+  if setting.is_lit and hour.price is some(price) {
+    total.2 += i128(price) * crop.lamp_kw.units
+    total.3 += 1
     next.light_today += crop.lamp_output.units
   }
 
   next.dark_run = if is_dark { state.dark_run + 1 } else { 0 }
   if next.dark_run >= crop.dark_hours and not next.has_had_darkness {
     next.has_had_darkness = true
-    total.4.push((hour.clock + 12) % 24 + 1)
+    total.5.push((hour.clock + 12) % 24 + 1)
   }
 
   if next.has_had_darkness { next.dark_run = 0 }
@@ -98,7 +117,7 @@ fn advance(
   if hour.price is not none {
     next.light_today += sun
     if hour.clock == 23 {
-      total.0 += max(crop.target.units - next.light_today, 0)
+      total.1 += max(crop.target.units - next.light_today, 0)
       next.light_today = 0
     }
   }
@@ -118,12 +137,12 @@ const settings = [
 pub fn best_score(days: [Day], crop: Crop, only: Schedule? = none) -> Score? {
   hours = timeline(days, crop)
   var reached = Map<State, Score>()
-  reached[State {}] = (0, 0, 0, 0, [])
+  reached[State {}] = (0, 0, 0, 0, 0, [])
   for at, hour in hours {
     is_roomy = has_room(hours[at / 24 * 24..][..24], crop.dark_hours)
     var after = Map<State, Score>()
     for setting in settings {
-      if only is some(schedule) and schedule.setting(at, hour) != setting { continue }
+      if only is some(schedule) and not schedule.allows(at, hour, setting) { continue }
       for state, score in reached {
         (next, total) = advance(crop, hour, is_roomy, setting, state, score) else continue
         edit best = after.get_or_insert(next, total)

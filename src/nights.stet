@@ -131,6 +131,33 @@ fn all_there_is(sunless: Hours) -> Darkness {
   Darkness { start, end, lamps_off: sunless }
 }
 
+// Returns how many work hours a night's dark stretch takes. Those before the forecast are past.
+fn work_taken(crop: Crop, night: Int, dark: Darkness) -> Int {
+  var count = 0
+  for hour in dark.start..dark.end {
+    if (night > 0 or hour >= midnight) and crop.has_work_at((hour + 12) % 24) { count += 1 }
+  }
+
+  count
+}
+
+// Keeps the choices that take the fewest work hours. So the dark period goes around the work if it
+// can, and is still whole if it can't.
+pub fn sparing_work(crop: Crop, night: Int, darks: [Darkness]) -> List<Darkness> {
+  var kept = List<Darkness>(), fewest = 24
+  for dark in darks {
+    taken = work_taken(crop, night, dark)
+    if taken < fewest {
+      kept.clear()
+      fewest = taken
+    }
+
+    if taken == fewest { kept.push(dark) }
+  }
+
+  kept
+}
+
 // Returns the fewest dark hours before the forecast that leave room for the first night's dark
 // period, or none if even the whole evening isn't enough.
 pub fn evening_needed(days: [Day], crop: Crop) -> EveningHours? {
@@ -180,6 +207,13 @@ pub spec fn is_screen_after(last_day: Day, last_night: Darkness, screen: Hours) 
   every hour in 0..24 {
     screen[hour] == (hour < 12 and last_night.lamps_off[hour + 12] and last_day.sun[hour] > 0)
   }
+}
+
+// Returns the hours that may be light on the morning after the forecast. The plan ends at its noon.
+pub fn allowed_after_forecast(last_night: Darkness) -> Hours {
+  var allowed = [false; 24]
+  for hour in 0..12 { allowed[hour] = not last_night.lamps_off[hour + 12] }
+  allowed
 }
 
 // Returns the screen's hours on the morning after the forecast, which has the last day's sun and no

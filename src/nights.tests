@@ -1,4 +1,4 @@
-import ./samples { crop, day, hours, screened, span }
+import ./samples { crop, day, hours, screened, span, worked }
 
 test "a night joins one day's evening to the next day's morning" {
   expect sunless_hours([day(8, 16), day(7, 18)], crop(0), 1) == span(4, 19)
@@ -40,6 +40,12 @@ test "a night that's too short keeps every sunless hour, and two runs don't add 
 
 test "of two runs that are equally long, a short night shows the first" {
   expect choices(hours([2, 8, 9, 22, 23]), 3).map(dark => (dark.start, dark.end)) == [(8, 10)]
+}
+
+test "only the choices that take the fewest work hours are kept" {
+  (from, until, first, last) = each((6, 14, 4, 5), (6, 18, 5, 6), (3, 14, 4, 4), (0, 24, 4, 7))
+  kept = sparing_work(worked(crop(0), from, until), 1, choices(span(4, 20), 13))
+  expect kept.map(dark => dark.start) == List.filled_by(last + 1 - first, at => first + at)
 }
 
 test "a day's lamps burn between the two dark periods" {

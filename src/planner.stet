@@ -3,7 +3,8 @@
 // A night's dark period takes hours from both the day before and the day after, and nothing else
 // ties one day to another. So the planner works back from the last night, and for each place that
 // a night's dark period could go, it finds the best way through all the days that follow. The
-// screen needs no search of its own, as it's closed in just the dark periods' sunny hours.
+// screen needs no search of its own, as it's closed in just the dark periods' sunny hours. Nor
+// do the work hours, which only rule out some of those places, and light some of a day's hours.
 import ./daily { Tally }
 import ./greenhouse { Crop, Day, Hours }
 import ./nights { Darkness }
@@ -11,8 +12,8 @@ import ./rules { Schedule, Score }
 
 part proofs/darkness, proofs/cheapest, proofs/earliest, proofs/harm
 
-// `lamps` has an item for each day, and `nights` has one more. So has `screen`, whose last is for
-// the morning after the forecast.
+// Each list has one more item than there are days. The last of `lamps` and of `screen` is for the
+// morning after the forecast.
 pub data Plan { lamps: List<Hours>, screen: List<Hours>, nights: List<Darkness>, total: Tally }
 
 pub spec fn Plan.schedule(self) -> Schedule { Schedule { lamps: @lamps, screen: @screen } }
@@ -20,20 +21,16 @@ pub spec fn Plan.schedule(self) -> Schedule { Schedule { lamps: @lamps, screen: 
 // The best way on from a night that's kept dark by `darkness`. It lights `lamps` and closes
 // `screen` the next day, and then takes the next night's step number `next`. `total` covers every
 // day that's left, and the morning after.
-data Step {
-  darkness: Darkness,
-  lamps: Hours = [false; 24],
-  screen: Hours,
-  next: Size = 0,
-  total: Tally,
-}
+data Step { darkness: Darkness, lamps: Hours, screen: Hours, next: Size = 0, total: Tally }
 
-// The morning after the forecast has no light to plan, but its sun still counts as shut out.
-fn last_step(last_day: Day, darkness: Darkness) -> Step {
+// The morning after the forecast has no light to plan, and the lamps for its work aren't paid for,
+// but its sun still counts as shut out.
+fn last_step(last_day: Day, crop: Crop, darkness: Darkness) -> Step {
   claim result.darkness == darkness and is_last_step(last_day, result)
 
+  lamps = daily.work_lamps(last_day, crop, nights.allowed_after_forecast(darkness))
   screen = nights.screen_after_forecast(last_day, darkness)
-  Step { darkness, screen, total: Tally { shut_out: daily.shut_out(last_day, screen) } }
+  Step { darkness, lamps, screen, total: Tally { shut_out: daily.shut_out(last_day, screen) } }
 }
 
 fn step_toward(day: Day, crop: Crop, darkness: Darkness, later: [Step], next: Size) -> Step {
@@ -87,7 +84,7 @@ fn choices_for(days: [Day], crop: Crop, night: Int) -> List<Darkness> {
   claim has_every_choice(days, crop, night, result) and nights.is_in_order(result)
 
   sunless = nights.sunless_hours(days, crop, night)
-  nights.choices(sunless, crop.dark_hours)
+  nights.sparing_work(crop, night, nights.choices(sunless, crop.dark_hours))
 }
 
 // Returns each night's steps, one for each of its choices.
@@ -96,8 +93,8 @@ fn all_steps(days: [Day], crop: Crop) -> List<List<Step>> {
   claim favors_earliest(days, crop, result, 0)
 
   var steps = List.filled(days.size + 1, List<Step>())
-  steps[days.size] =
-    choices_for(days, crop, days.size).map(darkness => last_step(days[days.size - 1], darkness))
+  steps[days.size] = choices_for(days, crop, days.size)
+    .map(darkness => last_step(days[days.size - 1], crop, darkness))
   for night in reverse 0..days.size {
     invariant is_worked_out(days, crop, steps, night) and is_best_table(days, crop, steps, night)
     invariant favors_earliest(days, crop, steps, night)
@@ -235,7 +232,7 @@ pub fn plan(days: [Day], crop: Crop) -> Plan {
   }
 
   var planned = Plan {
-    lamps: [],
+    lamps: [steps[0][at].lamps],
     screen: [steps[0][at].screen],
     nights: [steps[0][at].darkness],
     total: steps[0][at].total,
@@ -246,8 +243,8 @@ pub fn plan(days: [Day], crop: Crop) -> Plan {
     invariant planned.lamps.size == night and follows(planned, steps, route) and route[night] == at
     invariant is_first_best(steps[0], route[0])
 
-    planned.lamps.push(steps[night][at].lamps)
     at = steps[night][at].next
+    planned.lamps.push(steps[night + 1][at].lamps)
     planned.screen.push(steps[night + 1][at].screen)
     planned.nights.push(steps[night + 1][at].darkness)
     spec route = route + [Int(at)]

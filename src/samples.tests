@@ -72,6 +72,17 @@ pub fn random_crop(edit rng: random.Rng) -> Crop {
   }
 }
 
+// Half of the shifts begin in the morning and end in the afternoon, and the rest are at any time.
+pub fn random_work(edit rng: random.Rng) -> Work? {
+  if rng.below(3) == 0 { return none }
+  if rng.below(2) == 0 {
+    return Work { from: 3 + rng.below(6), until: 12 + rng.below(9) }
+  }
+
+  from = rng.below(24)
+  Work { from, until: from + 1 + rng.below(24 - from) }
+}
+
 // A crop's row, in the order of `crop_columns`.
 pub fn crop_cells(basil: Crop) -> List<Text> {
   [
