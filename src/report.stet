@@ -134,13 +134,32 @@ fn warnings(days: [Day], crop: Crop, plan: Plan) -> List<Text> {
   found
 }
 
-// Says where the darkness depends on hours that the forecast doesn't cover.
+// Returns the hours of a day in which people would work with neither sun nor lamps.
+fn work_in_the_dark(day: Day, crop: Crop, lamps: Hours, screen: Hours) -> Hours {
+  var dark = [false; 24]
+  for hour in 0..24 {
+    dark[hour] = crop.has_work_at(hour) and not lamps[hour] and (screen[hour] or day.sun[hour] == 0)
+  }
+
+  dark
+}
+
+// Says where the darkness takes work hours, or depends on hours that the forecast doesn't cover.
 fn notes(days: [Day], crop: Crop, plan: Plan) -> List<Text> {
   var found = List<Text>()
   if crop.dark_before is none and nights.evening_needed(days, crop) is some(hours) and hours > 0 {
     lack = too_few(crop, plan.nights[0])
     from = night_time(days, 0, midnight - hours)
     found.push("the first morning has {lack}, so the evening before has to be dark from {from}.")
+  }
+
+  for at in 0..=days.size {
+    day = days[min(at, days.size - 1)]
+    var dark = work_in_the_dark(day, crop, plan.lamps[at], plan.screen[at])
+    if at == days.size { dark[12..].fill(false) }
+    if not dark.has(true) { continue }
+    when = if at < days.size { date_name(day.date) } else { "the morning after the forecast" }
+    found.push("on {when}, the crop has to stay dark in the work hours {hour_runs(dark)}.")
   }
 
   last = plan.nights[days.size]

@@ -1,4 +1,4 @@
-import ./samples { crop, day, hours, screened, span }
+import ./samples { crop, day, hours, screened, span, worked }
 
 fn report_for(days: [Day], basil: Crop) -> Report {
   of_plans(days, [(basil, planner.plan(days, basil))], unused_columns: [])
@@ -101,6 +101,24 @@ test "a shortfall that the screen causes is a warning" {
   basil = screened(Crop { ..crop(18, dark_hours: 7), lamp_output: 0, dark_before: 3 }, 21, 0)
   expect remarks(report_for([day(4, 22)], basil))[0]
     == "Warning: Wed 2027-01-06 is 1 short of the light target."
+}
+
+test "work hours that have to stay dark are a note, whether they're unlit or under the screen" {
+  basil = screened(Crop { ..crop(0, dark_hours: 14), dark_before: 8 }, 17, 5)
+  report = report_for([day(7, 18)], worked(basil, 5, 18))
+  expect remarks(report) == [
+    "Note: on Wed 2027-01-06, the crop has to stay dark in the work hours 05:00-06:00, 17:00-18:00.",
+    "Note: on the morning after the forecast, the crop has to stay dark in the work hours 05:00-07:00.",
+    "Note: the last dark period ends after the forecast, and needs no sun or lamps until Thu 07:00.",
+  ]
+  expect report.warning_count == 0
+}
+
+test "the first morning's work gives way only if the evening before isn't known to be dark" {
+  basil = worked(crop(0, dark_hours: 6), 5, 14)
+  expect remarks(report_for([day(8, 16)], basil))
+    == ["Note: on Wed 2027-01-06, the crop has to stay dark in the work hours 05:00-06:00."]
+  expect remarks(report_for([day(8, 16)], Crop { ..basil, dark_before: 1 })).is_empty()
 }
 
 test "a crop's name can't control the terminal" {
