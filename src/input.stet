@@ -2,7 +2,7 @@
 import csv
 import time
 import unicode
-import ./greenhouse { Amount, Crop, Day, Light, Price, Screen, max_amount, max_kw }
+import ./greenhouse { Amount, Crop, Day, Light, Price, Screen, Work, max_amount, max_kw }
 
 // What's wrong with a file, in words for the grower.
 pub data Invalid { message: Text }
@@ -180,7 +180,10 @@ fn whole_day(readings: Map<(time.Date, Int), Reading>, date: time.Date) -> Day {
 pub data CropsFile { crops: List<Crop>, unused_columns: List<Text> }
 
 const required_crop_columns = ["name", "target", "dark_hours", "lamp_output", "lamp_kw"]
-const optional_crop_columns = ["dark_before", "screen_from", "screen_until"]
+
+const optional_crop_columns = [
+  "dark_before", "screen_from", "screen_until", "work_from", "work_until",
+]
 
 // Returns at least one crop.
 pub fn read_crops(text: Str) -> CropsFile {
@@ -227,6 +230,7 @@ fn read_crop(row: Sheet) -> Crop {
     lamp_kw: read_amount(row, "lamp_kw", 0, max_kw),
     dark_before: read_optional_hours(row, "dark_before", 0, 12),
     screen: read_screen(row),
+    work: read_work(row),
   }
 }
 
@@ -247,5 +251,26 @@ fn read_screen(row: Sheet) -> Screen? {
     (some(from), some(until)) => Screen { from, until }
     (none, none) => none
     else => fail invalid_row(row, "screen_from and screen_until have to be given together")
+  }
+}
+
+fn read_work(row: Sheet) -> Work? {
+  claim if succeeds {
+    if result is some(work) {
+      cell(row, "work_from").to_int() == work.from
+        and cell(row, "work_until").to_int() == work.until
+    } else {
+      cell(row, "work_from").is_empty() and cell(row, "work_until").is_empty()
+    }
+  }
+
+  match (
+    read_optional_hours(row, "work_from", 0, 23),
+    read_optional_hours(row, "work_until", 1, 24),
+  ) {
+    (some(from), some(until)) if from < until => Work { from, until }
+    (some(_), some(_)) => fail invalid_row(row, "work_from has to be before work_until")
+    (none, none) => none
+    else => fail invalid_row(row, "work_from and work_until have to be given together")
   }
 }

@@ -121,6 +121,30 @@ test "a screen's bad hour is told before its missing one" {
     == "line 2: screen_until has to be a whole number from 0 to 12"
 }
 
+fn work_problem(cells: Str) -> Text { screen_problem(cells, "work_from,work_until") }
+
+test "work needs both of its hours, in order, or neither" {
+  together = "line 2: work_from and work_until have to be given together"
+  expect work_problem(each("5,", ",14", "0, ", ",24")) == together
+  expect screen_problem("5", each("work_from", "work_until")) == together
+  expect work_problem(each("14,14", "22,6")) == "line 2: work_from has to be before work_until"
+  expect work_problem(each(",", "0,1", "23,24", "0,24")) == "none"
+  expect screen_problem("", each("work_from", "work_until")) == "none"
+}
+
+test "a bad work hour is told before a missing one, or two that are out of order" {
+  expect work_problem("{each("-1", "24", "5:00")},{each("", "14", "0")}")
+    == "line 2: work_from has to be a whole number from 0 to 23"
+  expect work_problem("{each("", "5")},{each("0", "25", "7.5")}")
+    == "line 2: work_until has to be a whole number from 1 to 24"
+}
+
+test "the screen's refusals come before the work's" {
+  columns = "work_from,work_until,screen_from,screen_until"
+  expect screen_problem("{each("x,14", "5,", "14,5")},{each("5,8", "17,13", "17,")}", columns)
+    .starts_with("line 2: screen_")
+}
+
 test "a file of the wrong shape is refused" {
   expect crops_problem("", each("", forecast_header)) == "the first line has no column named name"
   expect crops_problem("Kale,1,6,0,5,1")

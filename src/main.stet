@@ -8,12 +8,14 @@ import ./report
 
 // Picks the cheapest lamp hours that meet each crop's daily light target, and keeps its dark period
 // unbroken. If a crop has a blackout screen, it also plans when to close that, between the hour
-// screen_from (12 to 24) and the hour screen_until (0 to 12) the next morning. Exits with 1 if a
-// crop goes short of light or darkness.
+// screen_from (12 to 24) and the hour screen_until (0 to 12) the next morning. In a crop's work
+// hours, from work_from (0 to 23) until work_until (1 to 24), the lamps are on if there's no sun,
+// and the screen is open if there is, unless the crop's darkness needs those hours. Exits with 1 if
+// a crop goes short of light or darkness.
 data Options {
   forecast: cli.File,  // CSV with the columns date, hour, sun and price
-  // CSV with name, target, dark_hours, lamp_output and lamp_kw, and maybe dark_before, screen_from
-  // and screen_until
+  // CSV with name, target, dark_hours, lamp_output and lamp_kw, and maybe dark_before, screen_from,
+  // screen_until, work_from and work_until
   crops: cli.File,
 }
 
