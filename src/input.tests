@@ -313,7 +313,7 @@ test "any crop that's given twice is named" (seed: u64) {
   var rng = random.new(seed), rows = crop_rows(edit rng)
   first = rng.below(rows.size)
   second = first + 1 + rng.below(rows.size - first)
-  rows.insert(second, [" {rows[first][0]} ", "7", "7", "7", "7", "", "", ""])
+  rows.insert(second, [" {rows[first][0]} ", "7", "7", "7", "7", "", "", "", "", ""])
   expect crops_problem(joined(rows), full_header)
     == "line {second + 2}: an earlier crop has the same name"
 }
@@ -327,6 +327,8 @@ fn nonsense_for(column: Str) -> List<Text> {
     "dark_hours" => ["", "-1", "25", "1.5"]
     "dark_before" | "screen_until" => ["-1", "13", "1.5"]
     "screen_from" => ["0", "11", "25", "17.5"]
+    "work_from" => ["-1", "24", "5.5"]
+    "work_until" => ["0", "25", "14.5"]
     "price" => ["", "-1000000000.000001", "1000000000.000001"]
     "lamp_kw" => ["", "-0.000001", "1000000.000001"]
     else => ["", "-0.000001", "1000000000.000001"]

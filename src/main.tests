@@ -651,6 +651,8 @@ fn random_columns(edit rng: random.Rng) -> List<Column> {
     "dark_hour",
     "screen",
     "screen from",
+    "work",
+    "work_to",
     "names",
     "lamp_\u{212a}w",
     "price",
@@ -666,6 +668,11 @@ fn random_columns(edit rng: random.Rng) -> List<Column> {
   if rng.below(2) == 0 {
     columns.push(Column { name: "screen_from", cell: "15" })
     columns.push(Column { name: "screen_until", cell: "9" })
+  }
+
+  if rng.below(2) == 0 {
+    columns.push(Column { name: "work_from", cell: "6" })
+    columns.push(Column { name: "work_until", cell: "14" })
   }
 
   for edit column in columns {
@@ -819,9 +826,9 @@ test "after any single edit, a forecast reads as the reference reads it" {
 test "after any single edit, a crops file reads as the reference reads it" {
   // After the blank line, the second crop's line isn't its row's number. A name that takes two
   // lines is refused, unless the edit mends it.
-  file = "name,target,dark_hours,lamp_output,lamp_kw,dark_before,screen_from,screen_until\n"
-    + "\"K{each("", "\n")}\",12.5,8,0.000001,100000,2,,\n\n"
-    + "\"K2\",9,14,1e2,1,,21,1\n"
+  file = "{crop_columns}\n"
+    + "\"K{each("", "\n")}\",12.5,8,0.000001,100000,2,,,5,14\n\n"
+    + "\"K2\",9,14,1e2,1,,21,1,,\n"
   expect_same_reading(file, input.read_crops, bytes => input.CropsFile {
     crops: reference.crops(bytes),
     unused_columns: reference.unused_columns(bytes),

@@ -163,18 +163,23 @@ pub fn longest_sunless(days: [Day], crop: Crop, night: Int) -> Int {
 }
 
 // Returns when a night's first `length` hours in a row with no sun and no lamp begin, in hours from
-// the start of the forecast.
+// the start of the forecast. The lamps of the morning after it aren't printed, so there a whole
+// dark period is the first that leaves them the most work hours.
 pub fn first_dark(days: [Day], crop: Crop, schedule: Schedule, night: Int, length: Int) -> Int {
   hours = timeline(days, crop)
-  var run = 0
+  var run = 0, starts = List<Int>()
   for at in 24 * night..24 * night + 24 {
     hour = hours[at]
     setting = schedule.setting(at, hour)
     run = if setting.is_lit or (hour.sun > 0 and not setting.is_closed) { 0 } else { run + 1 }
-    if run == length { return at - 12 + 1 - length }
+    if run >= length { starts.push(at + 1 - length) }
   }
 
-  panic("the night has no such stretch")
+  if night == days.size and length == crop.dark_hours {
+    starts.sort_by(start => hours[start..][..length].count(hour => hour.is_work))
+  }
+
+  starts[0] - 12
 }
 
 // Returns the fewest dark hours before the forecast that give the first night its whole dark period

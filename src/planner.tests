@@ -1,6 +1,6 @@
 import random
 import ./model
-import ./samples { crop, day, hours, random_crop, random_days, random_work, screened, span, worked }
+import ./samples { crop, day, hours, random_crop, random_days, screened, span, worked }
 
 fn stretches(planned: Plan) -> List<(Int, Int)> {
   planned.nights.map(dark => (dark.start, dark.end))
@@ -130,7 +130,7 @@ test "work before the forecast doesn't undo the darkness that the grower vouches
 test "the plan keeps the darkness, and scores as well as the model's best" (seed: u64) {
   var rng = random.new(seed)
   days = random_days(edit rng)
-  basil = Crop { ..random_crop(edit rng), work: random_work(edit rng) }
+  basil = random_crop(edit rng)
   Plan { lamps, screen, total, .. } = plan(days, basil)
   best = model.best_score(days, basil) else panic("some schedule keeps the darkness")
   expect model.best_score(days, basil, only: model.Schedule { lamps, screen }) == best

@@ -63,6 +63,25 @@ fn night_of(days: [Day], crop: Crop, schedule: Schedule, night: Int) -> Night {
   Night { cell: "{time_name(days, start)} to {time_name(days, end)}", end, lack }
 }
 
+// Lists the work hours of day `at` that have no sun and no lamp. On the morning after the forecast,
+// those are the ones that the last night needs.
+fn dark_work(days: [Day], crop: Crop, schedule: Schedule, last: Night, at: Int) -> Hours {
+  var dark = [false; 24]
+  work = crop.work else return dark
+  for hour in work.from..work.until {
+    if days[min(at, days.size - 1)].sun[hour] > 0 and not schedule.screen[at][hour] { continue }
+    dark[hour] = if at < days.size {
+      not schedule.lamps[at][hour]
+    } else if last.lack is not none {
+      hour < 12
+    } else {
+      last.end is some(end) and end - crop.dark_hours <= 24 * at + hour < end
+    }
+  }
+
+  dark
+}
+
 data Section { text: Text, warning_count: Int, cost: i128 }
 
 fn section(days: [Day], crop: Crop, schedule: Schedule) -> Section {
@@ -124,6 +143,13 @@ fn section(days: [Day], crop: Crop, schedule: Schedule) -> Section {
     "",
     money(total),
   ])
+  for at, when in days.map(date_name) + ["the morning after the forecast"] {
+    dark = times(dark_work(days, crop, schedule, nights[days.size], at))
+    if dark != "none" {
+      notes.push("on {when}, the crop has to stay dark in the work hours {dark}")
+    }
+  }
+
   if nights[days.size].end is some(end) and end > 24 * days.size {
     until = time_name(days, end)
     notes.push(

@@ -2,7 +2,7 @@
 // with the real one, and uses none of the libraries' parsers for CSV, numbers or dates.
 import time
 import unicode
-import ./greenhouse { Amount, Crop, Day, Screen }
+import ./greenhouse { Amount, Crop, Day, Screen, Work }
 
 // A refusal has to hold these words, which say where the file's first fault is.
 pub data Fault { place: Text }
@@ -182,6 +182,16 @@ fn Record.screen(self) -> Screen? {
   Screen { from, until }
 }
 
+fn Record.work(self) -> Work? {
+  var given = List<Int>()
+  if @text("work_from") != "" { given.push(@count("work_from", 23)) }
+  if @text("work_until") != "" { given.push(@count("work_until", 24, low: 1)) }
+  if given.size == 1 { fail @fault("work_from and work_until") }
+  [from, until] = given else return none
+  if from >= until { fail @fault("work_from has to be before work_until") }
+  Work { from, until }
+}
+
 pub fn crops(bytes: [u8]) -> List<Crop> {
   var found = List<Crop>()
   each_record(bytes, ["name", "target", "dark_hours", "lamp_output", "lamp_kw"], record => {
@@ -197,6 +207,7 @@ pub fn crops(bytes: [u8]) -> List<Crop> {
 
     if record.text("dark_before") != "" { crop.dark_before = record.count("dark_before", 12) }
     crop.screen = record.screen()
+    crop.work = record.work()
     if found.any(other => other.name == name) { fail on_line(record.line) }
     found.push(crop)
   })
@@ -212,7 +223,7 @@ pub fn unused_columns(crops_file: [u8]) -> List<Text> {
   header = cursor.row() else panic("the file was accepted")
   header.cells.filter(name => match name.lower_ascii() {
     "" | "name" | "target" | "dark_hours" | "lamp_output" | "lamp_kw" | "dark_before" => false
-    "screen_from" | "screen_until" => false
+    "screen_from" | "screen_until" | "work_from" | "work_until" => false
     else => true
   })
 }

@@ -69,11 +69,12 @@ pub fn random_crop(edit rng: random.Rng) -> Crop {
     } else {
       Screen { from: 12 + rng.below(13), until: rng.below(13) }
     },
+    work: random_work(edit rng),
   }
 }
 
 // Half of the shifts begin in the morning and end in the afternoon, and the rest are at any time.
-pub fn random_work(edit rng: random.Rng) -> Work? {
+fn random_work(edit rng: random.Rng) -> Work? {
   if rng.below(3) == 0 { return none }
   if rng.below(2) == 0 {
     return Work { from: 3 + rng.below(6), until: 12 + rng.below(9) }
@@ -94,11 +95,12 @@ pub fn crop_cells(basil: Crop) -> List<Text> {
     basil.dark_before.map(count => "{count}") else "",
     basil.screen.map(screen => "{screen.from}") else "",
     basil.screen.map(screen => "{screen.until}") else "",
+    basil.work.map(work => "{work.from}") else "",
+    basil.work.map(work => "{work.until}") else "",
   ]
 }
 
-pub const crop_columns =
-  "name,target,dark_hours,lamp_output,lamp_kw,dark_before,screen_from,screen_until"
+pub const crop_columns = "name,target,dark_hours,lamp_output,lamp_kw,dark_before,screen_from,screen_until,work_from,work_until"
 
 pub data Greenhouse { days: List<Day>, crops: List<Crop> }
 

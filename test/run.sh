@@ -39,3 +39,13 @@ awk 'BEGIN {
 "$PROGRAM" sunny.csv crops.csv > plan
 test "$(grep -c ' 04:00-08:00  00:00-04:00 ' plan)" = 7300
 test "$(tail -n 1 plan)" = "Total cost: 2920.00"
+
+# With work from 02:00 to 06:00, each night is dark from 22:00 to 02:00. So two of the dear hours are
+# lit, and a day costs 2.80.
+awk 'BEGIN {
+  print "name,target,dark_hours,lamp_output,lamp_kw,dark_before,work_from,work_until"
+  for (crop = 1; crop <= 20; crop++) print "crop " crop ",20,4,1,1,2,2,6"
+}' > crops.csv
+"$PROGRAM" forecast.csv crops.csv > plan
+test "$(grep -c ' 02:00-22:00 ' plan)" = 7300
+test "$(tail -n 1 plan)" = "Total cost: 20440.00"
