@@ -74,9 +74,8 @@ pub fn tally(day: Day, crop: Crop, lamps: Hours, screen: Hours) -> Tally {
 // Returns the allowed hours in which people work with no sun.
 pub fn work_lamps(day: Day, crop: Crop, allowed: Hours) -> Hours {
   var lamps = [false; 24]
-  for hour in 0..24 {
-    lamps[hour] = crop.has_work_at(hour) and allowed[hour] and day.sun[hour] == 0
-  }
+  work = crop.work else return lamps
+  for hour in work.from..work.until { lamps[hour] = allowed[hour] and day.sun[hour] == 0 }
 
   lamps
 }
@@ -119,8 +118,8 @@ pub fn best_lamps(day: Day, crop: Crop, screen: Hours, allowed: Hours) -> Hours 
   }
 
   var lamps = work_lamps(day, crop, allowed)
-  var missing =
-    crop.target.units - sunlight(day, screen) - lamplight(crop, lamps.count(is_lit => is_lit))
+  var missing = crop.target.units - sunlight(day, screen)
+  if crop.work is not none { missing -= lamplight(crop, lamps.count(is_lit => is_lit)) }
   spec var dearest = -1
   while cheapest_unlit(day, allowed, lamps) is some(hour) {
     invariant missing == crop.target.units - day_light(day, crop, lamps, screen)
