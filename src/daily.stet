@@ -1,6 +1,9 @@
 // Chooses one day's lamp hours, once it's settled which hours have to stay dark.
 import ./greenhouse { Crop, Day, Hours }
-import ./rules { Score, cost_of_hour, day_light, day_score, day_shortfall, is_no_worse, lamp_count }
+import ./rules {
+  Score, cost_of_hour, day_light, day_score, day_shortfall, is_no_worse, is_sunless_work,
+  lamp_count,
+}
 
 part proofs/daily
 
@@ -73,6 +76,10 @@ pub fn tally(day: Day, crop: Crop, lamps: Hours, screen: Hours) -> Tally {
 
 // Returns the allowed hours in which people work with no sun.
 pub fn work_lamps(day: Day, crop: Crop, allowed: Hours) -> Hours {
+  claim every hour in 0..24 {
+    result[hour] == (allowed[hour] and is_sunless_work(day, crop, hour))
+  }
+
   var lamps = [false; 24]
   work = crop.work else return lamps
   for hour in work.from..work.until { lamps[hour] = allowed[hour] and day.sun[hour] == 0 }
@@ -105,6 +112,13 @@ pub spec fn is_within(lamps: Hours, allowed: Hours) -> Bool {
   }
 }
 
+// The lamps burn only in allowed hours, and in all of those in which people work with no sun.
+pub spec fn is_option(day: Day, crop: Crop, lamps: Hours, allowed: Hours) -> Bool {
+  is_within(lamps, allowed) and every hour in 0..24 {
+    if allowed[hour] and is_sunless_work(day, crop, hour) { lamps[hour] }
+  }
+}
+
 pub spec fn does_as_well(day: Day, crop: Crop, screen: Hours, lamps: Hours, other: Hours) -> Bool {
   is_no_worse(day_score(day, crop, lamps, screen), day_score(day, crop, other, screen))
 }
@@ -112,9 +126,9 @@ pub spec fn does_as_well(day: Day, crop: Crop, screen: Hours, lamps: Hours, othe
 // Every lamp hour gives the same light, so after those that the work needs, the best schedule takes
 // the cheapest hours until the target is met, along with any that the grower is paid to take.
 pub fn best_lamps(day: Day, crop: Crop, screen: Hours, allowed: Hours) -> Hours {
-  claim is_within(result, allowed)
+  claim is_option(day, crop, result, allowed)
   claim every other: Hours {
-    if is_within(other, allowed) { does_as_well(day, crop, screen, result, other) }
+    if is_option(day, crop, other, allowed) { does_as_well(day, crop, screen, result, other) }
   }
 
   var lamps = work_lamps(day, crop, allowed)
@@ -139,7 +153,7 @@ pub fn best_lamps(day: Day, crop: Crop, screen: Hours, allowed: Hours) -> Hours 
   // The loop only stops when no hour that's left is worth lighting.
   prove is_finished(day, crop, screen, allowed, lamps)
   prove every other: Hours {
-    if is_within(other, allowed) { does_as_well(day, crop, screen, lamps, other) }
+    if is_option(day, crop, other, allowed) { does_as_well(day, crop, screen, lamps, other) }
   } by {
     cheapest_is_best(day, crop, screen, allowed, lamps, dearest, other)
   }

@@ -131,10 +131,23 @@ fn all_there_is(sunless: Hours) -> Darkness {
   Darkness { start, end, lamps_off: sunless }
 }
 
+pub spec fn work_in(crop: Crop, night: Int, dark: Darkness) -> Int {
+  rules.work_between(crop, night, dark.start, dark.end)
+}
+
+pub spec fn takes_least(crop: Crop, night: Int, dark: Darkness, darks: [Darkness]) -> Bool {
+  every other in darks { work_in(crop, night, dark) <= work_in(crop, night, other) }
+}
+
 // Returns how many work hours a night's dark stretch takes. Those before the forecast are past.
 fn work_taken(crop: Crop, night: Int, dark: Darkness) -> Int {
+  require 0 <= night and 0 <= dark.start <= dark.end <= 24
+  claim result == work_in(crop, night, dark)
+
   var count = 0
   for hour in dark.start..dark.end {
+    invariant count == rules.work_between(crop, night, dark.start, hour)
+
     if (night > 0 or hour >= midnight) and crop.has_work_at((hour + 12) % 24) { count += 1 }
   }
 
@@ -144,8 +157,21 @@ fn work_taken(crop: Crop, night: Int, dark: Darkness) -> Int {
 // Keeps the choices that take the fewest work hours. So the dark period goes around the work if it
 // can, and is still whole if it can't.
 pub fn sparing_work(crop: Crop, night: Int, darks: [Darkness]) -> List<Darkness> {
+  claim every dark in result { darks.has(dark) and takes_least(crop, night, dark, darks) }
+  claim every dark in darks {
+    if takes_least(crop, night, dark, darks) { result.has(dark) }
+  }
+
+  claim if darks.size > 0 { result.size > 0 }
+  claim if is_in_order(darks) { is_in_order(result) }
+
   var kept = List<Darkness>(), fewest = 24
-  for dark in darks {
+  for at, dark in darks {
+    invariant every one in kept { darks[..at].has(one) and work_in(crop, night, one) == fewest }
+    invariant every seen in darks[..at] { work_in(crop, night, seen) > fewest or kept.has(seen) }
+    invariant if at > 0 { kept.size > 0 } else { fewest == 24 }
+    invariant if is_in_order(darks) { is_in_order(kept) }
+
     taken = work_taken(crop, night, dark)
     if taken < fewest {
       kept.clear()

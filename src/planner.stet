@@ -10,7 +10,7 @@ import ./greenhouse { Crop, Day, Hours }
 import ./nights { Darkness }
 import ./rules { Schedule, Score }
 
-part proofs/darkness, proofs/cheapest, proofs/earliest, proofs/harm
+part proofs/darkness, proofs/work, proofs/cheapest, proofs/earliest, proofs/harm
 
 // Each list has one more item than there are days. The last of `lamps` and of `screen` is for the
 // morning after the forecast.
@@ -26,7 +26,7 @@ data Step { darkness: Darkness, lamps: Hours, screen: Hours, next: Size = 0, tot
 // The morning after the forecast has no light to plan, and the lamps for its work aren't paid for,
 // but its sun still counts as shut out.
 fn last_step(last_day: Day, crop: Crop, darkness: Darkness) -> Step {
-  claim result.darkness == darkness and is_last_step(last_day, result)
+  claim result.darkness == darkness and is_last_step(last_day, crop, result)
 
   lamps = daily.work_lamps(last_day, crop, nights.allowed_after_forecast(darkness))
   screen = nights.screen_after_forecast(last_day, darkness)
@@ -34,7 +34,7 @@ fn last_step(last_day: Day, crop: Crop, darkness: Darkness) -> Step {
 }
 
 fn step_toward(day: Day, crop: Crop, darkness: Darkness, later: [Step], next: Size) -> Step {
-  claim result.darkness == darkness and result.next == next and leads_on(day, result, later)
+  claim result.darkness == darkness and result.next == next and leads_on(day, crop, result, later)
   claim adds_up(day, crop, result, later)
     and beats_route(day, crop, result.total, darkness, later[next])
 
@@ -58,7 +58,7 @@ fn is_outdone(step: Step, earlier: Step) -> Bool {
 }
 
 fn best_step(day: Day, crop: Crop, darkness: Darkness, later: [Step]) -> Step {
-  claim result.darkness == darkness and leads_on(day, result, later)
+  claim result.darkness == darkness and leads_on(day, crop, result, later)
   claim is_best_step(day, crop, result, later) and takes_first_best(day, crop, result, later)
 
   var best = step_toward(day, crop, darkness, later, 0)
@@ -84,7 +84,14 @@ fn choices_for(days: [Day], crop: Crop, night: Int) -> List<Darkness> {
   claim has_every_choice(days, crop, night, result) and nights.is_in_order(result)
 
   sunless = nights.sunless_hours(days, crop, night)
-  nights.sparing_work(crop, night, nights.choices(sunless, crop.dark_hours))
+  darks = nights.choices(sunless, crop.dark_hours)
+  prove every dark in darks {
+    if nights.takes_least(crop, night, dark, darks) { is_choice_for(days, crop, night, dark) }
+  } by {
+    least_work_is_choice(days, crop, night, sunless, darks, dark)
+  }
+
+  nights.sparing_work(crop, night, darks)
 }
 
 // Returns each night's steps, one for each of its choices.
@@ -164,7 +171,7 @@ pub spec fn ties_until(
   other: Schedule,
   night: Int,
 ) -> Bool {
-  rules.keeps_darkness(days, crop, other)
+  rules.keeps_darkness_and_work(days, crop, other)
     and rules.whole_score(days, crop, other) == planned.total.score()
     and night <= planned.nights.size
     and every past in 0..night {
@@ -184,6 +191,9 @@ pub spec fn wins_ties(days: [Day], crop: Crop, planned: Plan, night: Int) -> Boo
 pub fn plan(days: [Day], crop: Crop) -> Plan {
   require days.size > 0
   claim rules.keeps_darkness(days, crop, result.schedule())
+
+  // It leaves no more work hours dark than that takes.
+  claim rules.keeps_darkness_and_work(days, crop, result.schedule())
 
   // Each stretch that's reported is dark, and it's whole unless even the screen can't make room
   // for that. Then it's the longest that there can be.
@@ -210,10 +220,11 @@ pub fn plan(days: [Day], crop: Crop) -> Plan {
   // The totals are those of the lamp and screen hours.
   claim result.total.score() == rules.whole_score(days, crop, result.schedule())
 
-  // No schedule that keeps the darkness falls less short, or falls as short and costs less, or ties
-  // on both and has fewer lamp hours, or ties on all three and shuts out less sun.
+  // No schedule that keeps the darkness and the work hours falls less short, or falls as short and
+  // costs less, or ties on both and has fewer lamp hours, or ties on all three and shuts out less
+  // sun.
   claim every other: Schedule {
-    if rules.keeps_darkness(days, crop, other) {
+    if rules.keeps_darkness_and_work(days, crop, other) {
       rules.is_no_worse(result.total.score(), rules.whole_score(days, crop, other))
     }
   }
@@ -224,7 +235,7 @@ pub fn plan(days: [Day], crop: Crop) -> Plan {
   steps = all_steps(days, crop)
   var at = find_best(steps[0])
   prove every other: Schedule {
-    if rules.keeps_darkness(days, crop, other) {
+    if rules.keeps_darkness_and_work(days, crop, other) {
       beats_from(days, crop, steps[0][at].total, other, 0)
     }
   } by {
@@ -240,7 +251,9 @@ pub fn plan(days: [Day], crop: Crop) -> Plan {
 
   spec var route: List<Int> = [Int(at)]
   for night in 0..days.size {
-    invariant planned.lamps.size == night and follows(planned, steps, route) and route[night] == at
+    invariant planned.lamps.size == night + 1
+      and follows(planned, steps, route)
+      and route[night] == at
     invariant is_first_best(steps[0], route[0])
 
     at = steps[night][at].next
@@ -253,10 +266,12 @@ pub fn plan(days: [Day], crop: Crop) -> Plan {
   proof route_adds_up(days, crop, planned, steps, route, days.size)
   prove every night in 0..days.size + 1 {
     rules.keeps_night(days, crop, planned.schedule(), night)
+      and rules.keeps_work(days, crop, planned.schedule(), night)
       and is_true_stretch(days, crop, planned.schedule(), night, planned.nights[night])
       and closes_for(days, crop, planned.schedule(), night, planned.nights[night])
   } by {
     night_is_kept(days, crop, planned.schedule(), planned.nights, night)
+    work_is_kept(days, crop, planned.schedule(), night, planned.nights[night])
   }
 
   prove every night in 0..days.size + 1 {

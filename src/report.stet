@@ -14,7 +14,7 @@ pub data Report { text: Text, warning_count: Int }
 // A night's stretch is too short exactly when there's no room for a whole one, even with the
 // screen.
 pub spec fn shows_short_nights(days: [Day], crop: Crop, plan: Plan) -> Bool {
-  plan.lamps.size == days.size
+  plan.lamps.size == days.size + 1
     and plan.screen.size == days.size + 1
     and plan.nights.size == days.size + 1
     and every night, dark in plan.nights {

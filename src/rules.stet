@@ -2,8 +2,8 @@
 // the planner's code.
 import ./greenhouse { Crop, Day, EveningHours, Hours }
 
-// When the lamps burn and the screen is closed, day by day. `screen` has one more item, for the
-// morning after the forecast.
+// When the lamps burn and the screen is closed, day by day. Each has one more item, for the morning
+// after the forecast.
 pub spec data Schedule { lamps: List<Hours>, screen: List<Hours> }
 
 // Counts hours from the start of the forecast. A night begins at the noon before its day.
@@ -126,9 +126,49 @@ pub spec fn covers(schedule: Schedule, count: Int) -> Bool {
 }
 
 pub spec fn keeps_darkness(days: [Day], crop: Crop, schedule: Schedule) -> Bool {
-  schedule.lamps.size == days.size
+  schedule.lamps.size == days.size + 1
     and schedule.screen.size == days.size + 1
     and every night in 0..days.size + 1 { keeps_night(days, crop, schedule, night) }
+}
+
+// The evening before the forecast is past, so its work doesn't count.
+pub spec fn is_work_hour(crop: Crop, night: Int, hour: Int) -> Bool {
+  time = time_of(night, hour)
+  time >= 0 and crop.work is some(work) and work.from <= time % 24 < work.until
+}
+
+pub spec fn work_between(crop: Crop, night: Int, start: Int, end: Int) -> Int {
+  range_list(0, 24).count(hour => start <= hour < end and is_work_hour(crop, night, hour))
+}
+
+pub spec fn work_left_dark(days: [Day], crop: Crop, schedule: Schedule, night: Int) -> Int {
+  range_list(0, 24).count(
+    hour => is_work_hour(crop, night, hour) and is_dark_hour(days, crop, schedule, night, hour)
+  )
+}
+
+// Wherever the night's whole dark period went, it would take at least `count` work hours.
+pub spec fn has_to_take(days: [Day], crop: Crop, night: Int, count: Int) -> Bool {
+  every start in 0..25 - crop.dark_hours {
+    if can_be_sunless_from(days, crop, night, start, start + crop.dark_hours) {
+      count <= work_between(crop, night, start, start + crop.dark_hours)
+    }
+  }
+}
+
+// No more work hours are dark than the night's darkness needs. In a night that has no room,
+// `keeps_night` already settles every hour.
+pub spec fn keeps_work(days: [Day], crop: Crop, schedule: Schedule, night: Int) -> Bool {
+  has_to_take(days, crop, night, work_left_dark(days, crop, schedule, night))
+}
+
+pub spec fn keeps_darkness_and_work(days: [Day], crop: Crop, schedule: Schedule) -> Bool {
+  keeps_darkness(days, crop, schedule)
+    and every night in 0..days.size + 1 { keeps_work(days, crop, schedule, night) }
+}
+
+pub spec fn is_sunless_work(day: Day, crop: Crop, hour: Int) -> Bool {
+  crop.work is some(work) and work.from <= hour < work.until and day.sun[hour] == 0
 }
 
 pub spec fn lamp_count(lamps: Hours) -> Int { range_list(0, 24).count(hour => lamps[hour]) }

@@ -1,4 +1,4 @@
-// Why no schedule that keeps the darkness is better than the plan.
+// Why no schedule that keeps the darkness and the work hours is better than the plan.
 //
 // Any such schedule is dark for one of each night's choices, so it follows some route through the
 // steps. Each step is at least as good as every route from it, and a screen that's closed for
@@ -24,8 +24,9 @@ spec fn adds_up(day: Day, crop: Crop, step: Step, later: [Step]) -> Bool {
       == plus(rules.day_score(day, crop, step.lamps, step.screen), later[step.next].total.score())
 }
 
-spec fn is_last_step(last_day: Day, step: Step) -> Bool {
+spec fn is_last_step(last_day: Day, crop: Crop, step: Step) -> Bool {
   nights.is_screen_after(last_day, step.darkness, step.screen)
+    and lights_last_morning(last_day, crop, step.darkness, step.lamps)
     and step.total.score() == Score {
       shortfall: 0,
       cost: 0,
@@ -38,7 +39,7 @@ spec fn is_last_step(last_day: Day, step: Step) -> Bool {
 spec fn beats_route(day: Day, crop: Crop, total: Tally, darkness: Darkness, next: Step) -> Bool {
   every lamps: Hours {
     every screen: Hours {
-      if stays_between(day, lamps, screen, darkness, next.darkness) {
+      if stays_between(day, crop, lamps, screen, darkness, next.darkness) {
         rules.is_no_worse(
           total.score(),
           plus(rules.day_score(day, crop, lamps, screen), next.total.score()),
@@ -51,12 +52,14 @@ spec fn beats_route(day: Day, crop: Crop, total: Tally, darkness: Darkness, next
 // Closing the screen for longer never helps a day.
 proof fn least_screen_is_best(day: Day, crop: Crop, lamps: Hours, screen: Hours, allowed: Hours) {
   require every other: Hours {
-    if daily.is_within(other, allowed) { daily.does_as_well(day, crop, screen, lamps, other) }
+    if daily.is_option(day, crop, other, allowed) {
+      daily.does_as_well(day, crop, screen, lamps, other)
+    }
   }
 
   claim every other: Hours {
     every wider: Hours {
-      if daily.is_within(other, allowed) and daily.is_within(screen, wider) {
+      if daily.is_option(day, crop, other, allowed) and daily.is_within(screen, wider) {
         rules.is_no_worse(
           rules.day_score(day, crop, lamps, screen),
           rules.day_score(day, crop, other, wider),
@@ -85,7 +88,13 @@ spec fn is_best_step(day: Day, crop: Crop, step: Step, later: [Step]) -> Bool {
 
 spec fn has_every_choice(days: [Day], crop: Crop, night: Int, darks: [Darkness]) -> Bool {
   darks.size > 0 and every start in 0..25 - crop.dark_hours {
-    if rules.can_be_sunless_from(days, crop, night, start, start + crop.dark_hours) {
+    if rules.can_be_sunless_from(days, crop, night, start, start + crop.dark_hours)
+        and rules.has_to_take(
+          days,
+          crop,
+          night,
+          rules.work_between(crop, night, start, start + crop.dark_hours),
+        ) {
       any dark in darks { dark.start == start }
     }
   }
@@ -97,7 +106,7 @@ spec fn is_best_table(days: [Day], crop: Crop, steps: [List<Step>], first: Int) 
   steps.size == days.size + 1
     and first >= 0
     and days.size > 0
-    and every step in steps[days.size] { is_last_step(days[days.size - 1], step) }
+    and every step in steps[days.size] { is_last_step(days[days.size - 1], crop, step) }
     and every night in first..days.size + 1 {
       has_every_choice(days, crop, night, darknesses(steps[night]))
     }
@@ -106,6 +115,7 @@ spec fn is_best_table(days: [Day], crop: Crop, steps: [List<Step>], first: Int) 
     }
 }
 
+// The schedule is dark in all the hours that `dark` needs, and in no other work hour.
 spec fn leaves_dark(
   days: [Day],
   crop: Crop,
@@ -114,7 +124,9 @@ spec fn leaves_dark(
   dark: Darkness,
 ) -> Bool {
   every hour in 0..24 {
-    if dark.lamps_off[hour] { rules.is_dark_hour(days, crop, schedule, night, hour) }
+    if dark.lamps_off[hour] or rules.is_work_hour(crop, night, hour) {
+      dark.lamps_off[hour] == rules.is_dark_hour(days, crop, schedule, night, hour)
+    }
   }
 }
 
@@ -126,11 +138,50 @@ spec fn beats_from(days: [Day], crop: Crop, total: Tally, other: Schedule, first
   )
 }
 
+// Any whole dark period that `other` has is one of the night's steps.
+proof fn has_a_step(
+  days: [Day],
+  crop: Crop,
+  steps: [Step],
+  other: Schedule,
+  night: Int,
+  start: Int,
+) {
+  require rules.keeps_night(days, crop, other, night) and rules.keeps_work(days, crop, other, night)
+  require has_every_choice(days, crop, night, darknesses(steps))
+  require every step in steps { is_choice_for(days, crop, night, step.darkness) }
+  require 0 <= start < 25 - crop.dark_hours
+    and rules.is_dark(days, crop, other, night, start, start + crop.dark_hours)
+  claim any step in steps {
+    step.darkness.start == start and leaves_dark(days, crop, other, night, step.darkness)
+  }
+
+  takes_all_dark_work(days, crop, other, night, start)
+  prove any dark in darknesses(steps) { dark.start == start }
+  if steps.find_where(step => step.darkness.start == start) is some(at) {
+    shares_night(days, crop, other, night, steps[at].darkness)
+  }
+}
+
 proof fn follows_a_step(days: [Day], crop: Crop, steps: [Step], other: Schedule, night: Int) {
-  require rules.keeps_night(days, crop, other, night)
+  require rules.keeps_night(days, crop, other, night) and rules.keeps_work(days, crop, other, night)
   require has_every_choice(days, crop, night, darknesses(steps))
   require every step in steps { is_choice_for(days, crop, night, step.darkness) }
   claim any step in steps { leaves_dark(days, crop, other, night, step.darkness) }
+
+  prove every start in 0..25 - crop.dark_hours {
+    if rules.is_dark(days, crop, other, night, start, start + crop.dark_hours) {
+      any step in steps {
+        step.darkness.start == start and leaves_dark(days, crop, other, night, step.darkness)
+      }
+    }
+  } by {
+    has_a_step(days, crop, steps, other, night, start)
+  }
+
+  if not rules.has_room(days, crop, night) {
+    shares_night(days, crop, other, night, steps[0].darkness)
+  }
 }
 
 proof fn lit_between(
@@ -145,12 +196,12 @@ proof fn lit_between(
     and rules.covers(other, days.size)
     and leaves_dark(days, crop, other, day, before)
     and leaves_dark(days, crop, other, day + 1, after)
-  claim stays_between(days[day], other.lamps[day], other.screen[day], before, after)
+  claim stays_between(days[day], crop, other.lamps[day], other.screen[day], before, after)
 }
 
 proof fn last_morning_is_screened(days: [Day], crop: Crop, other: Schedule, step: Step) {
   require days.size > 0 and other.screen.size == days.size + 1
-  require is_last_step(days[days.size - 1], step)
+  require is_last_step(days[days.size - 1], crop, step)
     and leaves_dark(days, crop, other, days.size, step.darkness)
   claim beats_from(days, crop, step.total, other, days.size)
 
@@ -181,7 +232,14 @@ proof fn beats_one_more_day(
   next: Step,
 ) {
   require 0 <= at < days.size and rules.covers(other, days.size)
-  require stays_between(days[at], other.lamps[at], other.screen[at], step.darkness, next.darkness)
+  require stays_between(
+    days[at],
+    crop,
+    other.lamps[at],
+    other.screen[at],
+    step.darkness,
+    next.darkness,
+  )
   require beats_route(days[at], crop, step.total, step.darkness, next)
   require beats_from(days, crop, next.total, other, at + 1)
   claim beats_from(days, crop, step.total, other, at)
@@ -196,7 +254,7 @@ proof fn step_is_better(
   at: Int,
 ) {
   require is_worked_out(days, crop, steps, 0) and is_best_table(days, crop, steps, 0)
-  require rules.keeps_darkness(days, crop, other)
+  require rules.keeps_darkness_and_work(days, crop, other)
   require 0 <= night <= days.size and 0 <= at < steps[night].size
   require leaves_dark(days, crop, other, night, steps[night][at].darkness)
   claim beats_from(days, crop, steps[night][at].total, other, night)
@@ -223,7 +281,7 @@ proof fn nothing_is_better(
   best: Tally,
 ) {
   require is_worked_out(days, crop, steps, 0) and is_best_table(days, crop, steps, 0)
-  require rules.keeps_darkness(days, crop, other)
+  require rules.keeps_darkness_and_work(days, crop, other)
   require every step in steps[0] { is_no_worse(best, step.total) }
   claim beats_from(days, crop, best, other, 0)
 
@@ -235,7 +293,7 @@ proof fn nothing_is_better(
 
 // The plan so far takes step number `route[night]` in each night.
 spec fn follows(planned: Plan, steps: [List<Step>], route: [Int]) -> Bool {
-  route.size == planned.lamps.size + 1
+  route.size == planned.lamps.size
     and route.size == planned.nights.size
     and route.size == planned.screen.size
     and route.size <= steps.size
@@ -243,11 +301,9 @@ spec fn follows(planned: Plan, steps: [List<Step>], route: [Int]) -> Bool {
       0 <= route[night] < steps[night].size
         and planned.nights[night] == steps[night][route[night]].darkness
         and planned.screen[night] == steps[night][route[night]].screen
+        and planned.lamps[night] == steps[night][route[night]].lamps
     }
-    and every night in 0..planned.lamps.size {
-      planned.lamps[night] == steps[night][route[night]].lamps
-        and route[night + 1] == steps[night][route[night]].next
-    }
+    and every night in 0..route.size - 1 { route[night + 1] == steps[night][route[night]].next }
     and planned.total == steps[0][route[0]].total
 }
 

@@ -10,8 +10,8 @@ spec fn cost_until(day: Day, crop: Crop, lamps: Hours, end: Int) -> Int {
   range_list(0, end).sum(hour => if lamps[hour] { cost_of_hour(day, crop, hour) } else { 0 })
 }
 
-// No lit hour costs more than `dearest`. Unless that's negative, no hour that was passed over costs
-// less, and the target would be missed with one lamp hour fewer.
+// No hour that's lit by choice costs more than `dearest`. Unless that's negative, no hour that was
+// passed over costs less, and the target would be missed with one lamp hour fewer.
 spec fn took_cheapest(
   day: Day,
   crop: Crop,
@@ -21,9 +21,11 @@ spec fn took_cheapest(
   dearest: Int,
 ) -> Bool {
   dearest >= -1
-    and is_within(lamps, allowed)
+    and is_option(day, crop, lamps, allowed)
     and every hour in 0..24 {
-      if lamps[hour] { cost_of_hour(day, crop, hour) <= dearest }
+      if lamps[hour] and not is_sunless_work(day, crop, hour) {
+        cost_of_hour(day, crop, hour) <= dearest
+      }
     }
     and if dearest >= 0 {
       crop.lamp_output > 0
@@ -55,7 +57,7 @@ proof fn one_more_lamp(before: Hours, after: Hours, added: Int, end: Int) {
 proof fn swapping_hours(day: Day, crop: Crop, lamps: Hours, other: Hours, line: Int, end: Int) {
   require 0 <= end <= 24
   require every hour in 0..24 {
-    if lamps[hour] { cost_of_hour(day, crop, hour) <= line }
+    if lamps[hour] and not other[hour] { cost_of_hour(day, crop, hour) <= line }
   }
 
   require every hour in 0..24 {
@@ -79,13 +81,13 @@ proof fn cheapest_is_best(
 ) {
   require took_cheapest(day, crop, screen, allowed, lamps, dearest)
     and is_finished(day, crop, screen, allowed, lamps)
-  require is_within(other, allowed)
+  require is_option(day, crop, other, allowed)
   claim does_as_well(day, crop, screen, lamps, other)
 
   swapping_hours(day, crop, lamps, other, dearest, 24)
 
-  // If the grower is paid for every lit hour, then dropping one costs money, and adding one saves
-  // none.
+  // If the grower is paid for every hour that's lit by choice, then dropping one costs money, and
+  // adding one saves none.
   if dearest < 0 { swapping_hours(day, crop, lamps, other, 0, 24) }
 
   // Otherwise, lighting fewer hours leaves the crop shorter.

@@ -14,7 +14,7 @@ spec fn is_first_best(steps: [Step], at: Int) -> Bool {
 spec fn passes_over(day: Day, crop: Crop, step: Step, next: Step) -> Bool {
   every lamps: Hours {
     every screen: Hours {
-      if stays_between(day, lamps, screen, step.darkness, next.darkness) {
+      if stays_between(day, crop, lamps, screen, step.darkness, next.darkness) {
         not rules.is_no_worse(
           plus(rules.day_score(day, crop, lamps, screen), next.total.score()),
           step.total.score(),
@@ -51,13 +51,7 @@ spec fn is_read_from(
     and favors_earliest(days, crop, steps, 0)
     and follows(planned, steps, route)
     and is_first_best(steps[0], route[0])
-    and rules.keeps_darkness(days, crop, planned.schedule())
-}
-
-proof fn shares_night(days: [Day], crop: Crop, other: Schedule, night: Int, dark: Darkness) {
-  require is_choice_for(days, crop, night, dark) and rules.keeps_night(days, crop, other, night)
-  require rules.is_dark(days, crop, other, night, dark.start, dark.end)
-  claim leaves_dark(days, crop, other, night, dark)
+    and rules.keeps_darkness_and_work(days, crop, planned.schedule())
 }
 
 // While `other` has the plan's dark periods, it gains nothing on the plan.
@@ -144,6 +138,15 @@ proof fn night_is_earliest(
   prove has_every_choice(days, crop, night, darknesses(steps[night]))
   prove nights.is_in_order(darknesses(steps[night]))
   prove every step in steps[night] { is_choice_for(days, crop, night, step.darkness) }
+  prove every start in 0..25 - crop.dark_hours {
+    if rules.is_dark(days, crop, other, night, start, start + crop.dark_hours) {
+      any step in steps[night] {
+        step.darkness.start == start and leaves_dark(days, crop, other, night, step.darkness)
+      }
+    }
+  } by {
+    has_a_step(days, crop, steps[night], other, night, start)
+  }
 }
 
 proof fn night_wins_ties(

@@ -7,10 +7,12 @@ spec fn meets_targets(days: [Day], crop: Crop, schedule: Schedule, count: Int) -
   }
 }
 
-// No day goes short of light, however dear the power, if there's a way to meet every target.
+// No day goes short of light, however dear the power, if there's a way to meet every target that
+// keeps the darkness and the work hours.
 pub proof fn never_saves_by_starving(days: [Day], crop: Crop, other: Schedule) {
   require days.size > 0
-  require rules.keeps_darkness(days, crop, other) and meets_targets(days, crop, other, days.size)
+  require rules.keeps_darkness_and_work(days, crop, other)
+    and meets_targets(days, crop, other, days.size)
   claim if plan(days, crop) returns planned {
     meets_targets(days, crop, planned.schedule(), days.size)
   }
@@ -62,19 +64,30 @@ spec fn sure_sun(day: Day, crop: Crop) -> Int {
   range_list(0, 24).sum(hour => if is_screen_hour(crop, hour) { 0 } else { day.sun[hour].units })
 }
 
-// Nobody pays for lamps when the sun outside the screen's hours meets every target.
+spec fn has_sun_for_work(day: Day, crop: Crop) -> Bool {
+  every hour in 0..24 { not rules.is_sunless_work(day, crop, hour) }
+}
+
+// Nobody pays for lamps when the sun outside the screen's hours meets every target, and no work
+// hour is sunless.
 pub proof fn never_pays_for_nothing(days: [Day], crop: Crop) {
   require days.size > 0
-  require every day in days { sure_sun(day, crop) >= crop.target.units }
+  require every day in days {
+    sure_sun(day, crop) >= crop.target.units and has_sun_for_work(day, crop)
+  }
+
   claim if plan(days, crop) returns planned { planned.total.cost <= 0 }
 
   if plan(days, crop) returns planned { can_go_unlit(days, crop, planned) }
 }
 
-// Even free power isn't burned when that sun meets every target, unless the grower is paid for it.
+// Even free power isn't burned when that sun is enough, unless the grower is paid for it.
 pub proof fn never_burns_for_nothing(days: [Day], crop: Crop) {
   require days.size > 0
-  require every day in days { sure_sun(day, crop) >= crop.target.units }
+  require every day in days {
+    sure_sun(day, crop) >= crop.target.units and has_sun_for_work(day, crop)
+  }
+
   require every day in days {
     every hour in 0..24 { day.prices[hour] >= 0 }
   }
@@ -91,11 +104,21 @@ spec fn unlit(planned: Plan) -> Schedule {
   Schedule { lamps: planned.lamps.map(_ => [false; 24]), screen: planned.screen }
 }
 
+spec fn is_unlit_under_screen(schedule: Schedule, night: Int) -> Bool {
+  every hour in 0..24 {
+    not (rules.is_closed(schedule, night, hour) and rules.is_lit(schedule, night, hour))
+  }
+}
+
 // The plan's own screen hours with no lamps would do, and cost nothing.
 proof fn can_go_unlit(days: [Day], crop: Crop, planned: Plan) {
-  require rules.keeps_darkness(days, crop, planned.schedule())
-  require every day in days { sure_sun(day, crop) >= crop.target.units }
-  claim rules.keeps_darkness(days, crop, unlit(planned))
+  require rules.keeps_darkness_and_work(days, crop, planned.schedule())
+  require every night in 0..days.size + 1 { is_unlit_under_screen(planned.schedule(), night) }
+  require every day in days {
+    sure_sun(day, crop) >= crop.target.units and has_sun_for_work(day, crop)
+  }
+
+  claim rules.keeps_darkness_and_work(days, crop, unlit(planned))
   claim rules.total_shortfall(days, crop, unlit(planned), days.size) == 0
   claim rules.total_shortfall(days, crop, planned.schedule(), days.size) >= 0
   claim rules.total_cost(days, crop, unlit(planned), days.size) == 0
@@ -103,7 +126,9 @@ proof fn can_go_unlit(days: [Day], crop: Crop, planned: Plan) {
 
   prove every night in 0..days.size + 1 {
     rules.keeps_night(days, crop, unlit(planned), night)
+      and rules.keeps_work(days, crop, unlit(planned), night)
   } by {
+    work_needs_no_lamps(days, crop, planned, night)
     darker_without_lamps(days, crop, planned, night)
   }
 
@@ -121,6 +146,18 @@ proof fn can_go_unlit(days: [Day], crop: Crop, planned: Plan) {
 proof fn darker_without_lamps(days: [Day], crop: Crop, planned: Plan, night: Int) {
   require rules.keeps_night(days, crop, planned.schedule(), night)
   claim rules.keeps_night(days, crop, unlit(planned), night)
+}
+
+proof fn work_needs_no_lamps(days: [Day], crop: Crop, planned: Plan, night: Int) {
+  require rules.keeps_work(days, crop, planned.schedule(), night)
+  require is_unlit_under_screen(planned.schedule(), night)
+  require every day in days { has_sun_for_work(day, crop) }
+  claim rules.keeps_work(days, crop, unlit(planned), night)
+
+  prove every hour in 0..24 {
+    is_dark_work(days, crop, unlit(planned), night, hour)
+      == is_dark_work(days, crop, planned.schedule(), night, hour)
+  }
 }
 
 proof fn day_keeps_screen_hours(days: [Day], crop: Crop, schedule: Schedule, at: Int) {
