@@ -59,6 +59,47 @@ pub proof fn never_trades_darkness(
   prove rules.can_be_sunless_from(days, crop, night, start, start + crop.dark_hours)
 }
 
+// Nobody works in the dark or under a closed screen, on any day or on the morning after, if that
+// night's dark period could go anywhere else, whatever it would cost there.
+pub proof fn never_darkens_work_for_nothing(
+  days: [Day],
+  crop: Crop,
+  at: Int,
+  hour: Int,
+  start: Int,
+) {
+  require days.size > 0 and 0 <= at <= days.size and at + hour / 12 <= days.size
+  require crop.work is some(work) and work.from <= hour < work.until
+  require 0 <= start <= 24 - crop.dark_hours
+  require every dark in start..start + crop.dark_hours {
+    rules.can_be_sunless(days, crop, at + hour / 12, dark)
+      and not rules.is_work_hour(crop, at + hour / 12, dark)
+  }
+
+  claim if plan(days, crop) returns planned {
+    not planned.screen[at][hour]
+      and (planned.lamps[at][hour] or days[min(at, days.size - 1)].sun[hour] > 0)
+  }
+
+  if plan(days, crop) returns planned {
+    night = at + hour / 12
+    prove rules.can_be_sunless_from(days, crop, night, start, start + crop.dark_hours)
+    prove rules.work_between(crop, night, start, start + crop.dark_hours) == 0
+    prove rules.keeps_work(days, crop, planned.schedule(), night)
+    prove rules.work_left_dark(days, crop, planned.schedule(), night) == 0
+    count_dark_work(days, crop, planned.schedule(), night, 0, 0, 24)
+    prove rules.is_work_hour(crop, night, (hour + 12) % 24)
+    prove not is_dark_work(days, crop, planned.schedule(), night, (hour + 12) % 24)
+    prove is_unlit_under_screen(planned.schedule(), night)
+  }
+}
+
+// A crop with no work hours is still compared with every schedule that keeps its darkness.
+pub proof fn no_work_rules_nothing_out(days: [Day], crop: Crop, other: Schedule) {
+  require crop.work is none and rules.keeps_darkness(days, crop, other)
+  claim rules.keeps_darkness_and_work(days, crop, other)
+}
+
 // The sun that no screen could shut out, which is all of it for a crop that has none.
 spec fn sure_sun(day: Day, crop: Crop) -> Int {
   range_list(0, 24).sum(hour => if is_screen_hour(crop, hour) { 0 } else { day.sun[hour].units })
