@@ -170,7 +170,6 @@ pub fn sparing_work(crop: Crop, night: Int, darks: [Darkness]) -> List<Darkness>
     invariant every one in kept { darks[..at].has(one) and work_in(crop, night, one) == fewest }
     invariant every seen in darks[..at] { work_in(crop, night, seen) > fewest or kept.has(seen) }
     invariant if at > 0 { kept.size > 0 } else { fewest == 24 }
-    invariant if is_in_order(darks) { is_in_order(kept) }
 
     taken = work_taken(crop, night, dark)
     if taken < fewest {

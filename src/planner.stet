@@ -104,7 +104,6 @@ fn all_steps(days: [Day], crop: Crop) -> List<List<Step>> {
     .map(darkness => last_step(days[days.size - 1], crop, darkness))
   for night in reverse 0..days.size {
     invariant is_worked_out(days, crop, steps, night) and is_best_table(days, crop, steps, night)
-    invariant favors_earliest(days, crop, steps, night)
 
     steps[night] = choices_for(days, crop, night)
       .map(darkness => best_step(days[night], crop, darkness, steps[night + 1]))

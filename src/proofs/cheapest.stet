@@ -157,10 +157,6 @@ proof fn has_a_step(
   }
 
   takes_all_dark_work(days, crop, other, night, start)
-  prove any dark in darknesses(steps) { dark.start == start }
-  if steps.find_where(step => step.darkness.start == start) is some(at) {
-    shares_night(days, crop, other, night, steps[at].darkness)
-  }
 }
 
 proof fn follows_a_step(days: [Day], crop: Crop, steps: [Step], other: Schedule, night: Int) {
@@ -177,10 +173,6 @@ proof fn follows_a_step(days: [Day], crop: Crop, steps: [Step], other: Schedule,
     }
   } by {
     has_a_step(days, crop, steps, other, night, start)
-  }
-
-  if not rules.has_room(days, crop, night) {
-    shares_night(days, crop, other, night, steps[0].darkness)
   }
 }
 

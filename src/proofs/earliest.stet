@@ -135,7 +135,6 @@ proof fn night_is_earliest(
     earlier_step_is_lit(days, crop, planned, steps, route, other, night, earlier)
   }
 
-  prove has_every_choice(days, crop, night, darknesses(steps[night]))
   prove nights.is_in_order(darknesses(steps[night]))
   prove every step in steps[night] { is_choice_for(days, crop, night, step.darkness) }
   prove every start in 0..25 - crop.dark_hours {

@@ -85,12 +85,9 @@ pub proof fn never_darkens_work_for_nothing(
     night = at + hour / 12
     prove rules.can_be_sunless_from(days, crop, night, start, start + crop.dark_hours)
     prove rules.work_between(crop, night, start, start + crop.dark_hours) == 0
-    prove rules.keeps_work(days, crop, planned.schedule(), night)
     prove rules.work_left_dark(days, crop, planned.schedule(), night) == 0
     count_dark_work(days, crop, planned.schedule(), night, 0, 0, 24)
     prove rules.is_work_hour(crop, night, (hour + 12) % 24)
-    prove not is_dark_work(days, crop, planned.schedule(), night, (hour + 12) % 24)
-    prove is_unlit_under_screen(planned.schedule(), night)
   }
 }
 

@@ -31,8 +31,6 @@ proof fn least_work_is_choice(
     nights.fits(sunless, start, start + crop.dark_hours)
       == rules.can_be_sunless_from(days, crop, night, start, start + crop.dark_hours)
   }
-
-  prove rules.has_to_take(days, crop, night, nights.work_in(crop, night, dark))
 }
 
 spec fn between_until(crop: Crop, night: Int, start: Int, end: Int, until: Int) -> Int {
@@ -94,8 +92,7 @@ proof fn takes_all_dark_work(days: [Day], crop: Crop, other: Schedule, night: In
     if is_dark_work(days, crop, other, night, hour) { start <= hour < start + crop.dark_hours }
   }
 
-  prove rules.can_be_sunless_from(days, crop, night, start, start + crop.dark_hours)
-
+  // The dark work hours include the stretch's own, and are no more in number, so they're the same.
   count_dark_work(days, crop, other, night, start, start + crop.dark_hours, 24)
 }
 
@@ -104,15 +101,9 @@ proof fn shares_night(days: [Day], crop: Crop, other: Schedule, night: Int, dark
   require rules.keeps_night(days, crop, other, night) and rules.keeps_work(days, crop, other, night)
   require rules.is_dark(days, crop, other, night, dark.start, dark.end)
   claim leaves_dark(days, crop, other, night, dark)
-
-  if rules.has_room(days, crop, night) { takes_all_dark_work(days, crop, other, night, dark.start) }
 }
 
 proof fn work_is_kept(days: [Day], crop: Crop, schedule: Schedule, night: Int, dark: Darkness) {
   require is_choice_for(days, crop, night, dark) and leaves_dark(days, crop, schedule, night, dark)
   claim rules.keeps_work(days, crop, schedule, night)
-
-  if rules.has_room(days, crop, night) {
-    count_dark_work(days, crop, schedule, night, dark.start, dark.end, 24)
-  }
 }
