@@ -21,12 +21,13 @@
 - A night runs from noon to noon, and each one holds its own dark period. So a dark period can cross midnight but not noon, even where that would be cheaper.
 - In a night that's too short even with the screen, the screen closes in every sunny hour that's allowed, and no lamp burns in those hours or the sunless ones. That goes for all of them, and not just the longest stretch, even if they're work hours or a day then goes short of light.
 - In any other night, the dark period takes as few work hours as it can, which is none if it fits around them. That comes before shortfall and cost. Every other work hour has its lamps on if it has no sun, and its screen open if it has.
+- The notes on work hours that stay dark come one to a day, after any note on the first morning, and the morning after the forecast has its own, which ends at noon.
 - Work hours before the forecast don't count: `dark_before` alone speaks for that evening, and the note on when it has to be dark takes no account of them.
 - The shortfall over all of a crop's days is made least, and then the cost. So two days may each fall a little short where one could have taken it all, and a day whose own target was in reach may be one of them.
 - Lamps may burn past the target at a negative price, outside the dark period.
 - Lamps are on or off for a whole hour, and may burn while the sun shines.
 - Among schedules with the same shortfall and cost, the one with the fewest lamp hours is chosen, then the one that shuts out the least sun, and then the one with the earliest dark periods, first night first. Sun on the morning after the forecast counts as shut out, though no day's light loses it.
-- The dark period that's shown is the earliest one that the lamp and screen hours allow. The crop may be dark for longer. For a night that's too short, it's the longest dark stretch, and the first of them on a tie.
+- The dark period that's shown is the earliest one that the lamp and screen hours allow, counting the lamps for work on the morning after the forecast. The crop may be dark for longer. For a night that's too short, it's the longest dark stretch, and the first of them on a tie.
 - A crop that has a screen gets the `Screen closed` column even if it's never closed, as with 24 and 0, which allow no hour. The `Total` row leaves out the morning after the forecast, whose hours are in the crop's last note.
 - A bad `screen_from` is told before a bad `screen_until`, and either of them before one that's given without the other. The work hours' refusals come next, in the same order, and then a `work_from` that isn't before `work_until`.
 - Costs are worked out exactly, and each is rounded to hundredths, with halves away from zero, only when it's shown, so a total can differ a little from the sum of its rows. Light is never rounded.

@@ -1,6 +1,6 @@
 # lightplan
 
-Picks the cheapest greenhouse lamp hours that meet each crop's daily light target, and gives the crop an unbroken dark period every night. If a crop has a blackout screen, that's planned along with the lamps. If a target is out of reach, the darkness stays and the shortfall is reported.
+Picks the cheapest greenhouse lamp hours that meet each crop's daily light target, and gives the crop an unbroken dark period every night. If a crop has a blackout screen, that's planned along with the lamps, and if people work among it, their hours are lit. If a target is out of reach, the darkness stays and the shortfall is reported.
 
     stet build -o tmp/lightplan
     tmp/lightplan example/forecast.csv example/crops.csv
@@ -45,6 +45,8 @@ The crops file has a row for each crop.
 | `dark_before` | Optional. How many hours of the first night's dark period it has had by the midnight when the forecast begins, from 0 to 12 |
 | `screen_from` | Optional. The hour from which its blackout screen may be closed, from 12 to 24 |
 | `screen_until` | The hour of the next morning until which it may be closed, from 0 to 12. Give both of these, or neither for a crop with no screen |
+| `work_from` | Optional. The hour from which people work among it every day, from 0 to 23 |
+| `work_until` | The later hour of the same day until which they work, from 1 to 24. Give both of these, or neither for a crop with no work hours |
 
 Any other column of the crops file that has a name gets a note above the total cost, in case it's misspelled. The note changes neither the plan nor the exit code.
 
@@ -78,21 +80,40 @@ If even the screen can't make room for the whole dark period, it closes in every
 
 The screen changes nothing before the forecast. So if the first night doesn't fit, it closes for all of the first morning's sun that you allow, and giving `dark_before` can save some of that light. It may also close on the morning after the forecast, and then a note gives the hours.
 
+## Work hours
+With a `work_from` of 5 and a `work_until` of 14, people work among a crop from 05:00 to 14:00. In a work hour that has no sun, the lamps are on, whatever the price and even if the target is met. In one that has sun, the screen is open, and the lamps are planned as in any other hour. The rest of the plan is chosen around these hours, by the same ranking. Here the sun rises at 08:00:
+
+    Tomato: a light target of 10 a day, and 6 dark hours a night
+    Date            Lamps on                  Dark that night         Sunlight  Lamplight  Short   Cost
+    Night before                              Tue 18:00 to Wed 00:00
+    Wed 2027-01-06  01:00-04:00, 05:00-08:00  Wed 16:00 to Wed 22:00         4          6      0   8.70
+    Thu 2027-01-07  03:00-04:00, 05:00-08:00  Thu 16:00 to Thu 22:00         6          4      0   7.20
+    Total           10 hours                                                                      15.90
+
+These are lamp hours like any others, so they count toward the target, the cost and the totals. The morning after the forecast has the same work hours, though its lamps aren't shown or paid for.
+
+**Darkness comes before work.** If a night's dark period can't fit around the work hours, it's still whole, and takes as few of them as it can. A night that's too short anyway stays as dark as it can be, work hours included. A note names each work hour that's left unlit or under the screen, and doesn't change the exit code. Switching the lamps on by hand then would cut into the crop's darkness.
+
+    Note: on Wed 2027-01-06, the crop has to stay dark in the work hours 05:00-06:00.
+
+Give `dark_before` for a crop with early work hours. Without it, the first night's darkness has only the first morning, and may take work hours that a dark evening would have spared.
+
 ## What's proved, and what's tested
 **Proved of every plan,** with nights taken as above: a schedule only counts as keeping the darkness if it follows those rules. The claims are in src/planner.stet and src/proofs/harm.stet, and their terms in src/rules.stet.
-- Every night that the sun leaves room in, or that the screen can make room in, has its whole dark period, in one stretch with no lamp and no sun that reaches the crop. In any other night, every hour that's sunless or that the screen may cover is dark.
+- Every night that the sun leaves room in, or that the screen can make room in, has its whole dark period, in one stretch with no lamp and no sun that reaches the crop. In any other night, every hour that's sunless or that the screen may cover is dark. Work hours change neither.
+- In a night whose dark period can fit around the work hours, every work hour has its screen open, and its lamps on if it has no sun. In any other night that has room, no more work hours are dark than the fewest that a whole dark period could take. That's what keeping the work hours means below.
 - The screen is never closed outside its hours, or for a crop that has none. It's closed in just the sunny hours of each dark period, or in a night that's too short, in all the sunny hours that are allowed.
 - The dark period that the plan gives for a night is the earliest that its lamp and screen hours allow. For a night that's too short, it's the longest that there can be, and the first on a tie.
-- No schedule of lamps and screen that keeps the darkness has a smaller total shortfall, or the same shortfall and a lower cost, or the same of both and fewer lamp hours, or the same of all three and less sun shut out. Of those that tie on all four, none has earlier dark periods, first night first.
+- No schedule of lamps and screen that keeps the darkness and the work hours has a smaller total shortfall, or the same shortfall and a lower cost, or the same of both and fewer lamp hours, or the same of all three and less sun shut out. Of those that tie on all four, none has earlier dark periods, first night first.
 - If some such schedule meets every day's target, the plan does too.
-- If the sun outside the screen's hours meets every target, the grower pays nothing, and no lamp burns unless a price is negative. For a crop with no screen, that's all of the sun.
-- The plan's total shortfall, cost, number of lamp hours and sun shut out are exactly those of its schedule, and sun that's shut out is never counted as light.
+- If the sun outside the screen's hours meets every target, and every work hour has sun, the grower pays nothing, and no lamp burns unless a price is negative. For a crop with no screen, that's all of the sun.
+- The plan's total shortfall, cost, number of lamp hours and sun shut out are exactly those of its schedule, so each lit work hour of the forecast counts once, and sun that's shut out is never counted as light.
 
 **Proved of the report,** in src/report.stet: it has a warning exactly when some crop has a day that's short of light, or a night that's too short even with its screen. Without `dark_before`, the first night counts only if no evening could make it whole, and the evening hours that are worked out for it are the fewest that leave room (src/nights.stet). The proof stops there. Which warnings there are, their words, the notes, the tables, the rounding, the total over all crops and the exit code are only tested.
 
 **Proved of the reader,** in src/input.stet:
 - A number's cell is accepted exactly when it parses, as a whole number or to 6 places, within the limits that the reader is given. It's never rounded or clamped.
-- An accepted row has a screen with just the hours in its two cells, or has no screen and both are blank.
+- An accepted row has a screen with just the hours in its two cells, or has no screen and both are blank. The same goes for its work hours.
 - A day is accepted exactly when all of its 24 hours were read, and it holds those readings.
 - An accepted forecast has at least one day, and its dates follow one another. An accepted crops file has at least one crop, and no name twice.
 
@@ -104,7 +125,7 @@ Splitting a file into rows and cells, refusing a cell with a line break, which c
 - A column of remarks, some with stray quotes, is added to a good file. The refusal has to name the first line that has one, and with none the file has to say what it did before.
 - Nonsense is put in each column of a generated crops file in turn. The named columns where that changes nothing have to be just those that get a note.
 - Files with damaged bytes are also read by a separate reader (src/reference.tests). The command has to refuse at the same place, or plan for just what the file now says. Damage that leaves a good file, such as one digit changed to another, can't be noticed.
-- test/run.sh runs the built program on a year's forecast for 20 crops, with screens and without.
+- test/run.sh runs the built program on a year's forecast for 20 crops, with screens, with work hours and with neither.
 - test/old_plans.sh checks that 200 crops get, to the character, the plans that they got before screens were planned, and with screens, those that they got before work hours were.
 
 **Checked at run time:** indexes and overflow. The proofs are about calls that return, so they don't rule out a crash.
