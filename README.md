@@ -99,25 +99,32 @@ These are lamp hours like any others, so they count toward the target, the cost 
 Give `dark_before` for a crop with early work hours. Without it, the first night's darkness has only the first morning, and may take work hours that a dark evening would have spared.
 
 ## What's proved, and what's tested
-**Proved of every plan,** with nights taken as above: a schedule only counts as keeping the darkness if it follows those rules. The claims are in src/planner.stet and src/proofs/harm.stet, and their terms in src/rules.stet.
-- Every night that the sun leaves room in, or that the screen can make room in, has its whole dark period, in one stretch with no lamp and no sun that reaches the crop. In any other night, every hour that's sunless or that the screen may cover is dark. Work hours change neither.
-- In a night whose dark period can fit around the work hours, every work hour has its screen open, and its lamps on if it has no sun. In any other night that has room, no more work hours are dark than the fewest that a whole dark period could take. That's what keeping the work hours means below.
-- The screen is never closed outside its hours, or for a crop that has none. It's closed in just the sunny hours of each dark period, or in a night that's too short, in all the sunny hours that are allowed.
-- The dark period that the plan gives for a night is the earliest that its lamp and screen hours allow. For a night that's too short, it's the longest that there can be, and the first on a tie.
-- No schedule of lamps and screen that keeps the darkness and the work hours has a smaller total shortfall, or the same shortfall and a lower cost, or the same of both and fewer lamp hours, or the same of all three and less sun shut out. Of those that tie on all four, none has earlier dark periods, first night first.
-- If some such schedule meets every day's target, the plan does too.
-- If the sun outside the screen's hours meets every target, and every work hour has sun, the grower pays nothing, and no lamp burns unless a price is negative. For a crop with no screen, that's all of the sun.
-- The plan's total shortfall, cost, number of lamp hours and sun shut out are exactly those of its schedule, so each lit work hour of the forecast counts once, and sun that's shut out is never counted as light.
+The proofs cover the plan that's worked out for each crop, and parts of reading the files. **What's printed is only tested:** the tables, warnings and notes, the rounding, the total over all crops and the exit code.
 
-**Proved of the report,** in src/report.stet: it has a warning exactly when some crop has a day that's short of light, or a night that's too short even with its screen. Without `dark_before`, the first night counts only if no evening could make it whole, and the evening hours that are worked out for it are the fewest that leave room (src/nights.stet). The proof stops there. Which warnings there are, their words, the notes, the tables, the rounding, the total over all crops and the exit code are only tested.
+**Proved of each crop's plan.** The claims are in src/planner.stet and src/proofs/harm.stet, and their terms in src/rules.stet.
 
-**Proved of the reader,** in src/input.stet:
-- A number's cell is accepted exactly when it parses, as a whole number or to 6 places, within the limits that the reader is given. It's never rounded or clamped.
-- An accepted row has a screen with just the hours in its two cells, or has no screen and both are blank. The same goes for its work hours.
+A night *has room* if its whole dark period fits between noon and noon, with the screen's help if there is one. Any other night is *too short*. The first night has only its morning and the hours of `dark_before`, so it can be too short here even if a dark evening would mend it. The last night's morning is assumed to have the same sun as the one before.
+
+- **Darkness.** A night that has room gets its whole dark period, in one stretch with no lamp and no sun on the crop. In a night that's too short, every hour that's sunless or that the screen may cover is dark, even a work hour.
+- **Work.** If the dark period can fit around a night's work hours, the screen is open in all of them, and the lamps are on in those with no sun. If it can't, and the night has room, as few work hours as possible are dark.
+- **Screen.** It never closes outside its hours, or for a crop that has none. It closes in just the sunny hours of each dark period, or in a night that's too short, in all the sunny hours that you allow.
+- **Best plan.** No schedule that follows those three rules is better. Better means less total shortfall, then lower cost, then fewer lamp hours, then less sun shut out, then earlier dark periods, first night first. A schedule that breaks a rule, such as one that's dark across noon, isn't compared, and may be cheaper or less short.
+- **Targets.** If some schedule that follows those three rules meets every day's target, the plan does too.
+- **No needless lamps.** If the sun alone meets every target, and every work hour has sun, you pay nothing, and no lamp burns unless a price is negative. Sun in the hours when the screen may close doesn't count toward the target here.
+- **Totals.** The crop's total shortfall, cost, lamp hours and sun shut out are exactly those of its schedule. Each lit work hour of the forecast counts once, and sun that's shut out never counts as light.
+- **The dark period that's named** for a night is the earliest that the lamp and screen hours allow. For a night that's too short, it's the longest dark stretch, and the first on a tie.
+
+**Proved of the warnings,** in src/report.stet and src/nights.stet:
+- Their count is above zero exactly when some crop has a day that's short of light, or a night that's too short. That each one is then printed, and names the right day, is only tested.
+- Without `dark_before`, the first night is counted only if no dark evening could make it whole. If one could, the evening hours that are worked out for it are the fewest that will do.
+
+**Proved of reading the files,** in src/input.stet:
+- A cell is accepted as a number exactly when it is one, whole or to 6 places as required, and is within its limits. It's never rounded or clamped.
+- The screen's hours are read as just the numbers in its two cells, and as no screen only if both are blank. The same goes for the work hours.
 - A day is accepted exactly when all of its 24 hours were read, and it holds those readings.
 - An accepted forecast has at least one day, and its dates follow one another. An accepted crops file has at least one crop, and no name twice.
 
-Splitting a file into rows and cells, refusing a cell with a line break, which column and which limits go with each number, finding the unused columns, refusing an hour that's given twice, reading the file to its end, accepting a good file and the words of a refusal are only tested.
+The rest of the reading is only tested, so **it isn't proved that the planner gets just what your files say.** That covers splitting a file into rows and cells and reading it to its end, which column and limits go with each number, and putting what's read with the right crop, date and hour. It also covers accepting a good file, refusing a repeated hour or a line break in a cell, finding the unused columns, and the words of a refusal.
 
 **How the rest is tested:**
 - On generated forecasts for one to three crops, a separate hour-by-hour planner (src/model.tests) judges the printed lamp and screen hours. Every other character, and the exit code, has to match what src/printout.tests works out from them.
