@@ -542,6 +542,66 @@ test "work hours that make no sense are refused" with scenarios {
   )
 }
 
+// Two days with sun from 08:00 to 16:00, and power at one price.
+fn plain_days() -> List<Day> {
+  first = day(8, 16, price: 0.1)
+  [first, Day { ..first, date: time.Date { year: 2027, month: 1, day: 7 } }]
+}
+
+test "work hours that dark_before counts as dark are named" with scenarios {
+  crops = """
+    name,target,dark_hours,lamp_output,lamp_kw,dark_before,work_from,work_until
+    Tomato,16,10,1,1,8,14,22
+    Pepper,16,10,1,1,2,14,22
+    """
+  stdout = """
+    Tomato: a light target of 16 a day, and 10 dark hours a night
+    Date            Lamps on                  Dark that night         Sunlight  Lamplight  Short  Cost
+    Night before                              Tue 16:00 to Wed 02:00
+    Wed 2027-01-06  02:00-04:00, 16:00-22:00  Wed 22:00 to Thu 08:00         8          8      0  0.80
+    Thu 2027-01-07  08:00-10:00, 16:00-22:00  Thu 22:00 to Fri 08:00         8          8      0  0.80
+    Total           16 hours                                                                      1.60
+    Note: the plan counts on darkness in the work hours 16:00-22:00 of the evening before.
+    Note: the last dark period ends after the forecast, and needs no sun or lamps until Fri 08:00.
+
+    Pepper: a light target of 16 a day, and 10 dark hours a night
+    Date            Lamps on                  Dark that night         Sunlight  Lamplight  Short  Cost
+    Night before                              Tue 22:00 to Wed 08:00
+    Wed 2027-01-06  08:00-10:00, 16:00-22:00  Wed 22:00 to Thu 08:00         8          8      0  0.80
+    Thu 2027-01-07  08:00-10:00, 16:00-22:00  Thu 22:00 to Fri 08:00         8          8      0  0.80
+    Total           16 hours                                                                      1.60
+    Note: the last dark period ends after the forecast, and needs no sun or lamps until Fri 08:00.
+
+    Total cost: 3.20
+
+    """
+  expect_result(plain_days(), crops, CommandResult { exit_code: 0, stdout })
+}
+
+test "work hours in the dark evening that's asked for are named" with scenarios {
+  crops = """
+    name,target,dark_hours,lamp_output,lamp_kw,work_from,work_until
+    Tomato,8,12,1,1,14,22
+    """
+  stdout = """
+    Tomato: a light target of 8 a day, and 12 dark hours a night
+    Date            Lamps on     Dark that night         Sunlight  Lamplight  Short  Cost
+    Night before                 Wed 00:00 to Wed 08:00
+    Wed 2027-01-06  16:00-20:00  Wed 20:00 to Thu 08:00         8          4      0  0.40
+    Thu 2027-01-07  16:00-20:00  Thu 20:00 to Fri 08:00         8          4      0  0.40
+    Total           8 hours                                                          0.80
+    Note: the first morning has only 8 of the 12 dark hours, so the evening before has to be dark from Tue 20:00.
+    Note: the plan counts on darkness in the work hours 20:00-22:00 of the evening before.
+    Note: on Wed 2027-01-06, the crop has to stay dark in the work hours 20:00-22:00.
+    Note: on Thu 2027-01-07, the crop has to stay dark in the work hours 20:00-22:00.
+    Note: the last dark period ends after the forecast, and needs no sun or lamps until Fri 08:00.
+
+    Total cost: 0.80
+
+    """
+  expect_result(plain_days(), crops, CommandResult { exit_code: 0, stdout })
+}
+
 test "a plan that couldn't be printed exits with 3" with scenarios {
   with_tool([day(8, 16)], [crop(1)], () => {
     process = start_command("forecast crops")
