@@ -7,7 +7,9 @@ import ./greenhouse { Crop, Day, Hours, Light, Price }
 import ./model
 import ./printout
 import ./reference
-import ./samples { Greenhouse, crop, crop_cells, crop_columns, day, random_greenhouse, screened }
+import ./samples {
+  Greenhouse, crop, crop_cells, crop_columns, day, random_first_night, random_greenhouse, screened,
+}
 
 fn forecast_csv(days: [Day]) -> Text {
   var text = "date,hour,sun,price\n"
@@ -660,6 +662,49 @@ test "what's printed is the model's best schedule, with its own figures" (seed: 
   var rng = random.new(seed)
   Greenhouse { days, crops } = random_greenhouse(edit rng)
   with_tool(days, crops, () => expect_best_plan(run_command("forecast crops"), days, crops))
+}
+
+test "what's printed for an awkward first night is the model's too" (seed: u64) with scenarios {
+  var rng = random.new(seed)
+  Greenhouse { days, crops } = random_first_night(edit rng)
+  with_tool(days, crops, () => expect_best_plan(run_command("forecast crops"), days, crops))
+}
+
+// Returns the first night's longest darkness, for a grower who goes by one crop's part of the plan,
+// and has the lights on in each work hour of the evening before that it doesn't name.
+fn first_night_as_told(section: Str, today: Day, basil: Crop) -> Int {
+  dark_from = if section.cut_text("has to be dark from Tue ").1 is some(rest) {
+    rest[..2].to_int() else panic("not an hour")
+  } else {
+    24 - (basil.dark_before else 0)
+  }
+
+  named = section.cut_text("counts on darkness in the work hours ").1 else "none"
+  unlit = read_times(named.cut('\n').0)
+  model.Schedule { lamps, screen } = read_schedule(section, 1)
+  evening = List
+    .filled_by(12, at => at + 12)
+    .map(hour => hour >= dark_from and (unlit[hour] or not basil.has_work_at(hour)))
+  morning =
+    List.filled_by(12, hour => not lamps[0][hour] and (screen[0][hour] or today.sun[hour] == 0))
+  night = evening + morning
+  night.split_where(is_dark => not is_dark).map(run => run.size).max() else 0
+}
+
+test "a grower who does just as the plan says gets a whole first night, or a warning" (seed: u64)
+    with scenarios {
+  var rng = random.new(seed)
+  Greenhouse { days, crops } = random_first_night(edit rng)
+  with_tool(days, crops, () => {
+    printed = run_command("forecast crops")
+    sections = printed.stdout.split_text("\n\n").list()
+    for at, basil in crops {
+      is_warned = ["Warning: the night before", "Warning: the first morning"].any(
+        words => sections[at].contains(words)
+      )
+      expect is_warned == (first_night_as_told(sections[at], days[0], basil) < basil.dark_hours)
+    }
+  })
 }
 
 test "a night that's an hour short exits with 1, whichever crop it's for" with scenarios {

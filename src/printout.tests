@@ -47,7 +47,7 @@ fn cost_of(day: Day, crop: Crop, lamps: Hours) -> i128 {
 }
 
 // `lack` is only there if the sun leaves the night too short.
-data Night { cell: Text = "none", end: Int? = none, lack: Text? }
+data Night { cell: Text = "none", start: Int? = none, end: Int? = none, lack: Text? }
 
 fn night_of(days: [Day], crop: Crop, schedule: Schedule, night: Int) -> Night {
   length = min(model.longest_sunless(days, crop, night), crop.dark_hours)
@@ -60,7 +60,7 @@ fn night_of(days: [Day], crop: Crop, schedule: Schedule, night: Int) -> Night {
   if length == 0 { return Night { lack } }
   start = model.first_dark(days, crop, schedule, night, length)
   end = start + length
-  Night { cell: "{time_name(days, start)} to {time_name(days, end)}", end, lack }
+  Night { cell: "{time_name(days, start)} to {time_name(days, end)}", start, end, lack }
 }
 
 // Lists the work hours of day `at` that have no sun and no lamp. On the morning after the forecast,
@@ -82,21 +82,36 @@ fn dark_work(days: [Day], crop: Crop, schedule: Schedule, last: Night, at: Int) 
   dark
 }
 
+// Lists the work hours of the day before the forecast that lie from `start` up to `end`.
+fn work_before(crop: Crop, start: Int, end: Int) -> Hours {
+  var dark = [false; 24]
+  work = crop.work else return dark
+  for hour in work.from..work.until { dark[hour] = start <= hour - 24 < end }
+  dark
+}
+
 data Section { text: Text, warning_count: Int, cost: i128 }
 
 fn section(days: [Day], crop: Crop, schedule: Schedule) -> Section {
   Schedule { lamps, screen } = schedule
   nights = List.filled_by(days.size + 1, night => night_of(days, crop, schedule, night))
   var warnings = List<Text>(), notes = List<Text>(), total: i128 = 0
+  var counted_on = (nights[0].start, nights[0].end)
   if nights[0].lack is some(lack) {
     if crop.dark_before is not none {
       warnings.push("the night before {date_name(days[0])} has {lack}")
     } else if model.evening_needed(days, crop, schedule) is some(hours) {
+      counted_on = (-hours, crop.dark_hours - hours)
       from = time_name(days, -hours)
       notes.push("the first morning has {lack}, so the evening before has to be dark from {from}")
     } else {
       warnings.push("the first morning has {lack}, and no evening could make that up")
     }
+  }
+
+  if counted_on is (some(start), some(end)) and work_before(crop, start, end).has(true) {
+    dark = times(work_before(crop, start, end))
+    notes.push("the plan counts on darkness in the work hours {dark} of the evening before")
   }
 
   var rows: List<List<Text>> = [

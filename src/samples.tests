@@ -84,6 +84,21 @@ fn random_work(edit rng: random.Rng) -> Work? {
   Work { from, until: from + 1 + rng.below(24 - from) }
 }
 
+// One day, whose first night is often too short or broken up by a glimmer of sun, and three crops
+// that may need any amount of darkness.
+pub fn random_first_night(edit rng: random.Rng) -> Greenhouse {
+  var today = day(3 + rng.below(8), 14 + rng.below(8))
+  for hour in 0..24 { today.prices[hour] = tenths(rng.below(9)) }
+  if rng.below(2) == 0 { today.sun[(22 + rng.below(8)) % 24] = 0.001 }
+
+  var crops = List<Crop>()
+  for name in ["Kale", "Basil", "Sweet pepper"] {
+    crops.push(Crop { ..random_crop(edit rng), name, dark_hours: rng.below(25) })
+  }
+
+  Greenhouse { days: [today], crops }
+}
+
 // A crop's row, in the order of `crop_columns`.
 pub fn crop_cells(basil: Crop) -> List<Text> {
   [
