@@ -16,13 +16,14 @@
 9. A crop with no screen and no work hours gets exactly the plan that it got before screens were planned.
 10. The light and the cost that I'm shown include each work hour in which the lamps are on, just once.
 11. A crop with no work hours gets exactly the plan that it got before work hours were planned.
+12. I'm told of every work hour that a plan needs dark, even on the evening before.
 
 ## Other rules
 - A night runs from noon to noon, and each one holds its own dark period. So a dark period can cross midnight but not noon, even where that would be cheaper.
 - In a night that's too short even with the screen, the screen closes in every sunny hour that's allowed, and no lamp burns in those hours or the sunless ones. That goes for all of them, and not just the longest stretch, even if they're work hours or a day then goes short of light.
 - In any other night, the dark period takes as few work hours as it can, which is none if it fits around them. That comes before shortfall and cost. Every other work hour has its lamps on if it has no sun, and its screen open if it has.
-- The notes on work hours that stay dark come one to a day, after any note on the first morning, and the morning after the forecast has its own, which ends at noon.
-- Work hours before the forecast don't count: `dark_before` alone speaks for that evening, and the note on when it has to be dark takes no account of them.
+- The notes on work hours that stay dark come one to a day, after any notes on the first morning and the evening before, and the morning after the forecast has its own, which ends at noon.
+- Work hours before the forecast change neither the plan nor the hour from which that evening has to be dark. They're only named, even where a later dark period would have missed them.
 - The shortfall over all of a crop's days is made least, and then the cost. So two days may each fall a little short where one could have taken it all, and a day whose own target was in reach may be one of them.
 - Lamps may burn past the target at a negative price, outside the dark period.
 - Lamps are on or off for a whole hour, and may burn while the sun shines.

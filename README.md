@@ -96,6 +96,10 @@ These are lamp hours like any others, so they count toward the target, the cost 
 
     Note: on Wed 2027-01-06, the crop has to stay dark in the work hours 05:00-06:00.
 
+The evening before the forecast isn't planned around its work. If the first night's dark period, as it's shown or as the first morning's note asks for it, has work hours before midnight, a note names them. If the lights were on then, that night may be too short.
+
+    Note: the plan counts on darkness in the work hours 16:00-22:00 of the evening before.
+
 Give `dark_before` for a crop with early work hours. Without it, the first night's darkness has only the first morning, and may take work hours that a dark evening would have spared.
 
 ## What's proved, and what's tested

@@ -200,6 +200,14 @@ pub fn evening_needed(days: [Day], crop: Crop) -> EveningHours? {
   none
 }
 
+// Returns the first night's whole dark period, if that needs some of an evening that the grower has
+// said nothing about.
+pub fn asked_for(days: [Day], crop: Crop) -> Darkness? {
+  if crop.dark_before is not none { return none }
+  start = midnight - try evening_needed(days, crop)
+  if start < midnight { stretch(start, start + crop.dark_hours) } else { none }
+}
+
 pub spec fn is_allowed(before: Darkness, after: Darkness, hour: Int) -> Bool {
   (0 <= hour < 12 and not before.lamps_off[hour + 12])
     or (12 <= hour < 24 and not after.lamps_off[hour - 12])

@@ -144,13 +144,30 @@ fn work_in_the_dark(day: Day, crop: Crop, lamps: Hours, screen: Hours) -> Hours 
   dark
 }
 
+// Returns the work hours that a night's dark stretch takes before midnight.
+fn evening_work(crop: Crop, night: Darkness) -> Hours {
+  var dark = [false; 24]
+  for hour in night.start..min(night.end, midnight) {
+    dark[hour + 12] = crop.has_work_at(hour + 12)
+  }
+
+  dark
+}
+
 // Says where the darkness takes work hours, or depends on hours that the forecast doesn't cover.
 fn notes(days: [Day], crop: Crop, plan: Plan) -> List<Text> {
   var found = List<Text>()
-  if crop.dark_before is none and nights.evening_needed(days, crop) is some(hours) and hours > 0 {
+  asked = nights.asked_for(days, crop)
+  if asked is some(whole) {
     lack = too_few(crop, plan.nights[0])
-    from = night_time(days, 0, midnight - hours)
+    from = night_time(days, 0, whole.start)
     found.push("the first morning has {lack}, so the evening before has to be dark from {from}.")
+  }
+
+  work_before = evening_work(crop, asked else plan.nights[0])
+  if work_before.has(true) {
+    hours = hour_runs(work_before)
+    found.push("the plan counts on darkness in the work hours {hours} of the evening before.")
   }
 
   for at in 0..=days.size {

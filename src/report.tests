@@ -107,6 +107,7 @@ test "work hours that have to stay dark are a note, whether they're unlit or und
   basil = screened(Crop { ..crop(0, dark_hours: 14), dark_before: 8 }, 17, 5)
   report = report_for([day(7, 18)], worked(basil, 5, 18))
   expect remarks(report) == [
+    "Note: the plan counts on darkness in the work hours 16:00-18:00 of the evening before.",
     "Note: on Wed 2027-01-06, the crop has to stay dark in the work hours 05:00-06:00, 17:00-18:00.",
     "Note: on the morning after the forecast, the crop has to stay dark in the work hours 05:00-07:00.",
     "Note: the last dark period ends after the forecast, and needs no sun or lamps until Thu 07:00.",
