@@ -151,7 +151,7 @@ test "a misspelled column is pointed out, and isn't guessed at" with scenarios {
   })
 }
 
-test "only the crops file's named, unused columns get notes, in their order" with scenarios {
+test "only the crops file's unused columns get notes, in their order" with scenarios {
   forecast =
     forecast_csv([winter_day()]).replace("\n", ",met\n").replace("price,met", "price,source")
   crops = " Bay ,name,target,dark_hours,lamp_output,lamp_kw,, Dark_Before ,Notes,Sown\n"
@@ -173,6 +173,7 @@ test "only the crops file's named, unused columns get notes, in their order" wit
     Total           5 hours                                                                                    14.76
 
     Note: the crops file's column "Bay" isn't used.
+    Note: the crops file's column 7 has no name, and isn't used.
     Note: the crops file's column "Notes" isn't used.
     Note: the crops file's column "Sown" isn't used.
     Total cost: 26.31
@@ -599,6 +600,36 @@ test "work hours in the dark evening that's asked for are named" with scenarios 
     Note: the last dark period ends after the forecast, and needs no sun or lamps until Fri 08:00.
 
     Total cost: 0.80
+
+    """
+  expect_result(plain_days(), crops, CommandResult { exit_code: 0, stdout })
+}
+
+test "a nameless column is pointed out if any of its cells isn't blank" with scenarios {
+  crops = """
+    name,target,dark_hours,lamp_output,lamp_kw,,bay,,
+    Tomato,8,6,1,1,5,north, ,
+    Pepper,8,6,1,1,,south,,14
+    """
+  stdout = """
+    Tomato: a light target of 8 a day, and 6 dark hours a night
+    Date            Lamps on  Dark that night         Sunlight  Lamplight  Short  Cost
+    Night before              Wed 00:00 to Wed 06:00
+    Wed 2027-01-06  none      Wed 16:00 to Wed 22:00         8          0      0  0.00
+    Thu 2027-01-07  none      Thu 16:00 to Thu 22:00         8          0      0  0.00
+    Total           0 hours                                                       0.00
+
+    Pepper: a light target of 8 a day, and 6 dark hours a night
+    Date            Lamps on  Dark that night         Sunlight  Lamplight  Short  Cost
+    Night before              Wed 00:00 to Wed 06:00
+    Wed 2027-01-06  none      Wed 16:00 to Wed 22:00         8          0      0  0.00
+    Thu 2027-01-07  none      Thu 16:00 to Thu 22:00         8          0      0  0.00
+    Total           0 hours                                                       0.00
+
+    Note: the crops file's column 6 has no name, and isn't used.
+    Note: the crops file's column "bay" isn't used.
+    Note: the crops file's column 9 has no name, and isn't used.
+    Total cost: 0.00
 
     """
   expect_result(plain_days(), crops, CommandResult { exit_code: 0, stdout })
