@@ -767,18 +767,23 @@ test "the largest numbers are printed in full" with scenarios {
   with_tool([today], crops, () => expect_best_plan(run_command("forecast crops"), [today], crops))
 }
 
-data Column { name: Text, cell: Text }
+// A column of a file that has three crops.
+data Column { name: Text, cells: List<Text> }
+
+fn same_for_all(name: Str, cell: Text) -> Column { Column { name, cells: List.filled(3, cell) } }
+
+const odd_cells: List<Text> = ["2", "0", "", "", " ", "\u{a0}", "\"\""]
 
 // The columns that a crop needs and some others, in any order. The others' names are near misses,
 // blank, or unsafe to print.
 fn random_columns(edit rng: random.Rng) -> List<Column> {
-  var columns = [
-    ("name", "Mum"),
-    ("target", "7"),
-    ("dark_hours", "13"),
-    ("lamp_output", "0.54"),
-    ("lamp_kw", "25"),
-  ].map(((name, cell)) => Column { name, cell })
+  var columns: List<Column> = [
+    Column { name: "name", cells: ["Mum", "Kale", "Mint"] },
+    same_for_all("target", "7"),
+    same_for_all("dark_hours", "13"),
+    same_for_all("lamp_output", "0.54"),
+    same_for_all("lamp_kw", "25"),
+  ]
   others = [
     "dark_before",
     "dark before",
@@ -798,17 +803,18 @@ fn random_columns(edit rng: random.Rng) -> List<Column> {
     "",
   ]
   for name in others {
-    if rng.below(4) == 0 { columns.push(Column { name, cell: ["2", ""][rng.below(2)] }) }
+    cells = List.filled_by(3, _ => odd_cells[rng.below(odd_cells.size)])
+    if rng.below(4) == 0 { columns.push(Column { name, cells }) }
   }
 
   if rng.below(2) == 0 {
-    columns.push(Column { name: "screen_from", cell: "15" })
-    columns.push(Column { name: "screen_until", cell: "9" })
+    columns.push(same_for_all("screen_from", "15"))
+    columns.push(same_for_all("screen_until", "9"))
   }
 
   if rng.below(2) == 0 {
-    columns.push(Column { name: "work_from", cell: "6" })
-    columns.push(Column { name: "work_until", cell: "14" })
+    columns.push(same_for_all("work_from", "6"))
+    columns.push(same_for_all("work_until", "14"))
   }
 
   for edit column in columns {
@@ -821,12 +827,14 @@ fn random_columns(edit rng: random.Rng) -> List<Column> {
 
 fn run_with_columns(columns: [Column]) -> CommandResult {
   header = columns.map(column => " {column.name}\u{a0}").join(",")
-  write_file("crops", "{header}\n{columns.map(column => column.cell).join(",")}\n")
+  rows = List.filled_by(3, row => columns.map(column => column.cells[row]).join(","))
+  write_file("crops", "{header}\n{rows.join("\n")}\n")
   run_command("forecast crops")
 }
 
-// This doesn't know which columns are used. It finds out, by putting nonsense in each.
-test "each named column is either used or pointed out, and the note changes nothing else" (
+// This doesn't know which columns are used. They're the ones that are refused when they're full
+// of nonsense.
+test "each column that holds anything is used or pointed out, and the note changes nothing else" (
   seed: u64,
 ) with scenarios {
   var rng = random.new(seed)
@@ -836,12 +844,14 @@ test "each named column is either used or pointed out, and the note changes noth
     var used = List<Column>(), notes = ""
     for at, column in columns {
       var spoiled = copy columns
-      spoiled[at].cell = "nonsense"
-      if run_with_columns(spoiled) != printed {
+      spoiled[at] = same_for_all(column.name, "nonsense")
+      if run_with_columns(spoiled).exit_code == 2 {
         used.push(column)
       } else if column.name != "" {
         name = printf.replace_control_chars(column.name)
         notes.add("Note: the crops file's column \"{name}\" isn't used.\n")
+      } else if column.cells.any(cell => cell is "2" | "0") {
+        notes.add("Note: the crops file's column {at + 1} has no name, and isn't used.\n")
       }
     }
 
