@@ -11,7 +11,7 @@
 4. The light, the shortfall and the cost that I'm shown are those of the lamp and screen hours that I'm shown, and no shortfall is hidden.
 5. If my files have a gap, a repeat or a number that makes no sense, I'm told where, and I get no plan built on a guess.
 6. Every line of my files that isn't blank is read as a row of its own, or the file is refused and I'm told where.
-7. Each named column of my crops file is either used or pointed out to me.
+7. Each column of my crops file that holds anything, if only a name, is either used or pointed out to me.
 8. The screen closes only in hours that I allow, and sun that it shuts out is never counted as my crop's light.
 9. A crop with no screen and no work hours gets exactly the plan that it got before screens were planned.
 10. The light and the cost that I'm shown include each work hour in which the lamps are on, just once.
@@ -32,8 +32,8 @@
 - A crop that has a screen gets the `Screen closed` column even if it's never closed, as with 24 and 0, which allow no hour. The `Total` row leaves out the morning after the forecast, whose hours are in the crop's last note.
 - A bad `screen_from` is told before a bad `screen_until`, and either of them before one that's given without the other. The work hours' refusals come next, in the same order, and then a `work_from` that isn't before `work_until`.
 - Costs are worked out exactly, and each is rounded to hundredths, with halves away from zero, only when it's shown, so a total can differ a little from the sum of its rows. Light is never rounded.
-- Rows and columns can be in any order. The forecast's other columns, capitals in a column's name, columns with no name, lines with nothing but space, and any kind of space around a name or a cell are ignored. But nothing may stand between a quoted cell's quotes and its commas, not even a space. Two columns with the same name are refused, even if neither is used.
-- The notes on a crops file's unused columns are in the file's order, and come even if a column's cells are all blank. Each gives the name as it's written, without the space around it. A control character in a column's name or a crop's is shown as �.
+- Rows and columns can be in any order. The forecast's other columns, capitals in a column's name, columns with no name and only blank cells, lines with nothing but space, and any kind of space around a name or a cell are ignored. But nothing may stand between a quoted cell's quotes and its commas, not even a space. Two columns with the same name are refused, even if neither is used.
+- The notes on a crops file's unused columns are in the file's order, and a named column gets one even if its cells are all blank. It gives the name as it's written, without the space around it. A control character in a column's name or a crop's is shown as �.
 - A cell that holds a line break (LF, CR LF or a lone CR) is refused with the line on which it begins, before anything else that's wrong with its row's cells or their number. But a quote that's never closed, or a quote or CR that's out of place, is told as such if it's on the row's first line. A line with only an empty quoted cell, `""`, counts as blank.
 - A file has to be UTF-8. Crops' names are compared as they're written, so Kale and kale are two crops.
 - Light and prices go up to a billion, and power up to a million kW, so that the arithmetic can't overflow. A larger number, or one that needs more than 6 decimal places, is refused and not rounded. Light, prices and power may have an exponent, as in 1.5e3.

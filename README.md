@@ -48,9 +48,10 @@ The crops file has a row for each crop.
 | `work_from` | Optional. The hour from which people work among it every day, from 0 to 23 |
 | `work_until` | The later hour of the same day until which they work, from 1 to 24. Give both of these, or neither for a crop with no work hours |
 
-Any other column of the crops file that has a name gets a note above the total cost, in case it's misspelled. The note changes neither the plan nor the exit code.
+Any other column of the crops file that has a name gets a note above the total cost, in case it's misspelled. So does one with no name, if any of its cells isn't blank, and its number counts all the columns from 1. The notes change neither the plan nor the exit code.
 
     Note: the crops file's column "dark before" isn't used.
+    Note: the crops file's column 6 has no name, and isn't used.
 
 ## Nights
 A night runs from noon to noon, so a dark period never crosses noon, even where a day with no sun would make that cheaper. If the sun leaves it no room for the whole dark period, and no screen can make room, the lamps stay off in all of its sunless hours, and the plan warns you.
@@ -134,7 +135,7 @@ The rest of the reading is only tested, so **it isn't proved that the planner ge
 - On generated forecasts for one to three crops, a separate hour-by-hour planner (src/model.tests) judges the printed lamp and screen hours. Every other character, and the exit code, has to match what src/printout.tests works out from them.
 - A gap, a repeat or nonsense is put at a random place in a good file, and the refusal has to name that place. Stray space, empty columns and blank lines have to change nothing.
 - A column of remarks, some with stray quotes, is added to a good file. The refusal has to name the first line that has one, and with none the file has to say what it did before.
-- Nonsense is put in each column of a generated crops file in turn. The named columns where that changes nothing have to be just those that get a note.
+- Nonsense is put in each column of a generated crops file in turn. Of the columns that had a name or a value, those where it isn't refused have to be just those that get a note.
 - Files with damaged bytes are also read by a separate reader (src/reference.tests). The command has to refuse at the same place, or plan for just what the file now says. Damage that leaves a good file, such as one digit changed to another, can't be noticed.
 - test/run.sh runs the built program on a year's forecast for 20 crops, with screens, with work hours and with neither.
 - test/old_plans.sh checks that 200 crops get, to the character, the plans that they got before screens were planned, and with screens, those that they got before work hours were.

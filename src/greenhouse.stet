@@ -44,3 +44,6 @@ pub data Crop {
 pub fn Crop.has_work_at(self, clock_hour: Int) -> Bool {
   @work is some(work) and work.from <= clock_hour < work.until
 }
+
+// A column of the crops file that the plan takes nothing from. Columns are counted from 1.
+pub type UnusedColumn = named(heading: Text) | nameless(number: Int)

@@ -2,7 +2,9 @@
 import csv
 import time
 import unicode
-import ./greenhouse { Amount, Crop, Day, Light, Price, Screen, Work, max_amount, max_kw }
+import ./greenhouse {
+  Amount, Crop, Day, Light, Price, Screen, UnusedColumn, Work, max_amount, max_kw,
+}
 
 // What's wrong with a file, in words for the grower.
 pub data Invalid { message: Text }
@@ -177,7 +179,7 @@ fn whole_day(readings: Map<(time.Date, Int), Reading>, date: time.Date) -> Day {
 }
 
 // Both lists are in the file's order.
-pub data CropsFile { crops: List<Crop>, unused_columns: List<Text> }
+pub data CropsFile { crops: List<Crop>, unused_columns: List<UnusedColumn> }
 
 const required_crop_columns = ["name", "target", "dark_hours", "lamp_output", "lamp_kw"]
 
@@ -195,6 +197,7 @@ pub fn read_crops(text: Str) -> CropsFile {
 
   var rows = open(text, required_crop_columns)
   var crops = List<Crop>(), names = Set<Text>()
+  var has_value = List.filled(rows.headings.size, false)
   while next_row(edit rows) {
     invariant every at, seen in crops {
       names.has(seen.name) and every earlier in 0..at { crops[earlier].name != seen.name }
@@ -204,12 +207,27 @@ pub fn read_crops(text: Str) -> CropsFile {
     if names.has(crop.name) { fail invalid_row(rows, "an earlier crop has the same name") }
     names.add(crop.name)
     crops.push(crop)
+    for column, value in rows.reader.row {
+      if not unicode.trim(value).is_empty() { has_value[column] = true }
+    }
   }
 
   if crops.is_empty() { fail Invalid { message: "there are no crops in it" } }
-  unused_columns =
-    rows.headings.filter(heading => not (heading.is_empty() or is_crop_column(heading)))
-  CropsFile { crops, unused_columns }
+  CropsFile { crops, unused_columns: find_unused(rows.headings, has_value) }
+}
+
+// Leaves out a column that has neither a name nor a value, such as a trailing comma makes.
+fn find_unused(headings: [Text], has_value: [Bool]) -> List<UnusedColumn> {
+  var unused = List<UnusedColumn>()
+  for at, heading in headings {
+    if heading.is_empty() {
+      if has_value[at] { unused.push(:nameless(at + 1)) }
+    } else if not is_crop_column(heading) {
+      unused.push(:named(heading))
+    }
+  }
+
+  unused
 }
 
 fn is_crop_column(heading: Str) -> Bool {

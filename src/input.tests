@@ -43,7 +43,7 @@ test "a crop reads back, whatever the order of its columns" (seed: u64) {
 test "a spreadsheet's marks, spaces, capitals and extra columns are fine" {
   text = "\u{feff}Name, Target ,dark_hours,lamp_output,lamp_kw,bay\r\n\"Kale, red\", 17,6,0.5 ,2,B\r\n\r\n"
   kale = Crop { name: "Kale, red", target: 17, dark_hours: 6, lamp_output: 0.5, lamp_kw: 2 }
-  expect read_crops(text) == CropsFile { crops: [kale], unused_columns: ["bay"] }
+  expect read_crops(text) == CropsFile { crops: [kale], unused_columns: [:named("bay")] }
 }
 
 test "a no-break space beside a column's name doesn't hide the column" {

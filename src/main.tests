@@ -3,7 +3,7 @@ import printf
 import random
 import time
 import server/scenarios { CommandResult, run_command, start_command, write_file }
-import ./greenhouse { Crop, Day, Hours, Light, Price }
+import ./greenhouse { Crop, Day, Hours, Light, Price, UnusedColumn }
 import ./model
 import ./printout
 import ./reference
@@ -635,6 +635,16 @@ test "a nameless column is pointed out if any of its cells isn't blank" with sce
   expect_result(plain_days(), crops, CommandResult { exit_code: 0, stdout })
 }
 
+test "a nameless column of the forecast gets no note" with scenarios {
+  with_tool(plain_days(), [crop(8)], () => {
+    write_file(
+      "wider",
+      forecast_csv(plain_days()).replace("\n", ",met\n").replace("price,met", "price,"),
+    )
+    expect run_command("wider crops") == run_command("forecast crops")
+  })
+}
+
 test "a plan that couldn't be printed exits with 3" with scenarios {
   with_tool([day(8, 16)], [crop(1)], () => {
     process = start_command("forecast crops")
@@ -675,7 +685,7 @@ fn expect_best_plan(
   printed: CommandResult,
   days: [Day],
   crops: [Crop],
-  unused_columns: [Text] = [],
+  unused_columns: [UnusedColumn] = [],
 ) {
   sections = printed.stdout.split_text("\n\n").list()
   expect sections.size == crops.size + 1

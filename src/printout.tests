@@ -4,7 +4,7 @@ import printf
 import unicode
 import zone
 import server/scenarios { CommandResult }
-import ./greenhouse { Crop, Day, Hours }
+import ./greenhouse { Crop, Day, Hours, UnusedColumn }
 import ./model { Schedule }
 
 fn light(millionths: Int) -> Text {
@@ -198,14 +198,17 @@ pub fn expected(
   days: [Day],
   crops: [Crop],
   schedules: [Schedule],
-  unused_columns: [Text],
+  unused_columns: [UnusedColumn],
 ) -> CommandResult {
   sections = List.filled_by(crops.size, at => section(days, crops[at], schedules[at]))
   var stdout = sections.map(one => one.text + "\n").join("")
-  for name in unused_columns {
-    stdout.add(
-      "Note: the crops file's column \"{printf.replace_control_chars(name)}\" isn't used.\n"
-    )
+  for column in unused_columns {
+    which = match column {
+      :named(name) => "\"{printf.replace_control_chars(name)}\""
+      :nameless(number) => "{number} has no name, and"
+    }
+
+    stdout.add("Note: the crops file's column {which} isn't used.\n")
   }
 
   stdout.add("Total cost: {money(sections.sum(one => one.cost))}\n")

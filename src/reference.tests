@@ -2,7 +2,7 @@
 // with the real one, and uses none of the libraries' parsers for CSV, numbers or dates.
 import time
 import unicode
-import ./greenhouse { Amount, Crop, Day, Screen, Work }
+import ./greenhouse { Amount, Crop, Day, Screen, UnusedColumn, Work }
 
 // A refusal has to hold these words, which say where the file's first fault is.
 pub data Fault { place: Text }
@@ -216,16 +216,24 @@ pub fn crops(bytes: [u8]) -> List<Crop> {
   found
 }
 
-// The names, as they're written, of the columns that README.md doesn't list for a crops file.
-pub fn unused_columns(crops_file: [u8]) -> List<Text> {
+// The columns that README.md doesn't list for a crops file, unless they're blank from top to
+// bottom.
+pub fn unused_columns(crops_file: [u8]) -> List<UnusedColumn> {
   var cursor = Cursor { text: crops_file.utf8() else panic("the file was accepted") }
   _ = cursor.eat("\u{feff}")
   header = cursor.row() else panic("the file was accepted")
-  header.cells.filter(name => match name.lower_ascii() {
-    "" | "name" | "target" | "dark_hours" | "lamp_output" | "lamp_kw" | "dark_before" => false
-    "screen_from" | "screen_until" | "work_from" | "work_until" => false
-    else => true
-  })
+  var rows = List<Row>(), found = List<UnusedColumn>()
+  while cursor.row() is some(row) { rows.push(row) }
+  for at, name in header.cells {
+    match name.lower_ascii() {
+      "name" | "target" | "dark_hours" | "lamp_output" | "lamp_kw" | "dark_before" => {}
+      "screen_from" | "screen_until" | "work_from" | "work_until" => {}
+      "" => if rows.any(row => row.cells[at] != "") { found.push(:nameless(at + 1)) }
+      else => found.push(:named(name))
+    }
+  }
+
+  found
 }
 
 // A number has to end where the place does, so that line 12 can't pass for line 1.

@@ -3,7 +3,7 @@ import printf
 import time
 import unicode
 import ./daily
-import ./greenhouse { Amount, Crop, Day, Hours }
+import ./greenhouse { Amount, Crop, Day, Hours, UnusedColumn }
 import ./nights { Darkness, midnight }
 import ./planner { Plan }
 import ./rules
@@ -22,7 +22,7 @@ pub spec fn shows_short_nights(days: [Day], crop: Crop, plan: Plan) -> Bool {
     }
 }
 
-pub fn of_plans(days: [Day], plans: [(Crop, Plan)], unused_columns: [Text]) -> Report {
+pub fn of_plans(days: [Day], plans: [(Crop, Plan)], unused_columns: [UnusedColumn]) -> Report {
   proved require every pair in plans { shows_short_nights(days, pair.0, pair.1) }
   claim (result.warning_count == 0) == every pair in plans {
     rules.is_all_well(days, pair.0, pair.1.schedule(), days.size)
@@ -42,10 +42,7 @@ pub fn of_plans(days: [Day], plans: [(Crop, Plan)], unused_columns: [Text]) -> R
     cost += plan.total.cost
   }
 
-  for column in unused_columns {
-    name = printf.replace_control_chars(column)
-    text.add("Note: the crops file's column \"{name}\" isn't used.\n")
-  }
+  for column in unused_columns { text.add("Note: {column_note(column)}\n") }
 
   text.add("Total cost: {money(cost)}\n")
   if warning_count > 0 {
@@ -53,6 +50,13 @@ pub fn of_plans(days: [Day], plans: [(Crop, Plan)], unused_columns: [Text]) -> R
   }
 
   Report { text, warning_count }
+}
+
+fn column_note(column: UnusedColumn) -> Text {
+  match column {
+    :named(name) => "the crops file's column \"{printf.replace_control_chars(name)}\" isn't used."
+    :nameless(number) => "the crops file's column {number} has no name, and isn't used."
+  }
 }
 
 fn heading(crop: Crop) -> Text {
