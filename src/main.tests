@@ -258,6 +258,7 @@ test "lamps make up the sun that's shut out, and a crop with no screen has no co
     Note: the first morning has only 8 of the 13 dark hours, so the evening before has to be dark from Tue 19:00.
     Note: the last dark period ends after the forecast, and needs no sun or lamps until Fri 08:00.
     Note: on the morning after the forecast, the screen has to be closed 05:00-08:00.
+    Note: giving dark_before may spare the first morning's sun or work hours.
 
     Lettuce: a light target of 9 a day, and 5 dark hours a night
     Date            Lamps on     Dark that night         Sunlight  Lamplight  Short  Cost
@@ -367,6 +368,7 @@ test "a screen can make the first morning whole, and 24 to 0 allows no hour" wit
     Wed 2027-06-16  none      05:00-06:00    Wed 21:00 to Thu 03:00      23.2          0      0  0.00
     Total           0 hours   1 hour                                                             0.00
     Note: the last dark period ends after the forecast, and needs no sun or lamps until Thu 03:00.
+    Note: giving dark_before may spare the first morning's sun or work hours.
 
     Dahlia: a light target of 12 a day, and 9 dark hours a night
     Date            Lamps on  Screen closed  Dark that night         Sunlight  Lamplight  Short  Cost
@@ -643,6 +645,44 @@ test "a nameless column of the forecast gets no note" with scenarios {
     )
     expect run_command("wider crops") == run_command("forecast crops")
   })
+}
+
+test "dark_before is suggested if the first morning's work is dark without it" with scenarios {
+  crops = """
+    name,target,dark_hours,lamp_output,lamp_kw,dark_before,work_from,work_until
+    Tomato,8,6,1,1,,5,14
+    Pepper,8,6,1,1,0,5,14
+    Kale,8,6,1,1,,6,14
+    """
+  stdout = """
+    Tomato: a light target of 8 a day, and 6 dark hours a night
+    Date            Lamps on     Dark that night         Sunlight  Lamplight  Short  Cost
+    Night before                 Wed 00:00 to Wed 06:00
+    Wed 2027-01-06  06:00-08:00  Wed 16:00 to Wed 22:00         8          2      0  0.20
+    Thu 2027-01-07  05:00-08:00  Thu 16:00 to Thu 22:00         8          3      0  0.30
+    Total           5 hours                                                          0.50
+    Note: on Wed 2027-01-06, the crop has to stay dark in the work hours 05:00-06:00.
+    Note: giving dark_before may spare the first morning's sun or work hours.
+
+    Pepper: a light target of 8 a day, and 6 dark hours a night
+    Date            Lamps on     Dark that night         Sunlight  Lamplight  Short  Cost
+    Night before                 Wed 00:00 to Wed 06:00
+    Wed 2027-01-06  06:00-08:00  Wed 16:00 to Wed 22:00         8          2      0  0.20
+    Thu 2027-01-07  05:00-08:00  Thu 16:00 to Thu 22:00         8          3      0  0.30
+    Total           5 hours                                                          0.50
+    Note: on Wed 2027-01-06, the crop has to stay dark in the work hours 05:00-06:00.
+
+    Kale: a light target of 8 a day, and 6 dark hours a night
+    Date            Lamps on     Dark that night         Sunlight  Lamplight  Short  Cost
+    Night before                 Wed 00:00 to Wed 06:00
+    Wed 2027-01-06  06:00-08:00  Wed 16:00 to Wed 22:00         8          2      0  0.20
+    Thu 2027-01-07  06:00-08:00  Thu 16:00 to Thu 22:00         8          2      0  0.20
+    Total           4 hours                                                          0.40
+
+    Total cost: 1.40
+
+    """
+  expect_result(plain_days(), crops, CommandResult { exit_code: 0, stdout })
 }
 
 test "a plan that couldn't be printed exits with 3" with scenarios {

@@ -117,8 +117,10 @@ test "work hours that have to stay dark are a note, whether they're unlit or und
 
 test "the first morning's work gives way only if the evening before isn't known to be dark" {
   basil = worked(crop(0, dark_hours: 6), 5, 14)
-  expect remarks(report_for([day(8, 16)], basil))
-    == ["Note: on Wed 2027-01-06, the crop has to stay dark in the work hours 05:00-06:00."]
+  expect remarks(report_for([day(8, 16)], basil)) == [
+    "Note: on Wed 2027-01-06, the crop has to stay dark in the work hours 05:00-06:00.",
+    "Note: giving dark_before may spare the first morning's sun or work hours.",
+  ]
   expect remarks(report_for([day(8, 16)], Crop { ..basil, dark_before: 1 })).is_empty()
 }
 
