@@ -178,6 +178,13 @@ fn section(days: [Day], crop: Crop, schedule: Schedule) -> Section {
     )
   }
 
+  first_dark_work = dark_work(days, crop, schedule, nights[days.size], 0)
+  if (listed(screen[0]) + listed(first_dark_work)).any(hour => hour < 12)
+      and crop.dark_before is none
+      and not warnings.any(warning => warning.contains("no evening could")) {
+    notes.push("giving dark_before may spare the first morning's sun or work hours")
+  }
+
   var alignments: List<unicode.Align> = [:left, :left, :left, :left, :right, :right, :right, :right]
   if crop.screen is none {
     for edit row in rows { _ = row.remove(2) }
