@@ -29,7 +29,7 @@
 - Lamps are on or off for a whole hour, and may burn while the sun shines.
 - Among schedules with the same shortfall and cost, the one with the fewest lamp hours is chosen, then the one that shuts out the least sun, and then the one with the earliest dark periods, first night first. Sun on the morning after the forecast counts as shut out, though no day's light loses it.
 - The dark period that's shown is the earliest one that the lamp and screen hours allow, counting the lamps for work on the morning after the forecast. The crop may be dark for longer. For a night that's too short, it's the longest dark stretch, and the first of them on a tie.
-- A crop that has a screen gets the `Screen closed` column even if it's never closed, as with 24 and 0, which allow no hour. The `Total` row leaves out the morning after the forecast, whose hours are in the crop's last note.
+- A crop that has a screen gets the `Screen closed` column even if it's never closed, as with 24 and 0, which allow no hour. The `Total` row leaves out the morning after the forecast, whose hours are in a note.
 - A bad `screen_from` is told before a bad `screen_until`, and either of them before one that's given without the other. The work hours' refusals come next, in the same order, and then a `work_from` that isn't before `work_until`.
 - Costs are worked out exactly, and each is rounded to hundredths, with halves away from zero, only when it's shown, so a total can differ a little from the sum of its rows. Light is never rounded.
 - Rows and columns can be in any order. The forecast's other columns, capitals in a column's name, columns with no name and only blank cells, lines with nothing but space, and any kind of space around a name or a cell are ignored. But nothing may stand between a quoted cell's quotes and its commas, not even a space. Two columns with the same name are refused, even if neither is used.

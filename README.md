@@ -58,6 +58,10 @@ A night runs from noon to noon, so a dark period never crosses noon, even where 
 
 **The first night** began before the forecast. Unless you give `dark_before`, none of that evening counts, so the dark period has to fit in the first morning. If it doesn't, that morning's sunless hours stay unlit, and a note says from when the evening has to be dark. If even a dark evening from noon wouldn't be enough, it's a warning. Giving `dark_before` can free some cheap hours: if yesterday's plan was dark from 22:00, it's 2.
 
+Without `dark_before`, if the screen is closed or a work hour stays dark before the first noon, the crop's notes end with this one, unless no evening could make the night up:
+
+    Note: giving dark_before may spare the first morning's sun or work hours.
+
 **The last night** ends after the forecast. The next morning is taken to have the same sun as the last one, and a note says how long it has to stay dark. That morning's own light isn't planned, so give one more day than you mean to use.
 
 ## The screen
@@ -72,6 +76,7 @@ With a `screen_from` of 17 and a `screen_until` of 8, a crop's screen may be clo
     Note: the first morning has only 8 of the 13 dark hours, so the evening before has to be dark from Tue 19:00.
     Note: the last dark period ends after the forecast, and needs no sun or lamps until Fri 08:00.
     Note: on the morning after the forecast, the screen has to be closed 05:00-08:00.
+    Note: giving dark_before may spare the first morning's sun or work hours.
 
 An hour under the closed screen counts as sunless. `Sunlight` is the sun that reaches the crop, so lamps may be needed even on a day whose sun would have been enough. Darkness still comes before light.
 

@@ -196,7 +196,19 @@ fn notes(days: [Day], crop: Crop, plan: Plan) -> List<Text> {
     found.push("on the morning after the forecast, the screen has to be closed {closed}.")
   }
 
+  if may_gain_by_dark_before(days, crop, plan) {
+    found.push("giving dark_before may spare the first morning's sun or work hours.")
+  }
+
   found
+}
+
+// Whether the first morning gives up sun or work hours, in a night that a dark evening could help.
+fn may_gain_by_dark_before(days: [Day], crop: Crop, plan: Plan) -> Bool {
+  dark_work = work_in_the_dark(days[0], crop, plan.lamps[0], plan.screen[0])
+  crop.dark_before is none
+    and (plan.screen[0][..12].has(true) or dark_work[..12].has(true))
+    and nights.evening_needed(days, crop) is not none
 }
 
 fn too_few(crop: Crop, night: Darkness) -> Text {

@@ -30,16 +30,20 @@ awk "$below"' BEGIN {
   }
 }' > crops.csv
 
+# That program didn't suggest dark_before, so those notes are counted apart.
+advice="Note: giving dark_before may spare the first morning's sun or work hours."
+
 expect_plan() {
   code=0
   "$PROGRAM" forecast.csv "$1" > plan || code=$?
   test "$code" = 1
-  test "$(cksum < plan)" = "$2"
+  test "$(grep -vxF "$advice" plan | cksum)" = "$2"
+  test "$(grep -cxF "$advice" plan)" = "$3"
 }
 
-expect_plan crops.csv "2822514268 2627641"
+expect_plan crops.csv "2822514268 2627641" 0
 
 # The same crops with screens, from before work hours were planned.
 awk "$below"' NR == 1 { print $0 ",screen_from,screen_until" }
   NR > 1 { printf "%s,%d,", $0, 12 + below(13); print below(13) }' crops.csv > screened.csv
-expect_plan screened.csv "2167717695 2695372"
+expect_plan screened.csv "2167717695 2695372" 56
