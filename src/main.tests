@@ -685,6 +685,42 @@ test "dark_before is suggested if the first morning's work is dark without it" w
   expect_result(plain_days(), crops, CommandResult { exit_code: 0, stdout })
 }
 
+test "if sun breaks up the first morning, its note names the whole dark period" with scenarios {
+  var days = plain_days()
+  days[0].sun[2] = 0.001
+  crops = """
+    name,target,dark_hours,lamp_output,lamp_kw,work_from,work_until
+    Tomato,8,12,1,1,,
+    Pepper,8,12,1,1,5,15
+    """
+  stdout = """
+    Tomato: a light target of 8 a day, and 12 dark hours a night
+    Date            Lamps on  Dark that night         Sunlight  Lamplight  Short  Cost
+    Night before              Wed 03:00 to Wed 08:00
+    Wed 2027-01-06  none      Wed 16:00 to Thu 04:00     8.001          0      0  0.00
+    Thu 2027-01-07  none      Thu 16:00 to Fri 04:00         8          0      0  0.00
+    Total           0 hours                                                       0.00
+    Note: sun breaks up the first morning, so the crop has to be dark from Tue 14:00 to Wed 02:00.
+    Note: the last dark period ends after the forecast, and needs no sun or lamps until Fri 04:00.
+
+    Pepper: a light target of 8 a day, and 12 dark hours a night
+    Date            Lamps on     Dark that night         Sunlight  Lamplight  Short  Cost
+    Night before                 Wed 03:00 to Wed 08:00
+    Wed 2027-01-06  none         Wed 16:00 to Thu 04:00     8.001          0      0  0.00
+    Thu 2027-01-07  05:00-08:00  Thu 16:00 to Fri 04:00         8          3      0  0.30
+    Total           3 hours                                                          0.30
+    Note: sun breaks up the first morning, so the crop has to be dark from Tue 14:00 to Wed 02:00.
+    Note: the plan counts on darkness in the work hours 14:00-15:00 of the evening before.
+    Note: on Wed 2027-01-06, the crop has to stay dark in the work hours 05:00-08:00.
+    Note: the last dark period ends after the forecast, and needs no sun or lamps until Fri 04:00.
+    Note: giving dark_before may spare the first morning's sun or work hours.
+
+    Total cost: 0.30
+
+    """
+  expect_result(days, crops, CommandResult { exit_code: 0, stdout })
+}
+
 test "a plan that couldn't be printed exits with 3" with scenarios {
   with_tool([day(8, 16)], [crop(1)], () => {
     process = start_command("forecast crops")

@@ -74,9 +74,18 @@ test "the evening has to make up for morning hours that the sun cuts off from it
   // Only one of the morning's hours joins the evening, so the evening needs 7 and not 2.
   report = report_for(days_with_glimmer(1), crop(0, dark_hours: 8))
   expect remarks(report) == [
-    "Note: the first morning has only 6 of the 8 dark hours, so the evening before has to be dark from Tue 17:00.",
+    "Note: sun breaks up the first morning, so the crop has to be dark from Tue 17:00 to Wed 01:00.",
   ]
   expect report.warning_count == 0
+}
+
+test "with sun at midnight, the first morning is only broken up if it shows a dark stretch" {
+  expect remarks(report_for(days_with_glimmer(0), crop(0, dark_hours: 8))) == [
+    "Note: sun breaks up the first morning, so the crop has to be dark from Tue 16:00 to Wed 00:00.",
+  ]
+  expect remarks(report_for([day(0, 16)], crop(0, dark_hours: 8))) == [
+    "Note: the first morning has only 0 of the 8 dark hours, so the evening before has to be dark from Tue 16:00.",
+  ]
 }
 
 test "a screen has its own column, and the morning after the forecast is a note" {
