@@ -103,7 +103,14 @@ fn section(days: [Day], crop: Crop, schedule: Schedule) -> Section {
     } else if model.evening_needed(days, crop, schedule) is some(hours) {
       counted_on = (-hours, crop.dark_hours - hours)
       from = time_name(days, -hours)
-      notes.push("the first morning has {lack}, so the evening before has to be dark from {from}")
+      until = time_name(days, crop.dark_hours - hours)
+      notes.push(
+        if nights[0].start is some(start) and start != 0 {
+          "sun breaks up the first morning, so the crop has to be dark from {from} to {until}"
+        } else {
+          "the first morning has {lack}, so the evening before has to be dark from {from}"
+        }
+      )
     } else {
       warnings.push("the first morning has {lack}, and no evening could make that up")
     }

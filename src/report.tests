@@ -1,4 +1,5 @@
-import ./samples { crop, day, hours, screened, span, worked }
+import random
+import ./samples { Greenhouse, crop, day, hours, random_first_night, screened, span, worked }
 
 fn report_for(days: [Day], basil: Crop) -> Report {
   of_plans(days, [(basil, planner.plan(days, basil))], unused_columns: [])
@@ -86,6 +87,21 @@ test "with sun at midnight, the first morning is only broken up if it shows a da
   expect remarks(report_for([day(0, 16)], crop(0, dark_hours: 8))) == [
     "Note: the first morning has only 0 of the 8 dark hours, so the evening before has to be dark from Tue 16:00.",
   ]
+}
+
+fn number_after(text: Str, words: Str) -> Int? { (try text.cut_text(words).1)[..2].trim().to_int() }
+
+test "the hours in a note that asks for a dark evening add up to the dark period" (seed: u64) {
+  var rng = random.new(seed)
+  Greenhouse { days, crops } = random_first_night(edit rng)
+  for basil in crops {
+    report = report_for(days, basil)
+    for note in remarks(report) {
+      from = number_after(note, "dark from Tue ") else continue
+      morning = number_after(note, "has only ") else number_after(note, " to Wed ")
+      expect morning == basil.dark_hours - (24 - from)
+    }
+  }
 }
 
 test "a screen has its own column, and the morning after the forecast is a note" {
