@@ -58,6 +58,10 @@ A night runs from noon to noon, so a dark period never crosses noon, even where 
 
 **The first night** began before the forecast. Unless you give `dark_before`, none of that evening counts, so the dark period has to fit in the first morning. If it doesn't, that morning's sunless hours stay unlit, and a note says from when the evening has to be dark. If even a dark evening from noon wouldn't be enough, it's a warning. Giving `dark_before` can free some cheap hours: if yesterday's plan was dark from 22:00, it's 2.
 
+If the stretch that's shown for that morning doesn't begin at midnight, the evening can't join up with it, so the note names the whole dark period:
+
+    Note: sun breaks up the first morning, so the crop has to be dark from Tue 14:00 to Wed 02:00.
+
 Without `dark_before`, if the screen is closed or a work hour stays dark before the first noon, the crop's notes end with this one, unless no evening could make the night up:
 
     Note: giving dark_before may spare the first morning's sun or work hours.

@@ -163,9 +163,7 @@ fn notes(days: [Day], crop: Crop, plan: Plan) -> List<Text> {
   var found = List<Text>()
   asked = nights.asked_for(days, crop)
   if asked is some(whole) {
-    lack = too_few(crop, plan.nights[0])
-    from = night_time(days, 0, whole.start)
-    found.push("the first morning has {lack}, so the evening before has to be dark from {from}.")
+    found.push(first_morning_note(days, crop, plan.nights[0], whole))
   }
 
   work_before = evening_work(crop, asked else plan.nights[0])
@@ -201,6 +199,17 @@ fn notes(days: [Day], crop: Crop, plan: Plan) -> List<Text> {
   }
 
   found
+}
+
+// The stretch that's shown is only part of the whole dark period if it joins up with the evening.
+fn first_morning_note(days: [Day], crop: Crop, shown: Darkness, whole: Darkness) -> Text {
+  from = night_time(days, 0, whole.start)
+  if shown.length() > 0 and shown.start != midnight {
+    until = night_time(days, 0, whole.end)
+    return "sun breaks up the first morning, so the crop has to be dark from {from} to {until}."
+  }
+
+  "the first morning has {too_few(crop, shown)}, so the evening before has to be dark from {from}."
 }
 
 // Whether the first morning gives up sun or work hours, in a night that a dark evening could help.
