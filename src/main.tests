@@ -721,6 +721,104 @@ test "if sun breaks up the first morning, its note names the whole dark period" 
   expect_result(days, crops, CommandResult { exit_code: 0, stdout })
 }
 
+const example_forecast: [u8] = embed "../example/forecast.csv"
+
+test "a screen stays open on a first morning that a dark evening alone would mend" with scenarios {
+  crops = """
+    name,target,dark_hours,lamp_output,lamp_kw,screen_from,screen_until
+    Plain,9,13,0.54,25,,
+    Screened,9,13,0.54,25,12,12
+    """
+  stdout = """
+    Plain: a light target of 9 a day, and 13 dark hours a night
+    Date            Lamps on                  Dark that night         Sunlight  Lamplight  Short    Cost
+    Night before                              Wed 00:00 to Wed 08:00
+    Wed 2027-01-06  10:00-15:00               Wed 16:00 to Thu 05:00       6.6        2.7      0   21.00
+    Thu 2027-01-07  05:00-17:00, 18:00-19:00  Thu 19:00 to Fri 08:00      1.98       7.02      0   83.70
+    Fri 2027-01-08  12:00-13:00               Fri 16:00 to Sat 05:00      8.58       0.54      0    3.38
+    Total           19 hours                                                                      108.08
+    Note: the first morning has only 8 of the 13 dark hours, so the evening before has to be dark from Tue 19:00.
+    Note: the last dark period ends after the forecast, and needs no sun or lamps until Sat 05:00.
+
+    Screened: a light target of 9 a day, and 13 dark hours a night
+    Date            Lamps on     Screen closed  Dark that night         Sunlight  Lamplight  Short    Cost
+    Night before                                Wed 00:00 to Wed 08:00
+    Wed 2027-01-06  10:00-15:00  15:00-16:00    Wed 15:00 to Thu 04:00       6.4        2.7      0   21.00
+    Thu 2027-01-07  04:00-17:00  none           Thu 17:00 to Fri 06:00      1.98       7.02      0   76.20
+    Fri 2027-01-08  22:00-23:00  none           Fri 23:00 to Sat 12:00      8.58       0.54      0    2.93
+    Total           19 hours     1 hour                                                             100.13
+    Note: the first morning has only 8 of the 13 dark hours, so the evening before has to be dark from Tue 19:00.
+    Note: the last dark period ends after the forecast, and needs no sun or lamps until Sat 12:00.
+    Note: on the morning after the forecast, the screen has to be closed 08:00-12:00.
+
+    Total cost: 208.20
+
+    """
+  expect_result(reference.forecast(example_forecast), crops, CommandResult { exit_code: 0, stdout })
+}
+
+test "the first night keeps its screen if it then fits, needs it anyway, or has dark_before"
+    with scenarios {
+  crops = """
+    name,target,dark_hours,lamp_output,lamp_kw,dark_before,screen_from,screen_until
+    Fits,4,10,1,1,,16,10
+    Sixteen,4,16,1,1,,16,10
+    Seventeen,4,17,1,1,,16,10
+    Given,4,16,1,1,0,16,10
+    Hopeless,4,23,1,1,,16,10
+    """
+  stdout = """
+    Fits: a light target of 4 a day, and 10 dark hours a night
+    Date            Lamps on  Screen closed  Dark that night         Sunlight  Lamplight  Short  Cost
+    Night before                             Wed 00:00 to Wed 10:00
+    Wed 2027-01-06  none      08:00-10:00    Wed 16:00 to Thu 02:00         6          0      0  0.00
+    Total           0 hours   2 hours                                                            0.00
+    Note: the last dark period ends after the forecast, and needs no sun or lamps until Thu 02:00.
+    Note: giving dark_before may spare the first morning's sun or work hours.
+
+    Sixteen: a light target of 4 a day, and 16 dark hours a night
+    Date            Lamps on  Screen closed  Dark that night         Sunlight  Lamplight  Short  Cost
+    Night before                             Wed 00:00 to Wed 08:00
+    Wed 2027-01-06  none      none           Wed 16:00 to Thu 08:00         8          0      0  0.00
+    Total           0 hours   0 hours                                                            0.00
+    Note: the first morning has only 8 of the 16 dark hours, so the evening before has to be dark from Tue 16:00.
+    Note: the last dark period ends after the forecast, and needs no sun or lamps until Thu 08:00.
+
+    Seventeen: a light target of 4 a day, and 17 dark hours a night
+    Date            Lamps on  Screen closed  Dark that night         Sunlight  Lamplight  Short  Cost
+    Night before                             Wed 00:00 to Wed 10:00
+    Wed 2027-01-06  none      08:00-10:00    Wed 16:00 to Thu 09:00         6          0      0  0.00
+    Total           0 hours   2 hours                                                            0.00
+    Note: the first morning has only 10 of the 17 dark hours, so the evening before has to be dark from Tue 17:00.
+    Note: the last dark period ends after the forecast, and needs no sun or lamps until Thu 09:00.
+    Note: on the morning after the forecast, the screen has to be closed 08:00-09:00.
+    Note: giving dark_before may spare the first morning's sun or work hours.
+
+    Given: a light target of 4 a day, and 16 dark hours a night
+    Date            Lamps on  Screen closed  Dark that night         Sunlight  Lamplight  Short  Cost
+    Night before                             Wed 00:00 to Wed 10:00
+    Wed 2027-01-06  none      08:00-10:00    Wed 16:00 to Thu 08:00         6          0      0  0.00
+    Total           0 hours   2 hours                                                            0.00
+    Warning: the night before Wed 2027-01-06 has only 10 of the 16 dark hours.
+    Note: the last dark period ends after the forecast, and needs no sun or lamps until Thu 08:00.
+
+    Hopeless: a light target of 4 a day, and 23 dark hours a night
+    Date            Lamps on  Screen closed  Dark that night         Sunlight  Lamplight  Short  Cost
+    Night before                             Wed 00:00 to Wed 10:00
+    Wed 2027-01-06  none      08:00-10:00    Wed 16:00 to Thu 10:00         6          0      0  0.00
+    Total           0 hours   2 hours                                                            0.00
+    Warning: the first morning has only 10 of the 23 dark hours, and no evening could make that up.
+    Warning: the sun leaves the night of Wed 2027-01-06 only 18 of the 23 dark hours.
+    Note: the last dark period ends after the forecast, and needs no sun or lamps until Thu 10:00.
+    Note: on the morning after the forecast, the screen has to be closed 08:00-10:00.
+
+    Total cost: 0.00
+    See the 3 warnings above.
+
+    """
+  expect_result(plain_days()[..1], crops, CommandResult { exit_code: 1, stdout })
+}
+
 test "a plan that couldn't be printed exits with 3" with scenarios {
   with_tool([day(8, 16)], [crop(1)], () => {
     process = start_command("forecast crops")
