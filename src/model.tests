@@ -66,6 +66,14 @@ fn timeline(days: [Day], crop: Crop) -> List<Hour> {
     }
   }
 
+  // The first day's afternoon stands in for the one before it.
+  likely_night = hours[24..36] + hours[12..24]
+  if crop.dark_before is none
+      and not has_room(hours[..24], crop.dark_hours)
+      and likely_night.split_where(hour => hour.sun > 0).any(run => run.size >= crop.dark_hours) {
+    for edit hour in hours[..24] { hour.is_screen_allowed = false }
+  }
+
   if crop.work is some(work) {
     for edit hour in hours[12..] { hour.is_work = work.from <= hour.clock < work.until }
   }

@@ -1,6 +1,9 @@
 import random
 import ./model
-import ./samples { crop, day, hours, random_crop, random_days, screened, span, worked }
+import ./samples {
+  Greenhouse, crop, day, hours, random_crop, random_days, random_first_night, screened, span,
+  worked,
+}
 
 fn stretches(planned: Plan) -> List<(Int, Int)> {
   planned.nights.map(dark => (dark.start, dark.end))
@@ -136,6 +139,25 @@ test "the plan keeps the darkness, and scores as well as the model's best" (seed
   expect model.best_score(days, basil, only: model.Schedule { lamps, screen }) == best
   expect (total.shortfall, total.cost, total.lamp_hours, total.shut_out)
     == (best.1, best.2, best.3, best.4)
+}
+
+// Work is left out, as a screen may spare work hours whose lamps then cost more.
+test "if the sun leaves room, a screen costs light or money only to make the first night whole" (
+  seed: u64,
+) {
+  var rng = random.new(seed)
+  Greenhouse { days, crops } = random_first_night(edit rng)
+  for dark_hours in 0..=24 {
+    bare = Crop { ..crops[0], dark_hours, dark_before: none, screen: none, work: none }
+    without = plan(days, bare)
+    under = plan(days, screened(bare, 12 + rng.below(13), rng.below(13)))
+    is_made_whole =
+      without.nights[0].length() < dark_hours and under.nights[0].length() == dark_hours
+    if without.nights[1].length() == dark_hours and not is_made_whole {
+      expect (under.total.shortfall, under.total.cost)
+        <= (without.total.shortfall, without.total.cost)
+    }
+  }
 }
 
 test "the model refuses a schedule that splits the darkness" {

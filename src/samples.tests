@@ -85,7 +85,8 @@ fn random_work(edit rng: random.Rng) -> Work? {
 }
 
 // One day, whose first night is often too short or broken up by a glimmer of sun, and three crops
-// that may need any amount of darkness.
+// that may need any amount of darkness. The first has no dark_before, and a screen that may stay
+// closed until late in the morning.
 pub fn random_first_night(edit rng: random.Rng) -> Greenhouse {
   var today = day(3 + rng.below(8), 14 + rng.below(8))
   for hour in 0..24 { today.prices[hour] = tenths(rng.below(9)) }
@@ -96,6 +97,7 @@ pub fn random_first_night(edit rng: random.Rng) -> Greenhouse {
     crops.push(Crop { ..random_crop(edit rng), name, dark_hours: rng.below(25) })
   }
 
+  crops[0] = screened(Crop { ..crops[0], dark_before: none }, 12 + rng.below(13), 9 + rng.below(4))
   Greenhouse { days: [today], crops }
 }
 

@@ -39,6 +39,16 @@ pub proof fn never_closes_out_of_hours(days: [Day], crop: Crop, at: Int, hour: I
   }
 }
 
+// The screen never costs the first morning its sun and still leaves that night short, if an evening
+// like the first day's would have made it whole with no screen.
+pub proof fn never_screens_first_morning_for_nothing(days: [Day], crop: Crop, start: Int) {
+  require days.size > 0 and crop.dark_before is none and 0 <= start <= 24 - crop.dark_hours
+  require every hour in start..start + crop.dark_hours { days[0].sun[(hour + 12) % 24] == 0 }
+  claim if plan(days, crop) returns planned and planned.nights[0].length() < crop.dark_hours {
+    every hour in 0..12 { not planned.screen[0][hour] }
+  }
+}
+
 // No night goes short of darkness if there's any way to give it, whatever light that would lose.
 pub proof fn never_trades_darkness(
   days: [Day],
