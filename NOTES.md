@@ -15,12 +15,13 @@
 8. The screen closes only in hours that I allow, and sun that it shuts out is never counted as my crop's light.
 9. A crop with no screen and no work hours gets exactly the plan that it got before screens were planned.
 10. The light and the cost that I'm shown include each work hour in which the lamps are on, just once.
-11. A crop with no work hours gets exactly the plan that it got before work hours were planned.
+11. A crop with no work hours gets exactly the plan that it got before work hours were planned, unless its first night is planned without its screen.
 12. I'm told of every work hour that a plan needs dark, even on the evening before.
 
 ## Other rules
 - A night runs from noon to noon, and each one holds its own dark period. So a dark period can cross midnight but not noon, even where that would be cheaper.
 - In a night that's too short even with the screen, the screen closes in every sunny hour that's allowed, and no lamp burns in those hours or the sunless ones. That goes for all of them, and not just the longest stretch, even if they're work hours or a day then goes short of light.
+- A first night that's planned without the screen, as README.md describes, counts as allowing it no hour, in all of these rules. So that morning's sunny hours may be lit, and people who work in them have the sun.
 - In any other night, the dark period takes as few work hours as it can, which is none if it fits around them. That comes before shortfall and cost. Every other work hour has its lamps on if it has no sun, and its screen open if it has.
 - The notes on work hours that stay dark come one to a day, after any notes on the first morning and the evening before, and the morning after the forecast has its own, which ends at noon.
 - Work hours before the forecast change neither the plan nor the hour from which that evening has to be dark. They're only named, even where a later dark period would have missed them.

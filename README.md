@@ -88,7 +88,11 @@ Screen and lamps are chosen together: the least total shortfall, then the lowest
 
 If even the screen can't make room for the whole dark period, it closes in every sunny hour of that night that you allow, the lamps stay off in those hours too, and the plan warns you.
 
-The screen changes nothing before the forecast. So if the first night doesn't fit, it closes for all of the first morning's sun that you allow, and giving `dark_before` can save some of that light. It may also close on the morning after the forecast, and then a note gives the hours.
+The screen may close on the morning after the forecast, and then a note gives the hours. It changes nothing before the forecast, so **the first night** may not fit even with it. If so, and you haven't given `dark_before`, the evening before is supposed to have had the first day's sun, from noon to midnight:
+- If the sun alone would then leave room for the whole dark period, the first night is planned and reported as for a crop with no screen. The screen stays open that morning, and the note asks for an evening that's long enough without it.
+- If not, the screen closes for all of the first morning's sun that you allow, as in any night that's too short.
+
+This rule has a limit: it's all or nothing. If the dark period fits in the first morning under the screen, or if the sun alone falls even an hour short, the screen still closes. It can then make a crop dearer, or shorter of light, than it would be with no screen, and giving `dark_before` may save that light. The evening's sun is also only a guess, so check that it can be dark from the hour in the note.
 
 ## Work hours
 With a `work_from` of 5 and a `work_until` of 14, people work among a crop from 05:00 to 14:00. In a work hour that has no sun, the lamps are on, whatever the price and even if the target is met. In one that has sun, the screen is open, and the lamps are planned as in any other hour. The rest of the plan is chosen around these hours, by the same ranking. Here the sun rises at 08:00:

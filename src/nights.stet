@@ -5,7 +5,7 @@
 //
 // An hour in which the crop's screen may be closed counts as sunless here. The screen then closes
 // in whichever sunny hours a night keeps its lamps off for.
-import ./greenhouse { Crop, Day, EveningHours, Hours }
+import ./greenhouse { Crop, Day, EveningHours, Hours, Screen }
 import ./rules
 
 pub const midnight = 12
@@ -16,8 +16,8 @@ pub data Darkness { start: Int, end: Int, lamps_off: Hours }
 
 pub fn Darkness.length(self) -> Int { @end - @start }
 
-fn may_close(crop: Crop, clock_hour: Int) -> Bool {
-  crop.screen is some(screen) and (clock_hour >= screen.from or clock_hour < screen.until)
+fn may_close(screen: Screen?, clock_hour: Int) -> Bool {
+  screen is some(hours) and (clock_hour >= hours.from or clock_hour < hours.until)
 }
 
 // Returns the hours of a night that are free of sun, or that the screen can make so. Of the evening
@@ -29,18 +29,46 @@ pub fn sunless_hours(days: [Day], crop: Crop, night: Int) -> Hours {
     result[hour] == rules.can_be_sunless(days, crop, night, hour)
   }
 
+  screen = if night == 0 { first_night_screen(days, crop) } else { crop.screen }
+  sunless_under(days, night, screen, crop.dark_before else 0)
+}
+
+fn sunless_under(days: [Day], night: Int, screen: Screen?, dark_before: EveningHours) -> Hours {
   var sunless = [false; 24]
   for hour in 0..24 {
     sunless[hour] = if hour >= midnight {
-      days[min(night, days.size - 1)].sun[hour - 12] == 0 or may_close(crop, hour - 12)
+      days[min(night, days.size - 1)].sun[hour - 12] == 0 or may_close(screen, hour - 12)
     } else if night > 0 {
-      days[night - 1].sun[hour + 12] == 0 or may_close(crop, hour + 12)
+      days[night - 1].sun[hour + 12] == 0 or may_close(screen, hour + 12)
     } else {
-      midnight - hour <= (crop.dark_before else 0)
+      midnight - hour <= dark_before
     }
   }
 
   sunless
+}
+
+// Returns the screen that the first night is planned with. That's none if the grower has to be
+// asked for a dark evening anyway, and one with the first day's sun would be enough by itself.
+fn first_night_screen(days: [Day], crop: Crop) -> Screen? {
+  require days.size > 0
+  claim result == if rules.goes_unscreened(days, crop, 0) { none } else { crop.screen }
+
+  screen = try crop.screen
+  if crop.dark_before is not none or has_room(sunless_under(days, 0, screen, 0), crop.dark_hours) {
+    return screen
+  }
+
+  var sunless = [false; 24]
+  for hour in 0..24 { sunless[hour] = days[0].sun[(hour + 12) % 24] == 0 }
+  if has_room(sunless, crop.dark_hours) { none } else { screen }
+}
+
+fn has_room(sunless: Hours, dark_hours: Int) -> Bool {
+  require 0 <= dark_hours <= 24
+  claim result == any start in 0..25 - dark_hours { fits(sunless, start, start + dark_hours) }
+
+  choices(sunless, dark_hours)[0].length() == dark_hours
 }
 
 pub spec fn fits(sunless: Hours, start: Int, end: Int) -> Bool {
@@ -192,9 +220,10 @@ pub fn evening_needed(days: [Day], crop: Crop) -> EveningHours? {
     if rules.has_room_after(days, crop, hours) { result is some(fewest) and fewest <= hours }
   }
 
+  screen = first_night_screen(days, crop)
   for hours in 0..13 {
-    sunless = sunless_hours(days, Crop { ..crop, dark_before: hours }, 0)
-    if choices(sunless, crop.dark_hours)[0].length() == crop.dark_hours { return hours }
+    sunless = sunless_hours(days, Crop { ..crop, dark_before: hours, screen }, 0)
+    if has_room(sunless, crop.dark_hours) { return hours }
   }
 
   none

@@ -6,7 +6,7 @@
 // screen needs no search of its own, as it's closed in just the dark periods' sunny hours. Nor
 // do the work hours, which only rule out some of those places, and light some of a day's hours.
 import ./daily { Tally }
-import ./greenhouse { Crop, Day, Hours }
+import ./greenhouse { Crop, Day, EveningHours, Hours }
 import ./nights { Darkness }
 import ./rules { Schedule, Score }
 
@@ -143,7 +143,7 @@ pub spec fn is_true_stretch(
 }
 
 // The screen is closed in just the sunny hours of the dark period. If the night has no room for
-// one, it's closed in all the sunny hours that the grower allows.
+// one, it's closed in all the sunny hours that the grower allows, unless the night goes unscreened.
 pub spec fn closes_for(
   days: [Day],
   crop: Crop,
@@ -157,7 +157,7 @@ pub spec fn closes_for(
         and if rules.has_room(days, crop, night) {
           dark.start <= hour < dark.end
         } else {
-          rules.may_close(crop, night, hour)
+          rules.may_close(crop, night, hour) and not rules.goes_unscreened(days, crop, night)
         })
   }
 }

@@ -22,8 +22,31 @@ pub spec fn may_close(crop: Crop, night: Int, hour: Int) -> Bool {
     and screen.from - 12 <= hour < screen.until + 12
 }
 
+pub spec fn fits_under_screen(days: [Day], crop: Crop, night: Int, start: Int) -> Bool {
+  every hour in start..start + crop.dark_hours {
+    is_sunless(days, crop, night, hour) or may_close(crop, night, hour)
+  }
+}
+
+// Whether the dark period would be sunless in a night whose evening and morning are both like
+// `day`.
+pub spec fn fits_night_like(day: Day, crop: Crop, start: Int) -> Bool {
+  start >= 0 and every hour in start..start + crop.dark_hours { day.sun[(hour + 12) % 24] == 0 }
+}
+
+// Without dark_before, a first night that doesn't fit even under the screen is planned with none,
+// if the sun alone would leave it room after an evening like the first day's.
+pub spec fn goes_unscreened(days: [Day], crop: Crop, night: Int) -> Bool {
+  night == 0
+    and days.size > 0
+    and crop.dark_before is none
+    and not (any start in 0..25 - crop.dark_hours { fits_under_screen(days, crop, 0, start) })
+    and any start in 0..25 - crop.dark_hours { fits_night_like(days[0], crop, start) }
+}
+
 pub spec fn can_be_sunless(days: [Day], crop: Crop, night: Int, hour: Int) -> Bool {
-  is_sunless(days, crop, night, hour) or may_close(crop, night, hour)
+  is_sunless(days, crop, night, hour)
+    or (may_close(crop, night, hour) and not goes_unscreened(days, crop, night))
 }
 
 pub spec fn is_lit(schedule: Schedule, night: Int, hour: Int) -> Bool {
@@ -69,9 +92,11 @@ pub spec fn has_room(days: [Day], crop: Crop, night: Int) -> Bool {
   }
 }
 
-// Whether the first night has room, if this many hours before the forecast are dark.
+// Whether the first night has room, if this many hours before the forecast are dark. A screen that
+// the night is planned without doesn't help.
 pub spec fn has_room_after(days: [Day], crop: Crop, evening: EveningHours) -> Bool {
-  has_room(days, Crop { ..crop, dark_before: evening }, 0)
+  screen = if goes_unscreened(days, crop, 0) { none } else { crop.screen }
+  has_room(days, Crop { ..crop, dark_before: evening, screen }, 0)
 }
 
 // The lamps, the screen and the sun leave no whole dark period that begins before `start`.
@@ -115,6 +140,8 @@ pub spec fn keeps_night(days: [Day], crop: Crop, schedule: Schedule, night: Int)
       every hour in 0..24 {
         if can_be_sunless(days, crop, night, hour) {
           is_dark_hour(days, crop, schedule, night, hour)
+        } else {
+          not is_closed(schedule, night, hour)
         }
       }
     }

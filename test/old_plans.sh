@@ -1,7 +1,8 @@
 #!/bin/sh
 # A crop has to get exactly the plan that it got before screens or work hours were planned, if it
 # has none, even where another is as good. Each checksum is of what the program of that time printed
-# for these files, whose few prices make ties common.
+# for these files, whose few prices make ties common. The exception is a first night that's planned
+# without its screen, which changes none of these plans.
 set -e
 
 # awk's own random numbers differ from one machine to the next.

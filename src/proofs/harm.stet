@@ -49,6 +49,25 @@ pub proof fn never_screens_first_morning_for_nothing(days: [Day], crop: Crop, st
   }
 }
 
+// A grower who gives the dark evening that's asked for gets the whole dark period that's named,
+// with the lamps and the screen as they're planned.
+pub proof fn never_asks_for_too_little(days: [Day], crop: Crop, evening: EveningHours) {
+  require days.size > 0
+  claim if plan(days, crop) returns planned
+      and nights.asked_for(days, crop) is some(whole)
+      and whole.start == nights.midnight - evening {
+    whole.end - whole.start == crop.dark_hours
+      and rules.is_dark(
+        days,
+        Crop { ..crop, dark_before: evening },
+        planned.schedule(),
+        0,
+        whole.start,
+        whole.end,
+      )
+  }
+}
+
 // No night goes short of darkness if there's any way to give it, whatever light that would lose.
 pub proof fn never_trades_darkness(
   days: [Day],
