@@ -232,9 +232,55 @@ pub fn evening_needed(days: [Day], crop: Crop) -> EveningHours? {
 // Returns the first night's whole dark period, if that needs some of an evening that the grower has
 // said nothing about.
 pub fn asked_for(days: [Day], crop: Crop) -> Darkness? {
+  require days.size > 0
+  claim (result is not none)
+    == (crop.dark_before is none
+      and not rules.has_room(days, crop, 0)
+      and rules.has_room_after(days, crop, 12))
+  claim if result is some(whole) {
+    0 <= whole.start < midnight
+      and whole.end == whole.start + crop.dark_hours
+      and whole.end <= 24
+      and rules.can_be_sunless_from(days, crop, 0, midnight, whole.end)
+  }
+
   if crop.dark_before is not none { return none }
+  prove every hours in 0..13 {
+    rules.has_room_after(days, crop, hours) == has_morning_for(days, crop, hours)
+  } by {
+    room_is_in_morning(days, crop, hours)
+  }
+
   start = midnight - try evening_needed(days, crop)
   if start < midnight { stretch(start, start + crop.dark_hours) } else { none }
+}
+
+// Some dark period begins at most `evening` hours before midnight, and the first morning can hold
+// the rest of it.
+spec fn has_morning_for(days: [Day], crop: Crop, evening: Int) -> Bool {
+  any start in midnight - evening..25 - crop.dark_hours {
+    rules.can_be_sunless_from(days, crop, 0, max(start, midnight), start + crop.dark_hours)
+  }
+}
+
+proof fn room_is_in_morning(days: [Day], crop: Crop, evening: EveningHours) {
+  claim rules.has_room_after(days, crop, evening) == has_morning_for(days, crop, evening)
+
+  screen = if rules.goes_unscreened(days, crop, 0) { none } else { crop.screen }
+  told = Crop { ..crop, dark_before: evening, screen }
+  prove every hour in 0..24 {
+    rules.can_be_sunless(days, told, 0, hour)
+      == if hour < midnight {
+        hour >= midnight - evening
+      } else {
+        rules.can_be_sunless(days, crop, 0, hour)
+      }
+  }
+
+  prove every start in midnight - evening..25 - crop.dark_hours {
+    rules.can_be_sunless_from(days, told, 0, start, start + crop.dark_hours)
+      == rules.can_be_sunless_from(days, crop, 0, max(start, midnight), start + crop.dark_hours)
+  }
 }
 
 pub spec fn is_allowed(before: Darkness, after: Darkness, hour: Int) -> Bool {
