@@ -68,7 +68,7 @@ fn has_room(sunless: Hours, dark_hours: Int) -> Bool {
   require 0 <= dark_hours <= 24
   claim result == any start in 0..25 - dark_hours { fits(sunless, start, start + dark_hours) }
 
-  choices(sunless, dark_hours)[0].length() == dark_hours
+  any start in 0..25 - dark_hours { not sunless[start..start + dark_hours].has(false) }
 }
 
 pub spec fn fits(sunless: Hours, start: Int, end: Int) -> Bool {
