@@ -265,22 +265,6 @@ spec fn has_morning_for(days: [Day], crop: Crop, evening: Int) -> Bool {
 
 proof fn room_is_in_morning(days: [Day], crop: Crop, evening: EveningHours) {
   claim rules.has_room_after(days, crop, evening) == has_morning_for(days, crop, evening)
-
-  screen = if rules.goes_unscreened(days, crop, 0) { none } else { crop.screen }
-  told = Crop { ..crop, dark_before: evening, screen }
-  prove every hour in 0..24 {
-    rules.can_be_sunless(days, told, 0, hour)
-      == if hour < midnight {
-        hour >= midnight - evening
-      } else {
-        rules.can_be_sunless(days, crop, 0, hour)
-      }
-  }
-
-  prove every start in midnight - evening..25 - crop.dark_hours {
-    rules.can_be_sunless_from(days, told, 0, start, start + crop.dark_hours)
-      == rules.can_be_sunless_from(days, crop, 0, max(start, midnight), start + crop.dark_hours)
-  }
 }
 
 pub spec fn is_allowed(before: Darkness, after: Darkness, hour: Int) -> Bool {

@@ -136,7 +136,6 @@ proof fn night_is_earliest(
   }
 
   prove nights.is_in_order(darknesses(steps[night]))
-  prove every step in steps[night] { is_choice_for(days, crop, night, step.darkness) }
   prove every start in 0..25 - crop.dark_hours {
     if rules.is_dark(days, crop, other, night, start, start + crop.dark_hours) {
       any step in steps[night] {

@@ -196,7 +196,6 @@ proof fn can_go_unlit(days: [Day], crop: Crop, planned: Plan) {
       and rules.keeps_work(days, crop, unlit(planned), night)
   } by {
     work_needs_no_lamps(days, crop, planned, night)
-    darker_without_lamps(days, crop, planned, night)
   }
 
   prove every at, day in days {
@@ -208,11 +207,6 @@ proof fn can_go_unlit(days: [Day], crop: Crop, planned: Plan) {
   no_shortfall(days, crop, unlit(planned), days.size)
   no_shortfall(days, crop, planned.schedule(), days.size)
   no_cost(days, crop, unlit(planned), days.size)
-}
-
-proof fn darker_without_lamps(days: [Day], crop: Crop, planned: Plan, night: Int) {
-  require rules.keeps_night(days, crop, planned.schedule(), night)
-  claim rules.keeps_night(days, crop, unlit(planned), night)
 }
 
 proof fn work_needs_no_lamps(days: [Day], crop: Crop, planned: Plan, night: Int) {
