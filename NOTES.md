@@ -1,8 +1,7 @@
 # Notes
 
 ## Open questions
-1. **Should work hours ever cut into a crop's darkness?** They were asked to be lit always, but rule 1 can need some of them dark, as with 14 dark hours and work from 05:00 to 18:00. For now the darkness wins: the fewest work hours that it needs stay dark, and a note names them. It's a note and not a warning, so the exit code is still only about the crop.
-2. **Should work hours be lit in a night that's too short anyway?** For now they don't make it any shorter, by a lamp or by an open screen. Rule 1 only names lamps there, so keeping the screen closed is a choice, and the safer one for the crop. This also covers a first morning that needs the evening before, when `dark_before` isn't given.
+None.
 
 ## Rules that must always hold
 1. Every night, my crop gets its hours of darkness in one unbroken stretch, with no sun and no lamp, whenever the sun leaves room or its screen can make room. If not, no lamp makes it worse.
@@ -20,9 +19,9 @@
 
 ## Other rules
 - A night runs from noon to noon, and each one holds its own dark period. So a dark period can cross midnight but not noon, even where that would be cheaper.
-- In a night that's too short even with the screen, the screen closes in every sunny hour that's allowed, and no lamp burns in those hours or the sunless ones. That goes for all of them, and not just the longest stretch, even if they're work hours or a day then goes short of light.
+- In a night that's too short even with the screen, the screen closes in every sunny hour that's allowed, and no lamp burns in those hours or the sunless ones. That goes for all of them, and not just the longest stretch, even if they're work hours or a day then goes short of light. It also covers a first morning that needs the evening before, when `dark_before` isn't given.
 - A first night that's planned without the screen, as README.md describes, counts as allowing it no hour, in all of these rules. So that morning's sunny hours may be lit, and people who work in them have the sun.
-- In any other night, the dark period takes as few work hours as it can, which is none if it fits around them. That comes before shortfall and cost. Every other work hour has its lamps on if it has no sun, and its screen open if it has.
+- In a night that has room, the dark period takes as few work hours as it can, which is none if it fits around them. That comes before shortfall and cost. Every other work hour has its lamps on if it has no sun, and its screen open if it has.
 - The notes on work hours that stay dark come one to a day, after any notes on the first morning and the evening before, and the morning after the forecast has its own, which ends at noon.
 - Work hours before the forecast change neither the plan nor the hour from which that evening has to be dark. They're only named, even where a later dark period would have missed them.
 - The shortfall over all of a crop's days is made least, and then the cost. So two days may each fall a little short where one could have taken it all, and a day whose own target was in reach may be one of them.
