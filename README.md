@@ -86,7 +86,7 @@ An hour under the closed screen counts as sunless. `Sunlight` is the sun that re
 
 Screen and lamps are chosen together: the least total shortfall, then the lowest cost, then the fewest lamp hours, then the least sun shut out, then the earliest dark periods. So the screen may close on a night that's already long enough, if that frees cheaper hours for the lamps.
 
-If even the screen can't make room for the whole dark period, it closes in every sunny hour of that night that you allow, the lamps stay off in those hours too, and the plan warns you.
+If even the screen can't make room for the whole dark period, it closes in every sunny hour of that night that you allow, the lamps stay off in those hours too, and the plan warns you. The first night has a rule of its own, below.
 
 The screen may close on the morning after the forecast, and then a note gives the hours. It changes nothing before the forecast, so **the first night** may not fit even with it. If so, and you haven't given `dark_before`, the evening before is supposed to have had the first day's sun, from noon to midnight:
 - If the sun alone would then leave room for the whole dark period, the first night is planned and reported as for a crop with no screen. The screen stays open that morning, and the note asks for an evening that's long enough without it.
@@ -121,20 +121,21 @@ The proofs cover the plan that's worked out for each crop, and parts of reading 
 
 **Proved of each crop's plan.** The claims are in src/planner.stet and src/proofs/harm.stet, and their terms in src/rules.stet.
 
-A night *has room* if its whole dark period fits between noon and noon, with the screen's help if there is one. Any other night is *too short*. The first night has only its morning and the hours of `dark_before`, so it can be too short here even if a dark evening would mend it. The last night's morning is assumed to have the same sun as the one before.
+A night *has room* if its whole dark period fits between noon and noon, with the screen's help if there is one. Any other night is *too short*. The first night has only its morning and the hours of `dark_before`, so it can be too short here even if a dark evening would mend it. Where it's planned with no screen, by the rule under "The screen", it counts as allowing the screen no hour. The last night's morning is assumed to have the same sun as the one before.
 
 - **Darkness.** A night that has room gets its whole dark period, in one stretch with no lamp and no sun on the crop. In a night that's too short, every hour that's sunless or that the screen may cover is dark, even a work hour.
 - **Work.** If the dark period can fit around a night's work hours, the screen is open in all of them, and the lamps are on in those with no sun. If it can't, and the night has room, as few work hours as possible are dark.
 - **Screen.** It never closes outside its hours, or for a crop that has none. It closes in just the sunny hours of each dark period, or in a night that's too short, in all the sunny hours that you allow.
-- **Best plan.** No schedule that follows those three rules is better. Better means less total shortfall, then lower cost, then fewer lamp hours, then less sun shut out, then earlier dark periods, first night first. A schedule that breaks a rule, such as one that's dark across noon, isn't compared, and may be cheaper or less short.
-- **Targets.** If some schedule that follows those three rules meets every day's target, the plan does too.
+- **First morning.** Without `dark_before`, the screen never closes in a first night that's still too short, if an evening with the first day's sun would have left room with no screen.
+- **Best plan.** No schedule that follows those rules is better. Better means less total shortfall, then lower cost, then fewer lamp hours, then less sun shut out, then earlier dark periods, first night first. A schedule that breaks a rule, such as one that's dark across noon, isn't compared, and may be cheaper or less short.
+- **Targets.** If some schedule that follows those rules meets every day's target, the plan does too.
 - **No needless lamps.** If the sun alone meets every target, and every work hour has sun, you pay nothing, and no lamp burns unless a price is negative. Sun in the hours when the screen may close doesn't count toward the target here.
 - **Totals.** The crop's total shortfall, cost, lamp hours and sun shut out are exactly those of its schedule. Each lit work hour of the forecast counts once, and sun that's shut out never counts as light.
 - **The dark period that's named** for a night is the earliest that the lamp and screen hours allow. For a night that's too short, it's the longest dark stretch, and the first on a tie.
 
-**Proved of the warnings,** in src/report.stet and src/nights.stet:
+**Proved of the warnings,** in src/report.stet, src/nights.stet and src/proofs/harm.stet:
 - Their count is above zero exactly when some crop has a day that's short of light, or a night that's too short. That each one is then printed, and names the right day, is only tested.
-- Without `dark_before`, the first night is counted only if no dark evening could make it whole. If one could, the evening hours that are worked out for it are the fewest that will do.
+- Without `dark_before`, the first night is counted only if no dark evening could make it whole. If one could, the evening hours that are worked out for it are the fewest that will do, not counting a screen that the night is planned without. With those hours dark, the dark period that's worked out for the note is whole, under the plan's own lamp and screen hours. Whether that evening can be dark isn't known, and finding its work hours is only tested.
 
 **Proved of reading the files,** in src/input.stet:
 - A cell is accepted as a number exactly when it is one, whole or to 6 places as required, and is within its limits. It's never rounded or clamped.
@@ -146,11 +147,13 @@ The rest of the reading is only tested, so **it isn't proved that the planner ge
 
 **How the rest is tested:**
 - On generated forecasts for one to three crops, a separate hour-by-hour planner (src/model.tests) judges the printed lamp and screen hours. Every other character, and the exit code, has to match what src/printout.tests works out from them.
+- The same is done for first nights that are too short or broken up by sun. A grower who does just as the notes say, and lights every work hour of the evening that they don't name, has to get a whole first night or a warning. The hours in the first morning's note have to add up.
+- Crops with no work hours are planned for a day with and without a screen. Where the sun leaves room, the screen may only cost light or money if it makes the first night whole.
 - A gap, a repeat or nonsense is put at a random place in a good file, and the refusal has to name that place. Stray space, empty columns and blank lines have to change nothing.
 - A column of remarks, some with stray quotes, is added to a good file. The refusal has to name the first line that has one, and with none the file has to say what it did before.
 - Nonsense is put in each column of a generated crops file in turn. Of the columns that had a name or a value, those where it isn't refused have to be just those that get a note.
 - Files with damaged bytes are also read by a separate reader (src/reference.tests). The command has to refuse at the same place, or plan for just what the file now says. Damage that leaves a good file, such as one digit changed to another, can't be noticed.
 - test/run.sh runs the built program on a year's forecast for 20 crops, with screens, with work hours and with neither.
-- test/old_plans.sh checks that 200 crops get, to the character, the plans that they got before screens were planned, and with screens, those that they got before work hours were.
+- test/old_plans.sh checks that 200 crops get, to the character, the plans that they got before screens were planned, and with screens, those that they got before work hours were. The notes that suggest `dark_before` are newer, and are only counted.
 
 **Checked at run time:** indexes and overflow. The proofs are about calls that return, so they don't rule out a crash.
