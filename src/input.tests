@@ -1,12 +1,15 @@
 import random
 import ./reference
-import ./samples { crop_cells, crop_columns, random_crop, random_days, random_greenhouse }
+import ./sample_files { crop_cells, crops_header, forecast_header, forecast_rows, joined }
+import ./samples { random_crop, random_days, random_greenhouse }
 
-const forecast_header = "date,hour,sun,price\n"
-const crops_header = "name,target,dark_hours,lamp_output,lamp_kw\n"
+const required_header = "name,target,dark_hours,lamp_output,lamp_kw\n"
 
+// The lines for a date's first `count` hours.
 fn rows_of(date: Str, count: Int = 24) -> Text {
-  List.filled_by(count, hour => "{date},{hour},0,0.1\n").join("")
+  var day = samples.day(0, 0, price: 0.1)
+  day.date = time.Date.parse(date) else panic("not a date")
+  joined(forecast_rows([day])[..count])
 }
 
 fn forecast_problem(rows: Str, header: Str = forecast_header) -> Text {
@@ -14,29 +17,24 @@ fn forecast_problem(rows: Str, header: Str = forecast_header) -> Text {
   "none"
 }
 
-fn crops_problem(rows: Str, header: Str = crops_header) -> Text {
+fn crops_problem(rows: Str, header: Str = required_header) -> Text {
   _ = read_crops(header + rows) catch e { return e.message }
   "none"
 }
 
 test "a forecast reads back, whatever the order of its rows" (seed: u64) {
-  var rng = random.new(seed), rows = List<Text>()
+  var rng = random.new(seed)
   days = random_days(edit rng)
-  for day in days {
-    for hour in 0..24 {
-      rows.push("{day.date},{hour},{day.sun[hour]},{day.prices[hour]}\n")
-    }
-  }
-
+  var rows = forecast_rows(days)
   rng.shuffle(edit rows)
-  expect read_forecast(forecast_header + rows.join("")) == days
+  expect read_forecast(forecast_header + joined(rows)) == days
 }
 
 test "a crop reads back, whatever the order of its columns" (seed: u64) {
   var rng = random.new(seed)
   crop = random_crop(edit rng)
-  text =
-    joined([crop_columns.split(',').map(name => "{name}").reversed(), crop_cells(crop).reversed()])
+  columns = crops_header.trim().split(',').map(name => "{name}")
+  text = joined([columns.reversed(), crop_cells(crop).reversed()])
   expect read_crops(text) == CropsFile { crops: [crop], unused_columns: [] }
 }
 
@@ -54,18 +52,19 @@ test "a no-break space beside a column's name doesn't hide the column" {
 test "a line with nothing but space on it is blank" {
   expect forecast_problem(rows_of("2027-01-06") + " \n") == "none"
   expect crops_problem("Kale,1,6,1,1\n\t\nMint,1,6,1,1") == "none"
-  expect crops_problem("Kale,1,6,1,1", " \n" + crops_header) == "none"
+  expect crops_problem("Kale,1,6,1,1", " \n" + required_header) == "none"
 }
 
 test "a row with anything in it isn't skipped, and its line number counts the blank lines" {
   expect crops_problem(" \n{each("Kale", ",")}")
     == "a row has a different number of cells than the header, on line 3"
   expect crops_problem(" \n,,,,") == "line 3: name can't be blank"
-  expect crops_problem("", " \nName," + crops_header) == "two columns have the same name, on line 2"
+  expect crops_problem("", " \nName," + required_header)
+    == "two columns have the same name, on line 2"
 }
 
 test "two columns with only a space for a name don't have the same name" {
-  expect crops_problem("Kale,1,6,1,1, , ", "{crops_header.trim()}, , \n") == "none"
+  expect crops_problem("Kale,1,6,1,1, , ", "{required_header.trim()}, , \n") == "none"
 }
 
 test "a gap or a repeat in the forecast is refused" {
@@ -98,20 +97,23 @@ test "a crop that makes no sense is refused" {
   expect crops_problem("Kale,1,6,-1,1").starts_with("line 2: lamp_output has to be")
   expect crops_problem("Kale,1,6,1,{each("-1", "1000001")}")
     .starts_with("line 2: lamp_kw has to be")
-  expect crops_problem("13,Kale,1,6,1,1", "dark_before," + crops_header)
+  expect crops_problem("13,Kale,1,6,1,1", "dark_before," + required_header)
     == "line 2: dark_before has to be a whole number from 0 to 12"
 }
 
-fn screen_problem(cells: Str, columns: Str = "screen_from,screen_until") -> Text {
-  crops_problem("Mum,9,13,0.54,25,{cells}", "{crops_header.trim()},{columns}\n")
+// The problem with a good crop that also has these cells, in these columns.
+fn optional_problem(cells: Str, columns: Str) -> Text {
+  crops_problem("Mum,9,13,0.54,25,{cells}", "{required_header.trim()},{columns}\n")
 }
+
+fn screen_problem(cells: Str) -> Text { optional_problem(cells, "screen_from,screen_until") }
 
 test "a screen needs both of its hours or neither" {
   together = "line 2: screen_from and screen_until have to be given together"
   expect screen_problem(each("17,", ",8", "24, ", ",0")) == together
-  expect screen_problem("12", each("screen_from", "screen_until")) == together
+  expect optional_problem("12", each("screen_from", "screen_until")) == together
   expect screen_problem(each(",", "12,12", "24,0")) == "none"
-  expect screen_problem("", each("screen_from", "screen_until")) == "none"
+  expect optional_problem("", each("screen_from", "screen_until")) == "none"
 }
 
 test "a screen's bad hour is told before its missing one" {
@@ -121,15 +123,15 @@ test "a screen's bad hour is told before its missing one" {
     == "line 2: screen_until has to be a whole number from 0 to 12"
 }
 
-fn work_problem(cells: Str) -> Text { screen_problem(cells, "work_from,work_until") }
+fn work_problem(cells: Str) -> Text { optional_problem(cells, "work_from,work_until") }
 
 test "work needs both of its hours, in order, or neither" {
   together = "line 2: work_from and work_until have to be given together"
   expect work_problem(each("5,", ",14", "0, ", ",24")) == together
-  expect screen_problem("5", each("work_from", "work_until")) == together
+  expect optional_problem("5", each("work_from", "work_until")) == together
   expect work_problem(each("14,14", "22,6")) == "line 2: work_from has to be before work_until"
   expect work_problem(each(",", "0,1", "23,24", "0,24")) == "none"
-  expect screen_problem("", each("work_from", "work_until")) == "none"
+  expect optional_problem("", each("work_from", "work_until")) == "none"
 }
 
 test "a bad work hour is told before a missing one, or two that are out of order" {
@@ -141,7 +143,7 @@ test "a bad work hour is told before a missing one, or two that are out of order
 
 test "the screen's refusals come before the work's" {
   columns = "work_from,work_until,screen_from,screen_until"
-  expect screen_problem("{each("x,14", "5,", "14,5")},{each("5,8", "17,13", "17,")}", columns)
+  expect optional_problem("{each("x,14", "5,", "14,5")},{each("5,8", "17,13", "17,")}", columns)
     .starts_with("line 2: screen_")
 }
 
@@ -149,7 +151,7 @@ test "a file of the wrong shape is refused" {
   expect crops_problem("", each("", forecast_header)) == "the first line has no column named name"
   expect crops_problem("Kale,1,6,0,5,1")
     == "a row has a different number of cells than the header, on line 2"
-  expect crops_problem("", "Name," + crops_header) == "two columns have the same name, on line 1"
+  expect crops_problem("", "Name," + required_header) == "two columns have the same name, on line 1"
 }
 
 const notes_header = "name,target,dark_hours,lamp_output,lamp_kw,notes\n"
@@ -159,7 +161,7 @@ fn runs_over(line: Int) -> Text {
 }
 
 test "a line break is refused in a column's name, and in a cell with nothing else in it" {
-  expect crops_problem("Lettuce,8,6,0.65,30,May\n", "{crops_header.trim()},\"sown\non\"\n")
+  expect crops_problem("Lettuce,8,6,0.65,30,May\n", "{required_header.trim()},\"sown\non\"\n")
     == runs_over(1)
   expect crops_problem("Kale,1,6,1,1\n\"{each("\n", "\r\n", "\r")}\"\n") == runs_over(3)
 }
@@ -185,25 +187,15 @@ test "a quote that's never closed, or is out of place on a row's first line, has
 }
 
 // A good file's rows, in any order. Row `at` will be on line `at + 2`.
-fn forecast_rows(edit rng: random.Rng) -> List<List<Text>> {
-  var rows = List<List<Text>>()
-  for day in random_greenhouse(edit rng).days {
-    for hour in 0..24 {
-      rows.push(["{day.date}", "{hour}", "{day.sun[hour]}", "{day.prices[hour]}"])
-    }
-  }
-
+fn random_forecast_rows(edit rng: random.Rng) -> List<List<Text>> {
+  var rows = forecast_rows(random_greenhouse(edit rng).days)
   rng.shuffle(edit rows)
   rows
 }
 
-fn crop_rows(edit rng: random.Rng) -> List<List<Text>> {
+fn random_crop_rows(edit rng: random.Rng) -> List<List<Text>> {
   random_greenhouse(edit rng).crops.map(crop_cells)
 }
-
-const full_header = "{crop_columns}\n"
-
-fn joined(rows: [List<Text>]) -> Text { rows.map(row => row.join(",") + "\n").join("") }
 
 fn random_space(edit rng: random.Rng) -> Str {
   ["", " ", "  ", "\t", "\u{a0}", "\u{3000}"][rng.below(6)]
@@ -228,9 +220,9 @@ fn untidy(edit rng: random.Rng, tidy: Str) -> Text {
 
 test "space, empty columns and blank lines never change what a file says" (seed: u64) {
   var rng = random.new(seed)
-  forecast = forecast_header + joined(forecast_rows(edit rng))
+  forecast = forecast_header + joined(random_forecast_rows(edit rng))
   expect read_forecast(untidy(edit rng, forecast)) == read_forecast(forecast)
-  crops = full_header + joined(crop_rows(edit rng))
+  crops = crops_header + joined(random_crop_rows(edit rng))
   expect read_crops(untidy(edit rng, crops)) == read_crops(crops)
 }
 
@@ -261,7 +253,7 @@ fn with_remarks(edit rng: random.Rng, plain: Str) -> Remarked {
 
 test "every line is a row of its own, or the first line that can't be is named" (seed: u64) {
   var rng = random.new(seed)
-  plain_forecast = forecast_header + joined(forecast_rows(edit rng))
+  plain_forecast = forecast_header + joined(random_forecast_rows(edit rng))
   forecast = with_remarks(edit rng, plain_forecast)
   if forecast.first_stray is some(line) {
     expect reference.on_line(line).is_named_in(forecast_problem(forecast.text, header: ""))
@@ -269,7 +261,7 @@ test "every line is a row of its own, or the first line that can't be is named" 
     expect read_forecast(forecast.text) == read_forecast(plain_forecast)
   }
 
-  plain_crops = full_header + joined(crop_rows(edit rng))
+  plain_crops = crops_header + joined(random_crop_rows(edit rng))
   crops = with_remarks(edit rng, plain_crops)
   if crops.first_stray is some(line) {
     expect reference.on_line(line).is_named_in(crops_problem(crops.text, header: ""))
@@ -279,7 +271,7 @@ test "every line is a row of its own, or the first line that can't be is named" 
 }
 
 test "any hour that's left out is named" (seed: u64) {
-  var rng = random.new(seed), rows = forecast_rows(edit rng)
+  var rng = random.new(seed), rows = random_forecast_rows(edit rng)
   gone = rows.remove(rng.below(rows.size))
   expect forecast_problem(joined(rows)) == "hour {gone[1]} of {gone[0]} is missing"
 }
@@ -299,7 +291,7 @@ test "any hour that's given twice is named, whether or not the two agree" (
   seed: u64,
   agrees: Bool,
 ) {
-  var rng = random.new(seed), rows = forecast_rows(edit rng)
+  var rng = random.new(seed), rows = random_forecast_rows(edit rng)
   first = rng.below(rows.size)
   second = first + 1 + rng.below(rows.size - first)
   var again = rows[first]
@@ -310,11 +302,11 @@ test "any hour that's given twice is named, whether or not the two agree" (
 }
 
 test "any crop that's given twice is named" (seed: u64) {
-  var rng = random.new(seed), rows = crop_rows(edit rng)
+  var rng = random.new(seed), rows = random_crop_rows(edit rng)
   first = rng.below(rows.size)
   second = first + 1 + rng.below(rows.size - first)
   rows.insert(second, [" {rows[first][0]} ", "7", "7", "7", "7", "", "", "", "", ""])
-  expect crops_problem(joined(rows), full_header)
+  expect crops_problem(joined(rows), crops_header)
     == "line {second + 2}: an earlier crop has the same name"
 }
 
@@ -345,8 +337,8 @@ test "nonsense in any cell is refused, with its line and its column" (
   is_forecast: Bool,
 ) {
   var rng = random.new(seed)
-  header = if is_forecast { forecast_header } else { full_header }
-  good = if is_forecast { forecast_rows(edit rng) } else { crop_rows(edit rng) }
+  header = if is_forecast { forecast_header } else { crops_header }
+  good = if is_forecast { random_forecast_rows(edit rng) } else { random_crop_rows(edit rng) }
   for column, name in header.trim().split(',').list() {
     for nonsense in nonsense_for(name) {
       at = rng.below(good.size)

@@ -7,23 +7,10 @@ import ./greenhouse { Crop, Day, Hours, Light, Price, UnusedColumn }
 import ./model
 import ./printout
 import ./reference
+import ./sample_files { crops_csv, crops_header, forecast_csv, forecast_rows, joined }
 import ./samples {
-  Greenhouse, crop, crop_cells, crop_columns, day, random_first_night, random_greenhouse, screened,
-}
-
-fn forecast_csv(days: [Day]) -> Text {
-  var text = "date,hour,sun,price\n"
-  for today in days {
-    for hour in 0..24 {
-      text.add("{today.date},{hour},{today.sun[hour]},{today.prices[hour]}\n")
-    }
-  }
-
-  text
-}
-
-fn crops_csv(crops: [Crop]) -> Text {
-  "{crop_columns}\n" + crops.map(basil => crop_cells(basil).join(",") + "\n").join("")
+  Greenhouse, crop, day, days_with_glimmer, in_a_row, plain_days, random_first_night,
+  random_greenhouse, screened,
 }
 
 fn with_tool(days: [Day], crops: [Crop], scene: fn()) {
@@ -103,13 +90,12 @@ test "ditto marks that would swallow a crop are refused" with scenarios {
 }
 
 test "ditto marks that would swallow the forecast's last day are refused" with scenarios {
-  var forecast = "date,hour,sun,price,source\n"
-  for date in ["2027-01-06", "2027-01-07"] {
-    for hour in 0..24 {
-      forecast.add("{date},{hour},0,0.1,{if hour == 23 { "\"" } else { "met" }}\n")
-    }
+  var rows = forecast_rows(in_a_row(List.filled(2, day(0, 0, price: 0.1))))
+  for at, edit row in rows {
+    row.push(if at % 24 == 23 { "\"" } else { "met" })
   }
 
+  forecast = "date,hour,sun,price,source\n" + joined(rows)
   with_tool([], [crop(8, dark_hours: 6)], () => {
     write_file("forecast", forecast)
     expect run_command("forecast crops")
@@ -202,12 +188,12 @@ fn june_day(daylight: [Light; 16]) -> Day {
   today
 }
 
-// It has the same sun, and slightly dearer power.
-fn day_after(today: Day) -> Day {
-  var next = Day { ..today, date: today.date.plus_days(1) else panic("the date is in 2027") }
+// Returns `today`, and then a day with the same sun and slightly dearer power.
+fn with_dearer_day(today: Day) -> List<Day> {
+  var next = today
   for hour in 0..24 { next.prices[hour] += 0.005 }
   next.prices[2] = 0.084
-  next
+  in_a_row([today, next])
 }
 
 fn expect_result(days: [Day], crops: Str, expected: CommandResult) {
@@ -235,10 +221,7 @@ test "the screen gives a summer night its whole dark period" with scenarios {
     Total cost: 0.00
 
     """
-  expect_result([june_day(bright), day_after(june_day(bright))], crops, CommandResult {
-    exit_code: 0,
-    stdout,
-  })
+  expect_result(with_dearer_day(june_day(bright)), crops, CommandResult { exit_code: 0, stdout })
 }
 
 test "lamps make up the sun that's shut out, and a crop with no screen has no column"
@@ -271,10 +254,7 @@ test "lamps make up the sun that's shut out, and a crop with no screen has no co
     Total cost: 22.31
 
     """
-  expect_result([june_day(dull), day_after(june_day(dull))], crops, CommandResult {
-    exit_code: 0,
-    stdout,
-  })
+  expect_result(with_dearer_day(june_day(dull)), crops, CommandResult { exit_code: 0, stdout })
 }
 
 test "a screen closes in winter if that's cheaper, and has its column even if it never does"
@@ -305,7 +285,7 @@ test "a screen closes in winter if that's cheaper, and has its column even if it
     Total cost: 19.18
 
     """
-  expect_result([today, day_after(today)], crops, CommandResult { exit_code: 0, stdout })
+  expect_result(with_dearer_day(today), crops, CommandResult { exit_code: 0, stdout })
 }
 
 test "a night that the screen can't make whole is as dark as it can be, with a warning"
@@ -416,7 +396,7 @@ fn picking_day(sun: Light) -> Day {
 }
 
 test "work before dawn is lit, and its light isn't bought again" with scenarios {
-  second = Day { ..picking_day(0.75), date: time.Date { year: 2027, month: 1, day: 7 } }
+  days = in_a_row([picking_day(0.5), picking_day(0.75)])
   crops = """
     name,target,dark_hours,lamp_output,lamp_kw,dark_before,work_from,work_until
     Tomato,10,6,1,10,6,5,14
@@ -440,7 +420,7 @@ test "work before dawn is lit, and its light isn't bought again" with scenarios 
     Total cost: 24.00
 
     """
-  expect_result([picking_day(0.5), second], crops, CommandResult { exit_code: 0, stdout })
+  expect_result(days, crops, CommandResult { exit_code: 0, stdout })
 }
 
 test "work is lit even if the target is already met" with scenarios {
@@ -545,12 +525,6 @@ test "work hours that make no sense are refused" with scenarios {
     "name,target,dark_hours,lamp_output,lamp_kw,work_from,work_until\nTomato,10,6,1,10,{cells}\n",
     CommandResult { exit_code: 2, stderr: "lightplan: crops: line 2: {problem}\n" },
   )
-}
-
-// Two days with sun from 08:00 to 16:00, and power at one price.
-fn plain_days() -> List<Day> {
-  first = day(8, 16, price: 0.1)
-  [first, Day { ..first, date: time.Date { year: 2027, month: 1, day: 7 } }]
 }
 
 test "work hours that dark_before counts as dark are named" with scenarios {
@@ -686,8 +660,7 @@ test "dark_before is suggested if the first morning's work is dark without it" w
 }
 
 test "if sun breaks up the first morning, its note names the whole dark period" with scenarios {
-  var days = plain_days()
-  days[0].sun[2] = 0.001
+  days = days_with_glimmer(2)
   crops = """
     name,target,dark_hours,lamp_output,lamp_kw,work_from,work_until
     Tomato,8,12,1,1,,
@@ -1156,7 +1129,7 @@ test "after any single edit, a forecast reads as the reference reads it" {
 test "after any single edit, a crops file reads as the reference reads it" {
   // After the blank line, the second crop's line isn't its row's number. A name that takes two
   // lines is refused, unless the edit mends it.
-  file = "{crop_columns}\n"
+  file = crops_header
     + "\"K{each("", "\n")}\",12.5,8,0.000001,100000,2,,,5,14\n\n"
     + "\"K2\",9,14,1e2,1,,21,1,,\n"
   expect_same_reading(file, input.read_crops, bytes => input.CropsFile {

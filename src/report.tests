@@ -1,5 +1,7 @@
 import random
-import ./samples { Greenhouse, crop, day, hours, random_first_night, screened, span, worked }
+import ./samples {
+  Greenhouse, crop, day, days_with_glimmer, hours, random_first_night, screened, span, worked,
+}
 
 fn report_for(days: [Day], basil: Crop) -> Report {
   of_plans(days, [(basil, planner.plan(days, basil))], unused_columns: [])
@@ -55,13 +57,6 @@ test "darkness outside the forecast is a note" {
   ]
   expect report.warning_count == 0
   expect remarks(report_for([day(8, 16)], crop(0, dark_hours: 8))).is_empty()
-}
-
-// Two days with sun from 08:00 to 16:00, and a glimmer in one hour of the first morning.
-fn days_with_glimmer(hour: Int) -> List<Day> {
-  var first = day(8, 16)
-  first.sun[hour] = 0.001
-  [first, Day { ..day(8, 16), date: time.Date { year: 2027, month: 1, day: 7 } }]
 }
 
 test "a first morning that no evening could make up is a warning" {

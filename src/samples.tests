@@ -10,6 +10,23 @@ pub fn day(sunrise: Int, sunset: Int, price: Price = 1) -> Day {
   Day { date: time.Date { year: 2027, month: 1, day: 6 }, sun, prices: [price; 24] }
 }
 
+// Gives the days dates that follow one another, from the first one's.
+pub fn in_a_row(days: [Day]) -> List<Day> {
+  List.filled_by(days.size, at => {
+    Day { ..days[at], date: days[0].date.plus_days(at) else panic("the year is at most 9999") }
+  })
+}
+
+// Two days with sun from 08:00 to 16:00, and power at one price.
+pub fn plain_days() -> List<Day> { in_a_row(List.filled(2, day(8, 16, price: 0.1))) }
+
+// The same, with a glimmer of sun in one hour of the first morning.
+pub fn days_with_glimmer(hour: Int) -> List<Day> {
+  var days = plain_days()
+  days[0].sun[hour] = 0.001
+  days
+}
+
 // A crop whose lamps draw 1 kW, and give one unit of light in an hour.
 pub fn crop(target: Light, dark_hours: HourCount = 0) -> Crop {
   Crop { name: "Basil", target, dark_hours, lamp_output: 1, lamp_kw: 1 }
@@ -42,9 +59,8 @@ fn tenths(count: Int) -> Amount { Amount.units(count * 100_000) }
 pub fn random_days(edit rng: random.Rng) -> List<Day> {
   lowest_price = [-3, 0, 1][rng.below(3)]
   var days = List<Day>()
-  for at in 0..1 + rng.below(4) {
+  for _ in 0..1 + rng.below(4) {
     var today = if rng.below(5) == 0 { day(0, 0) } else { day(rng.below(12), 13 + rng.below(12)) }
-    today.date = today.date.plus_days(at) else panic("the date is in 2027")
     for hour in 0..24 {
       today.prices[hour] = tenths(lowest_price + rng.below(9))
       if rng.below(30) == 0 { today.sun[hour] = tenths(rng.below(2)) }
@@ -53,7 +69,7 @@ pub fn random_days(edit rng: random.Rng) -> List<Day> {
     days.push(today)
   }
 
-  days
+  in_a_row(days)
 }
 
 pub fn random_crop(edit rng: random.Rng) -> Crop {
@@ -100,24 +116,6 @@ pub fn random_first_night(edit rng: random.Rng) -> Greenhouse {
   crops[0] = screened(Crop { ..crops[0], dark_before: none }, 12 + rng.below(13), 9 + rng.below(4))
   Greenhouse { days: [today], crops }
 }
-
-// A crop's row, in the order of `crop_columns`.
-pub fn crop_cells(basil: Crop) -> List<Text> {
-  [
-    basil.name,
-    "{basil.target}",
-    "{basil.dark_hours}",
-    "{basil.lamp_output}",
-    "{basil.lamp_kw}",
-    basil.dark_before.map(count => "{count}") else "",
-    basil.screen.map(screen => "{screen.from}") else "",
-    basil.screen.map(screen => "{screen.until}") else "",
-    basil.work.map(work => "{work.from}") else "",
-    basil.work.map(work => "{work.until}") else "",
-  ]
-}
-
-pub const crop_columns = "name,target,dark_hours,lamp_output,lamp_kw,dark_before,screen_from,screen_until,work_from,work_until"
 
 pub data Greenhouse { days: List<Day>, crops: List<Crop> }
 
