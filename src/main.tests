@@ -1,23 +1,29 @@
 // These tests run the real main on a simulated machine.
 import printf
 import random
-import time
 import server/scenarios { CommandResult, run_command, start_command, write_file }
-import ./greenhouse { Crop, Day, Hours, Light, Price, UnusedColumn }
+import ./greenhouse { Crop, Day, Hours, Screen, UnusedColumn }
 import ./model
 import ./printout
 import ./reference
 import ./sample_files { crops_csv, crops_header, forecast_csv, forecast_rows, joined }
 import ./samples {
-  Greenhouse, crop, day, days_with_glimmer, in_a_row, plain_days, random_first_night,
-  random_greenhouse, screened,
+  Greenhouse, bright, crop, day, days_with_glimmer, in_a_row, june_day, plain_days,
+  random_first_night, random_greenhouse, screened, winter_day,
 }
 
-fn with_tool(days: [Day], crops: [Crop], scene: fn()) {
+pub fn with_tool(days: [Day], crops: [Crop], scene: fn()) {
   scenarios.run(main, autostart: false, () => {
     write_file("forecast", forecast_csv(days))
     write_file("crops", crops_csv(crops))
     scene()
+  })
+}
+
+pub fn expect_result(days: [Day], crops: Str, expected: CommandResult) {
+  with_tool(days, [], () => {
+    write_file("crops", crops)
+    expect run_command("forecast crops") == expected
   })
 }
 
@@ -103,17 +109,6 @@ test "ditto marks that would swallow the forecast's last day are refused" with s
   })
 }
 
-fn winter_day() -> Day {
-  var today = day(0, 0)
-  today.prices = [
-    0.09, 0.081, 0.08, 0.07, 0.082, 0.091, 0.13, 0.19, 0.21, 0.17, 0.14, 0.12,
-    0.11, 0.111, 0.121, 0.15, 0.211, 0.27, 0.28, 0.23, 0.18, 0.141, 0.122, 0.1,
-  ]
-  daylight: [Light; 8] = [0.2, 0.5, 0.8, 1, 1, 0.8, 0.5, 0.2]
-  for at, sun in daylight { today.sun[8 + at] = sun }
-  today
-}
-
 test "a misspelled column is pointed out, and isn't guessed at" with scenarios {
   expected = """
     Mum: a light target of 7 a day, and 13 dark hours a night
@@ -173,168 +168,6 @@ test "only the crops file's unused columns get notes, in their order" with scena
   })
 }
 
-// The sun from 05:00 to 21:00.
-const bright: [Light; 16] = [
-  0.2, 0.6, 1.1, 1.6, 2, 2.4, 2.6, 2.7, 2.6, 2.3, 1.9, 1.5, 1, 0.5, 0.3, 0.1,
-]
-
-const dull: [Light; 16] = [
-  0.1, 0.25, 0.4, 0.6, 0.7, 0.8, 0.9, 0.9, 0.9, 0.8, 0.7, 0.5, 0.45, 0.3, 0.15, 0.05,
-]
-
-fn june_day(daylight: [Light; 16]) -> Day {
-  var today = Day { ..winter_day(), date: time.Date { year: 2027, month: 6, day: 16 } }
-  for at, sun in daylight { today.sun[5 + at] = sun }
-  today
-}
-
-// Returns `today`, and then a day with the same sun and slightly dearer power.
-fn with_dearer_day(today: Day) -> List<Day> {
-  var next = today
-  for hour in 0..24 { next.prices[hour] += 0.005 }
-  next.prices[2] = 0.084
-  in_a_row([today, next])
-}
-
-fn expect_result(days: [Day], crops: Str, expected: CommandResult) {
-  with_tool(days, [], () => {
-    write_file("crops", crops)
-    expect run_command("forecast crops") == expected
-  })
-}
-
-test "the screen gives a summer night its whole dark period" with scenarios {
-  crops = """
-    name,target,dark_hours,lamp_output,lamp_kw,dark_before,screen_from,screen_until
-    Mum,9,13,0.54,25,6,17,8
-    """
-  stdout = """
-    Mum: a light target of 9 a day, and 13 dark hours a night
-    Date            Lamps on  Screen closed             Dark that night         Sunlight  Lamplight  Short  Cost
-    Night before                                        Tue 18:00 to Wed 07:00
-    Wed 2027-06-16  none      05:00-07:00, 18:00-21:00  Wed 18:00 to Thu 07:00      21.7          0      0  0.00
-    Thu 2027-06-17  none      05:00-07:00, 18:00-21:00  Thu 18:00 to Fri 07:00      21.7          0      0  0.00
-    Total           0 hours   10 hours                                                                      0.00
-    Note: the last dark period ends after the forecast, and needs no sun or lamps until Fri 07:00.
-    Note: on the morning after the forecast, the screen has to be closed 05:00-07:00.
-
-    Total cost: 0.00
-
-    """
-  expect_result(with_dearer_day(june_day(bright)), crops, CommandResult { exit_code: 0, stdout })
-}
-
-test "lamps make up the sun that's shut out, and a crop with no screen has no column"
-    with scenarios {
-  crops = """
-    name,target,dark_hours,lamp_output,lamp_kw,screen_from,screen_until
-    Mum,9,13,0.54,25,17,8
-    Lettuce,9,5,0.65,30,,
-    """
-  stdout = """
-    Mum: a light target of 9 a day, and 13 dark hours a night
-    Date            Lamps on     Screen closed             Dark that night         Sunlight  Lamplight  Short   Cost
-    Night before                                           Wed 00:00 to Wed 08:00
-    Wed 2027-06-16  11:00-15:00  05:00-08:00, 18:00-21:00  Wed 18:00 to Thu 07:00      7.25       2.16      0  11.55
-    Thu 2027-06-17  12:00-14:00  05:00-07:00, 19:00-21:00  Thu 19:00 to Fri 08:00      7.95       1.08      0   5.78
-    Total           6 hours      10 hours                                                                      17.33
-    Note: the first morning has only 8 of the 13 dark hours, so the evening before has to be dark from Tue 19:00.
-    Note: the last dark period ends after the forecast, and needs no sun or lamps until Fri 08:00.
-    Note: on the morning after the forecast, the screen has to be closed 05:00-08:00.
-    Note: giving dark_before may spare the first morning's sun or work hours.
-
-    Lettuce: a light target of 9 a day, and 5 dark hours a night
-    Date            Lamps on     Dark that night         Sunlight  Lamplight  Short  Cost
-    Night before                 Wed 00:00 to Wed 05:00
-    Wed 2027-06-16  05:00-06:00  Wed 21:00 to Thu 02:00       8.5       0.65      0  2.73
-    Thu 2027-06-17  03:00-04:00  Thu 21:00 to Fri 02:00       8.5       0.65      0  2.25
-    Total           2 hours                                                          4.98
-    Note: the last dark period ends after the forecast, and needs no sun or lamps until Fri 02:00.
-
-    Total cost: 22.31
-
-    """
-  expect_result(with_dearer_day(june_day(dull)), crops, CommandResult { exit_code: 0, stdout })
-}
-
-test "a screen closes in winter if that's cheaper, and has its column even if it never does"
-    with scenarios {
-  var today = winter_day()
-  today.sun[15] = 0.1
-  crops = """
-    name,target,dark_hours,lamp_output,lamp_kw,dark_before,screen_from,screen_until
-    Mum,6.9,13,0.54,25,10,15,8
-    Kale,4,6,0.65,30,0,15,9
-    """
-  stdout = """
-    Mum: a light target of 6.9 a day, and 13 dark hours a night
-    Date            Lamps on                  Screen closed  Dark that night         Sunlight  Lamplight  Short   Cost
-    Night before                                             Tue 14:00 to Wed 03:00
-    Wed 2027-01-06  03:00-06:00, 12:00-13:00  15:00-16:00    Wed 15:00 to Thu 04:00       4.8       2.16      0   8.83
-    Thu 2027-01-07  04:00-06:00, 12:00-14:00  none           Thu 16:00 to Fri 05:00       4.9       2.16      0  10.35
-    Total           8 hours                   1 hour                                                             19.18
-    Note: the last dark period ends after the forecast, and needs no sun or lamps until Fri 05:00.
-
-    Kale: a light target of 4 a day, and 6 dark hours a night
-    Date            Lamps on  Screen closed  Dark that night         Sunlight  Lamplight  Short  Cost
-    Night before                             Wed 00:00 to Wed 06:00
-    Wed 2027-01-06  none      none           Wed 16:00 to Wed 22:00       4.9          0      0  0.00
-    Thu 2027-01-07  none      none           Thu 16:00 to Thu 22:00       4.9          0      0  0.00
-    Total           0 hours   0 hours                                                            0.00
-
-    Total cost: 19.18
-
-    """
-  expect_result(with_dearer_day(today), crops, CommandResult { exit_code: 0, stdout })
-}
-
-test "a night that the screen can't make whole is as dark as it can be, with a warning"
-    with scenarios {
-  crops = """
-    name,target,dark_hours,lamp_output,lamp_kw,dark_before,screen_from,screen_until
-    Poinsettia,9,14,0.5,20,5,19,7
-    """
-  stdout = """
-    Poinsettia: a light target of 9 a day, and 14 dark hours a night
-    Date            Lamps on     Screen closed             Dark that night         Sunlight  Lamplight  Short  Cost
-    Night before                                           Tue 19:00 to Wed 07:00
-    Wed 2027-06-16  11:00-14:00  05:00-07:00, 19:00-21:00  Wed 19:00 to Thu 07:00      7.95        1.5      0  6.82
-    Total           3 hours      4 hours                                                                       6.82
-    Warning: the night before Wed 2027-06-16 has only 12 of the 14 dark hours.
-    Warning: the sun leaves the night of Wed 2027-06-16 only 12 of the 14 dark hours.
-    Note: the last dark period ends after the forecast, and needs no sun or lamps until Thu 07:00.
-    Note: on the morning after the forecast, the screen has to be closed 05:00-07:00.
-
-    Total cost: 6.82
-    See the 2 warnings above.
-
-    """
-  expect_result([june_day(dull)], crops, CommandResult { exit_code: 1, stdout })
-}
-
-test "darkness comes before light under a screen too" with scenarios {
-  crops = """
-    name,target,dark_hours,lamp_output,lamp_kw,dark_before, Screen_From ,SCREEN_UNTIL,Screen
-    Mum,16,13,0.54,25,7,17,8,yes
-    """
-  stdout = """
-    Mum: a light target of 16 a day, and 13 dark hours a night
-    Date            Lamps on     Screen closed             Dark that night         Sunlight  Lamplight  Short   Cost
-    Night before                                           Tue 17:00 to Wed 06:00
-    Wed 2027-06-16  06:00-19:00  05:00-06:00, 19:00-21:00  Wed 19:00 to Thu 08:00       8.2       7.02   0.78  55.33
-    Total           13 hours     3 hours                                                                       55.33
-    Warning: Wed 2027-06-16 is 0.78 short of the light target.
-    Note: the last dark period ends after the forecast, and needs no sun or lamps until Thu 08:00.
-    Note: on the morning after the forecast, the screen has to be closed 05:00-08:00.
-
-    Note: the crops file's column "Screen" isn't used.
-    Total cost: 55.33
-    See the 1 warning above.
-
-    """
-  expect_result([june_day(dull)], crops, CommandResult { exit_code: 1, stdout })
-}
-
 test "a screen can make the first morning whole, and 24 to 0 allows no hour" with scenarios {
   crops = """
     name,target,dark_hours,lamp_output,lamp_kw,screen_from,screen_until
@@ -364,167 +197,6 @@ test "a screen can make the first morning whole, and 24 to 0 allows no hour" wit
 
     """
   expect_result([june_day(bright)], crops, CommandResult { exit_code: 1, stdout })
-}
-
-test "half a screen is refused, unless its number is bad too" with scenarios {
-  (rows, problem) = each(
-    (
-      "screen_from\nLettuce,9,5,0.65,30,\nMum,9,13,0.54,25,17\n",
-      "line 3: screen_from and screen_until have to be given together",
-    ),
-    (
-      "screen_from,screen_until\nMum,9,13,0.54,25,5,\n",
-      "line 2: screen_from has to be a whole number from 12 to 24",
-    ),
-  )
-  expect_result(
-    [june_day(bright)],
-    "name,target,dark_hours,lamp_output,lamp_kw,{rows}",
-    CommandResult { exit_code: 2, stderr: "lightplan: crops: {problem}\n" },
-  )
-}
-
-// A day with the same sun from 08:00 to 16:00, and power that's cheapest at night.
-fn picking_day(sun: Light) -> Day {
-  var today = day(0, 0)
-  today.prices = [
-    0.09, 0.08, 0.07, 0.06, 0.1, 0.14, 0.22, 0.3, 0.31, 0.25, 0.18, 0.16,
-    0.15, 0.17, 0.19, 0.21, 0.32, 0.35, 0.34, 0.28, 0.24, 0.13, 0.12, 0.11,
-  ]
-  today.sun[8..16].fill(sun)
-  today
-}
-
-test "work before dawn is lit, and its light isn't bought again" with scenarios {
-  days = in_a_row([picking_day(0.5), picking_day(0.75)])
-  crops = """
-    name,target,dark_hours,lamp_output,lamp_kw,dark_before,work_from,work_until
-    Tomato,10,6,1,10,6,5,14
-    Pepper,10,6,1,10,6,,
-    """
-  stdout = """
-    Tomato: a light target of 10 a day, and 6 dark hours a night
-    Date            Lamps on                  Dark that night         Sunlight  Lamplight  Short   Cost
-    Night before                              Tue 18:00 to Wed 00:00
-    Wed 2027-01-06  01:00-04:00, 05:00-08:00  Wed 16:00 to Wed 22:00         4          6      0   8.70
-    Thu 2027-01-07  03:00-04:00, 05:00-08:00  Thu 16:00 to Thu 22:00         6          4      0   7.20
-    Total           10 hours                                                                      15.90
-
-    Pepper: a light target of 10 a day, and 6 dark hours a night
-    Date            Lamps on                  Dark that night         Sunlight  Lamplight  Short  Cost
-    Night before                              Tue 18:00 to Wed 00:00
-    Wed 2027-01-06  00:00-05:00, 23:00-24:00  Wed 16:00 to Wed 22:00         4          6      0  5.10
-    Thu 2027-01-07  00:00-04:00               Thu 16:00 to Thu 22:00         6          4      0  3.00
-    Total           10 hours                                                                      8.10
-
-    Total cost: 24.00
-
-    """
-  expect_result(days, crops, CommandResult { exit_code: 0, stdout })
-}
-
-test "work is lit even if the target is already met" with scenarios {
-  crops = """
-    name,target,dark_hours,lamp_output,lamp_kw,work_from,work_until
-    Lettuce,12,4,0.5,20,6,18
-    """
-  stdout = """
-    Lettuce: a light target of 12 a day, and 4 dark hours a night
-    Date            Lamps on                  Dark that night         Sunlight  Lamplight  Short   Cost
-    Night before                              Wed 00:00 to Wed 04:00
-    Wed 2027-01-06  06:00-08:00, 16:00-18:00  Wed 18:00 to Wed 22:00        16          2      0  23.80
-    Total           4 hours                                                                       23.80
-
-    Total cost: 23.80
-
-    """
-  expect_result([picking_day(2)], crops, CommandResult { exit_code: 0, stdout })
-}
-
-test "the screen is open for the work" with scenarios {
-  var today = Day { ..picking_day(0), date: time.Date { year: 2027, month: 6, day: 16 } }
-  today.sun[5..8].fill(0.5)
-  today.sun[8..21].fill(1)
-  crops = """
-    name,target,dark_hours,lamp_output,lamp_kw,dark_before,screen_from,screen_until,work_from,work_until
-    Mum,10,12,0.5,10,6,17,8,6,15
-    """
-  stdout = """
-    Mum: a light target of 10 a day, and 12 dark hours a night
-    Date            Lamps on  Screen closed             Dark that night         Sunlight  Lamplight  Short  Cost
-    Night before                                        Tue 18:00 to Wed 06:00
-    Wed 2027-06-16  none      05:00-06:00, 18:00-21:00  Wed 18:00 to Thu 06:00        11          0      0  0.00
-    Total           0 hours   4 hours                                                                       0.00
-    Note: the last dark period ends after the forecast, and needs no sun or lamps until Thu 06:00.
-    Note: on the morning after the forecast, the screen has to be closed 05:00-06:00.
-
-    Total cost: 0.00
-
-    """
-  expect_result([today], crops, CommandResult { exit_code: 0, stdout })
-}
-
-test "the last dark period is over in time for the work after the forecast" with scenarios {
-  var today = Day { ..picking_day(0.5), prices: [0.3; 24] }
-  evening: [Price; 8] = [0.2, 0.19, 0.18, 0.17, 0.05, 0.04, 0.03, 0.02]
-  for at, price in evening { today.prices[16 + at] = price }
-  crops = """
-    name,target,dark_hours,lamp_output,lamp_kw,dark_before,work_from,work_until
-    Cucumber,10,7,1,10,7,5,12
-    """
-  stdout = """
-    Cucumber: a light target of 10 a day, and 7 dark hours a night
-    Date            Lamps on                  Dark that night         Sunlight  Lamplight  Short   Cost
-    Night before                              Tue 17:00 to Wed 00:00
-    Wed 2027-01-06  05:00-08:00, 19:00-22:00  Wed 22:00 to Thu 05:00         4          6      0  11.60
-    Total           6 hours                                                                       11.60
-    Note: the last dark period ends after the forecast, and needs no sun or lamps until Thu 05:00.
-
-    Total cost: 11.60
-
-    """
-  expect_result([today], crops, CommandResult { exit_code: 0, stdout })
-}
-
-test "a work hour that has sun is lit only if it's among the cheapest" with scenarios {
-  var today = Day { ..picking_day(0.5), prices: [0.3; 24] }
-  today.prices[11] = 0.05
-  today.prices[12] = 0.04
-  crops = """
-    name,target,dark_hours,lamp_output,lamp_kw,work_from,work_until
-    Basil,6,6,1,10,9,15
-    Cress,21,0,1,1,0,24
-    """
-  stdout = """
-    Basil: a light target of 6 a day, and 6 dark hours a night
-    Date            Lamps on     Dark that night         Sunlight  Lamplight  Short  Cost
-    Night before                 Wed 00:00 to Wed 06:00
-    Wed 2027-01-06  11:00-13:00  Wed 16:00 to Wed 22:00         4          2      0  0.90
-    Total           2 hours                                                          0.90
-
-    Cress: a light target of 21 a day, and 0 dark hours a night
-    Date            Lamps on                               Dark that night  Sunlight  Lamplight  Short  Cost
-    Night before                                           none
-    Wed 2027-01-06  00:00-08:00, 12:00-13:00, 16:00-24:00  none                    4         17      0  4.84
-    Total           17 hours                                                                            4.84
-
-    Total cost: 5.74
-
-    """
-  expect_result([today], crops, CommandResult { exit_code: 0, stdout })
-}
-
-test "work hours that make no sense are refused" with scenarios {
-  (cells, problem) = each(
-    ("5,", "work_from and work_until have to be given together"),
-    ("14,14", "work_from has to be before work_until"),
-    ("5,0", "work_until has to be a whole number from 1 to 24"),
-  )
-  expect_result(
-    [picking_day(0.5)],
-    "name,target,dark_hours,lamp_output,lamp_kw,work_from,work_until\nTomato,10,6,1,10,{cells}\n",
-    CommandResult { exit_code: 2, stderr: "lightplan: crops: line 2: {problem}\n" },
-  )
 }
 
 test "work hours that dark_before counts as dark are named" with scenarios {

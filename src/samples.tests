@@ -27,6 +27,43 @@ pub fn days_with_glimmer(hour: Int) -> List<Day> {
   days
 }
 
+pub fn winter_day() -> Day {
+  var today = day(0, 0)
+  today.prices = [
+    0.09, 0.081, 0.08, 0.07, 0.082, 0.091, 0.13, 0.19, 0.21, 0.17, 0.14, 0.12,
+    0.11, 0.111, 0.121, 0.15, 0.211, 0.27, 0.28, 0.23, 0.18, 0.141, 0.122, 0.1,
+  ]
+  daylight: [Light; 8] = [0.2, 0.5, 0.8, 1, 1, 0.8, 0.5, 0.2]
+  for at, sun in daylight { today.sun[8 + at] = sun }
+  today
+}
+
+// The sun from 05:00 to 21:00.
+pub const bright: [Light; 16] = [
+  0.2, 0.6, 1.1, 1.6, 2, 2.4, 2.6, 2.7, 2.6, 2.3, 1.9, 1.5, 1, 0.5, 0.3, 0.1,
+]
+
+pub const dull: [Light; 16] = [
+  0.1, 0.25, 0.4, 0.6, 0.7, 0.8, 0.9, 0.9, 0.9, 0.8, 0.7, 0.5, 0.45, 0.3, 0.15, 0.05,
+]
+
+pub fn june_day(daylight: [Light; 16]) -> Day {
+  var today = Day { ..winter_day(), date: time.Date { year: 2027, month: 6, day: 16 } }
+  for at, sun in daylight { today.sun[5 + at] = sun }
+  today
+}
+
+// A day with the same sun from 08:00 to 16:00, and power that's cheapest at night.
+pub fn picking_day(sun: Light) -> Day {
+  var today = day(0, 0)
+  today.prices = [
+    0.09, 0.08, 0.07, 0.06, 0.1, 0.14, 0.22, 0.3, 0.31, 0.25, 0.18, 0.16,
+    0.15, 0.17, 0.19, 0.21, 0.32, 0.35, 0.34, 0.28, 0.24, 0.13, 0.12, 0.11,
+  ]
+  today.sun[8..16].fill(sun)
+  today
+}
+
 // A crop whose lamps draw 1 kW, and give one unit of light in an hour.
 pub fn crop(target: Light, dark_hours: HourCount = 0) -> Crop {
   Crop { name: "Basil", target, dark_hours, lamp_output: 1, lamp_kw: 1 }
