@@ -1,6 +1,9 @@
 import random
 import ./reference
-import ./sample_files { crop_cells, crops_header, forecast_header, forecast_rows, joined }
+import ./sample_files {
+  Edit, crop_cells, crops_header, damage, forecast_csv, forecast_header, forecast_rows, joined,
+  telling_bytes,
+}
 import ./samples { random_crop, random_days, random_greenhouse }
 
 const required_header = "name,target,dark_hours,lamp_output,lamp_kw\n"
@@ -353,4 +356,63 @@ test "nonsense in any cell is refused, with its line and its column" (
       expect problem.starts_with("line {at + 2}: {name} ")
     }
   }
+}
+
+// Returns the file as it would be after each single edit to its first three lines or its last.
+fn single_edits(good: [u8]) -> List<List<u8>> {
+  lines = good.split_inclusive('\n').list()
+  edits: List<Edit> = [:delete, :cut_off]
+  var files = List<List<u8>>()
+  for at in 0..good.size {
+    if lines[..3].sum(line => line.size) <= at < good.size - lines[lines.size - 1].size { continue }
+    for change in edits + telling_bytes.flat_map(byte => [Edit.replace(byte), :insert(byte)]) {
+      var damaged = copy good
+      damage(edit damaged, at, change)
+      files.push(damaged)
+    }
+  }
+
+  files
+}
+
+fn expect_same_reading<T: Owned + Equal + Copy>(
+  good: Str,
+  real: fn(Str) -> T fails Invalid,
+  plain: fn([u8]) -> T fails reference.Fault,
+) {
+  for file in single_edits(good) {
+    wanted = plain(file) catch fault {
+      message = {
+        _ = real(decode(file))
+        "it was accepted"
+      } catch e {
+        e.message
+      }
+
+      expect fault.is_named_in(message)
+      continue
+    }
+
+    expect real(decode(file)) == wanted
+  }
+}
+
+test "after any single edit, a forecast reads as the reference reads it" {
+  expect_same_reading(
+    forecast_csv([samples.day(8, 16, price: 0.25)]),
+    read_forecast,
+    reference.forecast,
+  )
+}
+
+test "after any single edit, a crops file reads as the reference reads it" {
+  // After the blank line, the second crop's line isn't its row's number. A name that takes two
+  // lines is refused, unless the edit mends it.
+  file = crops_header
+    + "\"K{each("", "\n")}\",12.5,8,0.000001,100000,2,,,5,14\n\n"
+    + "\"K2\",9,14,1e2,1,,21,1,,\n"
+  expect_same_reading(file, read_crops, bytes => CropsFile {
+    crops: reference.crops(bytes),
+    unused_columns: reference.unused_columns(bytes),
+  })
 }

@@ -1,4 +1,4 @@
-// Writes the tests' days and crops as the CSV that a grower would give.
+// Writes the tests' days and crops as the CSV that a grower would give, and damages such files.
 import ./greenhouse { Crop, Day }
 
 pub const forecast_header = "date,hour,sun,price\n"
@@ -38,3 +38,17 @@ pub fn joined(rows: [List<Text>]) -> Text { rows.map(row => row.join(",") + "\n"
 pub fn forecast_csv(days: [Day]) -> Text { forecast_header + joined(forecast_rows(days)) }
 
 pub fn crops_csv(crops: [Crop]) -> Text { crops_header + joined(crops.map(crop_cells)) }
+
+// The bytes that mean something in a file, and a few that can't be in one.
+pub const telling_bytes: List<u8> = concat(["0129.-+eE,\"\n\r x", [0, 0xa0]])
+
+pub type Edit = replace(u8) | insert(u8) | delete | cut_off
+
+pub fn damage(edit bytes: List<u8>, at: Int, change: Edit) {
+  match change {
+    :replace(byte) => bytes[at] = byte
+    :insert(byte) => bytes.insert(at, byte)
+    :delete => { _ = bytes.remove(at) }
+    :cut_off => bytes.truncate(at)
+  }
+}
