@@ -1,11 +1,12 @@
 // These tests run the real main on a simulated machine, and check its plans and exit codes as a
 // whole. Those in end_to_end/ run it by the same helpers, with a file for each subject.
 import random
+import time
 import server/scenarios { CommandResult, run_command, start_command, write_file }
 import ./greenhouse { Crop, Day }
 import ./read_back { expect_best_plan }
-import ./sample_files { crops_csv, forecast_csv }
-import ./samples { Greenhouse, crop, day, random_greenhouse, screened }
+import ./sample_files { crops_csv, forecast_csv, forecast_header, forecast_rows, joined }
+import ./samples { Greenhouse, crop, day, in_a_row, random_greenhouse, screened }
 
 pub fn with_tool(days: [Day], crops: [Crop], scene: fn()) {
   scenarios.run(main, autostart: false, () => {
@@ -16,7 +17,12 @@ pub fn with_tool(days: [Day], crops: [Crop], scene: fn()) {
 }
 
 pub fn expect_result(days: [Day], crops: Str, expected: CommandResult) {
-  with_tool(days, [], () => {
+  expect_result_of_files(forecast_csv(days), crops, expected)
+}
+
+pub fn expect_result_of_files(forecast: Str, crops: Str, expected: CommandResult) {
+  scenarios.run(main, autostart: false, () => {
+    write_file("forecast", forecast)
     write_file("crops", crops)
     expect run_command("forecast crops") == expected
   })
@@ -48,6 +54,32 @@ test "two crops get their own schedules, and a shortfall exits with 1" with scen
   with_tool([today], [crop(9, dark_hours: 6), kale], () => {
     expect run_command("forecast crops") == CommandResult { exit_code: 1, stdout: expected }
   })
+}
+
+test "a forecast can be in reverse, cross a new year, and pay half a cent for an hour"
+    with scenarios {
+  var today = Day { ..day(8, 16, price: 0.1), date: time.Date { year: 2028, month: 12, day: 31 } }
+  today.prices[12] = -0.005
+  var days = in_a_row([today, today])
+  days[0].prices[3] = -0.5
+  forecast = forecast_header + joined(forecast_rows(days).reversed())
+  crops = """
+    name,target,dark_hours,lamp_output,lamp_kw,dark_before
+    Kale,8,16,1,1,8
+    """
+  stdout = """
+    Kale: a light target of 8 a day, and 16 dark hours a night
+    Date            Lamps on     Dark that night         Sunlight  Lamplight  Short   Cost
+    Night before                 Sat 16:00 to Sun 08:00
+    Sun 2028-12-31  12:00-13:00  Sun 16:00 to Mon 08:00         8          1      0  -0.01
+    Mon 2029-01-01  12:00-13:00  Mon 16:00 to Tue 08:00         8          1      0  -0.01
+    Total           2 hours                                                          -0.01
+    Note: the last dark period ends after the forecast, and needs no sun or lamps until Tue 08:00.
+
+    Total cost: -0.01
+
+    """
+  expect_result_of_files(forecast, crops, CommandResult { exit_code: 0, stdout })
 }
 
 test "a plan that couldn't be printed exits with 3" with scenarios {

@@ -1,14 +1,15 @@
 // Runs the command on files that are missing, malformed or damaged.
 import random
 import server/scenarios { CommandResult, run_command, write_file }
-import ../main { with_tool }
+import ../main { expect_result_of_files, with_tool }
 import ../read_back { expect_best_plan }
 import ../reference
 import ../sample_files {
-  Edit, crops_csv, damage, forecast_csv, forecast_rows, joined, telling_bytes,
+  Edit, crops_csv, damage, forecast_csv, forecast_header, forecast_rows, joined, telling_bytes,
 }
-import ../samples { Greenhouse, crop, day, in_a_row, random_greenhouse }
+import ../samples { Greenhouse, crop, day, in_a_row, plain_days, random_greenhouse }
 
+const lettuce_csv = "name,target,dark_hours,lamp_output,lamp_kw\nLettuce,10,6,1,1\n"
 const runs_over = "a cell runs over more than one line (look for a stray quote)"
 
 fn expect_refusal(printed: CommandResult, file: Str, fault: reference.Fault) {
@@ -39,6 +40,23 @@ test "a bad file is named, and no plan is printed" with scenarios {
     }
 
     expect run_command("forecast").exit_code == 2
+  })
+}
+
+test "an hour that's missing from the forecast is named" with scenarios {
+  var rows = forecast_rows(plain_days())
+  _ = rows.remove(24 + 5)
+  expect_result_of_files(forecast_header + joined(rows), lettuce_csv, CommandResult {
+    exit_code: 2,
+    stderr: "lightplan: forecast: hour 5 of 2027-01-07 is missing\n",
+  })
+}
+
+test "an hour that's given again at the end of the forecast is named" with scenarios {
+  rows = forecast_rows(plain_days())
+  expect_result_of_files(forecast_header + joined(rows + [rows[2]]), lettuce_csv, CommandResult {
+    exit_code: 2,
+    stderr: "lightplan: forecast: line 50: hour 2 of 2027-01-06 was already given\n",
   })
 }
 

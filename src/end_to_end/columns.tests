@@ -2,7 +2,7 @@
 import printf
 import random
 import server/scenarios { CommandResult, run_command, write_file }
-import ../main { expect_result, with_tool }
+import ../main { expect_result, expect_result_of_files, with_tool }
 import ../sample_files { forecast_csv }
 import ../samples { crop, plain_days, winter_day }
 
@@ -123,11 +123,7 @@ test "only the crops file's unused columns get notes, in their order" with scena
     See the 1 warning above.
 
     """
-  with_tool([], [], () => {
-    write_file("forecast", forecast)
-    write_file("crops", crops)
-    expect run_command("forecast crops") == CommandResult { exit_code: 1, stdout: expected }
-  })
+  expect_result_of_files(forecast, crops, CommandResult { exit_code: 1, stdout: expected })
 }
 
 test "a nameless column is pointed out if any of its cells isn't blank" with scenarios {

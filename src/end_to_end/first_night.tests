@@ -7,7 +7,7 @@ import ../model
 import ../read_back { expect_best_plan, read_schedule, read_times }
 import ../reference
 import ../samples {
-  Greenhouse, bright, days_with_glimmer, june_day, plain_days, random_first_night,
+  Greenhouse, bright, day, days_with_glimmer, june_day, plain_days, random_first_night,
 }
 
 const example_forecast: [u8] = embed "../../example/forecast.csv"
@@ -31,6 +31,51 @@ fn first_night_as_told(section: Str, today: Day, basil: Crop) -> Int {
     List.filled_by(12, hour => not lamps[0][hour] and (screen[0][hour] or today.sun[hour] == 0))
   night = evening + morning
   night.split_where(is_dark => not is_dark).map(run => run.size).max() else 0
+}
+
+test "a first night needs an evening, is short despite dark_before, fits, or is beyond help"
+    with scenarios {
+  crops = """
+    name,target,dark_hours,lamp_output,lamp_kw,dark_before
+    Asked,8,8,1,1,
+    Told,8,8,1,1,0
+    Whole,8,8,1,1,8
+    Hopeless,8,13,1,1,
+    """
+  stdout = """
+    Asked: a light target of 8 a day, and 8 dark hours a night
+    Date            Lamps on  Dark that night         Sunlight  Lamplight  Short  Cost
+    Night before              none
+    Wed 2027-01-06  none      Wed 16:00 to Thu 00:00        16          0      0  0.00
+    Total           0 hours                                                       0.00
+    Note: the first morning has only 0 of the 8 dark hours, so the evening before has to be dark from Tue 16:00.
+
+    Told: a light target of 8 a day, and 8 dark hours a night
+    Date            Lamps on  Dark that night         Sunlight  Lamplight  Short  Cost
+    Night before              none
+    Wed 2027-01-06  none      Wed 16:00 to Thu 00:00        16          0      0  0.00
+    Total           0 hours                                                       0.00
+    Warning: the night before Wed 2027-01-06 has only 0 of the 8 dark hours.
+
+    Whole: a light target of 8 a day, and 8 dark hours a night
+    Date            Lamps on  Dark that night         Sunlight  Lamplight  Short  Cost
+    Night before              Tue 16:00 to Wed 00:00
+    Wed 2027-01-06  none      Wed 16:00 to Thu 00:00        16          0      0  0.00
+    Total           0 hours                                                       0.00
+
+    Hopeless: a light target of 8 a day, and 13 dark hours a night
+    Date            Lamps on  Dark that night         Sunlight  Lamplight  Short  Cost
+    Night before              none
+    Wed 2027-01-06  none      Wed 16:00 to Thu 00:00        16          0      0  0.00
+    Total           0 hours                                                       0.00
+    Warning: the first morning has only 0 of the 13 dark hours, and no evening could make that up.
+    Warning: the sun leaves the night of Wed 2027-01-06 only 8 of the 13 dark hours.
+
+    Total cost: 0.00
+    See the 3 warnings above.
+
+    """
+  expect_result([day(0, 16, price: 0.1)], crops, CommandResult { exit_code: 1, stdout })
 }
 
 test "dark_before is suggested if the first morning's work is dark without it" with scenarios {
@@ -233,6 +278,40 @@ test "the first night keeps its screen if it then fits, needs it anyway, or has 
   expect_result(plain_days()[..1], crops, CommandResult { exit_code: 1, stdout })
 }
 
+test "giving dark_before can close a screen that would have stayed open" with scenarios {
+  var today = day(8, 16, price: 0.1)
+  today.prices[8] = 0.02
+  today.prices[9] = 0.03
+  crops = """
+    name,target,dark_hours,lamp_output,lamp_kw,dark_before,screen_from,screen_until,work_from,work_until
+    Open,10,13,1,1,,16,10,7,14
+    Closed,10,13,1,1,3,16,10,7,14
+    """
+  stdout = """
+    Open: a light target of 10 a day, and 13 dark hours a night
+    Date            Lamps on     Screen closed  Dark that night         Sunlight  Lamplight  Short  Cost
+    Night before                                Wed 00:00 to Wed 08:00
+    Wed 2027-01-06  08:00-10:00  none           Wed 16:00 to Thu 05:00         8          2      0  0.05
+    Total           2 hours      0 hours                                                            0.05
+    Note: the first morning has only 8 of the 13 dark hours, so the evening before has to be dark from Tue 19:00.
+    Note: on Wed 2027-01-06, the crop has to stay dark in the work hours 07:00-08:00.
+    Note: the last dark period ends after the forecast, and needs no sun or lamps until Thu 05:00.
+    Note: giving dark_before may spare the first morning's sun or work hours.
+
+    Closed: a light target of 10 a day, and 13 dark hours a night
+    Date            Lamps on     Screen closed  Dark that night         Sunlight  Lamplight  Short  Cost
+    Night before                                Tue 21:00 to Wed 10:00
+    Wed 2027-01-06  10:00-14:00  08:00-10:00    Wed 16:00 to Thu 05:00         6          4      0  0.40
+    Total           4 hours      2 hours                                                            0.40
+    Note: on Wed 2027-01-06, the crop has to stay dark in the work hours 07:00-10:00.
+    Note: the last dark period ends after the forecast, and needs no sun or lamps until Thu 05:00.
+
+    Total cost: 0.45
+
+    """
+  expect_result([today], crops, CommandResult { exit_code: 0, stdout })
+}
+
 test "work hours that dark_before counts as dark are named" with scenarios {
   crops = """
     name,target,dark_hours,lamp_output,lamp_kw,dark_before,work_from,work_until
@@ -285,6 +364,31 @@ test "work hours in the dark evening that's asked for are named" with scenarios 
 
     """
   expect_result(plain_days(), crops, CommandResult { exit_code: 0, stdout })
+}
+
+test "the first night's notes come before the others, and its advice after them" with scenarios {
+  crops = """
+    name,target,dark_hours,lamp_output,lamp_kw,screen_from,screen_until,work_from,work_until
+    Mum,9,14,1,1,18,8,6,19
+    """
+  stdout = """
+    Mum: a light target of 9 a day, and 14 dark hours a night
+    Date            Lamps on  Screen closed             Dark that night         Sunlight  Lamplight  Short  Cost
+    Night before                                        Wed 00:00 to Wed 08:00
+    Wed 2027-01-06  none      05:00-08:00, 18:00-21:00  Wed 18:00 to Thu 08:00        10          0      0  0.00
+    Total           0 hours   6 hours                                                                       0.00
+    Note: the first morning has only 8 of the 14 dark hours, so the evening before has to be dark from Tue 18:00.
+    Note: the plan counts on darkness in the work hours 18:00-19:00 of the evening before.
+    Note: on Wed 2027-01-06, the crop has to stay dark in the work hours 06:00-08:00, 18:00-19:00.
+    Note: on the morning after the forecast, the crop has to stay dark in the work hours 06:00-08:00.
+    Note: the last dark period ends after the forecast, and needs no sun or lamps until Thu 08:00.
+    Note: on the morning after the forecast, the screen has to be closed 05:00-08:00.
+    Note: giving dark_before may spare the first morning's sun or work hours.
+
+    Total cost: 0.00
+
+    """
+  expect_result([day(5, 21, price: 0.1)], crops, CommandResult { exit_code: 0, stdout })
 }
 
 test "what's printed for an awkward first night is the model's too" (seed: u64) with scenarios {

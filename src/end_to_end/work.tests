@@ -3,7 +3,7 @@ import time
 import server/scenarios { CommandResult }
 import ../greenhouse { Day, Price }
 import ../main { expect_result }
-import ../samples { in_a_row, picking_day }
+import ../samples { day, in_a_row, picking_day }
 
 test "work before dawn is lit, and its light isn't bought again" with scenarios {
   days = in_a_row([picking_day(0.5), picking_day(0.75)])
@@ -135,4 +135,54 @@ test "work hours that make no sense are refused" with scenarios {
     "name,target,dark_hours,lamp_output,lamp_kw,work_from,work_until\nTomato,10,6,1,10,{cells}\n",
     CommandResult { exit_code: 2, stderr: "lightplan: crops: line 2: {problem}\n" },
   )
+}
+
+test "a dark period takes work hours sooner than cross noon" with scenarios {
+  days = in_a_row(List.filled(2, day(0, 0, price: 0.1)))
+  crops = """
+    name,target,dark_hours,lamp_output,lamp_kw,dark_before,work_from,work_until
+    Cress,8,14,1,1,2,16,24
+    """
+  stdout = """
+    Cress: a light target of 8 a day, and 14 dark hours a night
+    Date            Lamps on                  Dark that night         Sunlight  Lamplight  Short  Cost
+    Night before                              Tue 22:00 to Wed 12:00
+    Wed 2027-01-06  12:00-14:00, 16:00-22:00  Wed 22:00 to Thu 12:00         0          8      0  0.80
+    Thu 2027-01-07  12:00-14:00, 16:00-22:00  Thu 22:00 to Fri 12:00         0          8      0  0.80
+    Total           16 hours                                                                      1.60
+    Note: the plan counts on darkness in the work hours 22:00-24:00 of the evening before.
+    Note: on Wed 2027-01-06, the crop has to stay dark in the work hours 22:00-24:00.
+    Note: on Thu 2027-01-07, the crop has to stay dark in the work hours 22:00-24:00.
+    Note: the last dark period ends after the forecast, and needs no sun or lamps until Fri 12:00.
+
+    Total cost: 1.60
+
+    """
+  expect_result(days, crops, CommandResult { exit_code: 0, stdout })
+}
+
+test "a night that a glimmer makes too short leaves all of its sunless work unlit" with scenarios {
+  var days = in_a_row(List.filled(3, day(8, 16, price: 0.1)))
+  days[1].sun[3] = 0.001
+  crops = """
+    name,target,dark_hours,lamp_output,lamp_kw,dark_before,work_from,work_until
+    Tomato,8,12,1,1,8,5,14
+    """
+  stdout = """
+    Tomato: a light target of 8 a day, and 12 dark hours a night
+    Date            Lamps on     Dark that night         Sunlight  Lamplight  Short  Cost
+    Night before                 Tue 16:00 to Wed 04:00
+    Wed 2027-01-06  05:00-08:00  Wed 16:00 to Thu 03:00         8          3      0  0.30
+    Thu 2027-01-07  none         Thu 16:00 to Fri 04:00     8.001          0      0  0.00
+    Fri 2027-01-08  05:00-08:00  Fri 16:00 to Sat 04:00         8          3      0  0.30
+    Total           6 hours                                                          0.60
+    Warning: the sun leaves the night of Wed 2027-01-06 only 11 of the 12 dark hours.
+    Note: on Thu 2027-01-07, the crop has to stay dark in the work hours 05:00-08:00.
+    Note: the last dark period ends after the forecast, and needs no sun or lamps until Sat 04:00.
+
+    Total cost: 0.60
+    See the 1 warning above.
+
+    """
+  expect_result(days, crops, CommandResult { exit_code: 1, stdout })
 }
