@@ -24,7 +24,8 @@ pub fn Tally.plus(self, other: Tally) -> Tally {
   }
 }
 
-// Light comes before money. Fewer hours settle a tie, so that free power isn't burned for nothing.
+// Light comes before money. Fewer lamp hours settle a tie, so that free power isn't burned for
+// nothing, and less sun shut out settles any tie that's left.
 pub fn Tally.is_better_than(self, other: Tally) -> Bool {
   (@shortfall, @cost, @lamp_hours, @shut_out)
     < (other.shortfall, other.cost, other.lamp_hours, other.shut_out)

@@ -3,16 +3,16 @@
 // A night runs from noon to noon, so its hour 0 begins at noon and its hour 12 at midnight. Night n
 // is the one that ends on day n, and one more follows the last day.
 //
-// An hour in which the crop's screen may be closed counts as sunless here. The screen then closes
-// in whichever sunny hours a night keeps its lamps off for.
+// An hour is darkenable if it has no sun, or if the crop's screen may be closed in it.
 import ./greenhouse { Crop, Day, EveningHours, Hours, Screen }
 import ./rules
 
 pub const midnight = 12
 
 // One way to keep a night dark. The stretch from `start` up to `end` is shorter than the crop needs
-// only if the night has no room for a whole one.
-pub data Darkness { start: Int, end: Int, lamps_off: Hours }
+// only if the night has no room for a whole one. In the hours of `kept_dark`, the lamps are off,
+// and the screen is closed if there's sun.
+pub data Darkness { start: Int, end: Int, kept_dark: Hours }
 
 pub fn Darkness.length(self) -> Int { @end - @start }
 
@@ -20,23 +20,22 @@ fn may_close(screen: Screen?, clock_hour: Int) -> Bool {
   screen is some(hours) and (clock_hour >= hours.from or clock_hour < hours.until)
 }
 
-// Returns the hours of a night that are free of sun, or that the screen can make so. Of the evening
-// before the forecast, only those that the grower vouches for count. The morning after it is taken
-// to be like the last morning.
-pub fn sunless_hours(days: [Day], crop: Crop, night: Int) -> Hours {
+// Of the evening before the forecast, only the hours that the grower vouches for are darkenable.
+// The morning after it is taken to be like the last morning.
+pub fn darkenable_hours(days: [Day], crop: Crop, night: Int) -> Hours {
   require days.size > 0 and 0 <= night <= days.size
   claim every hour in 0..24 {
     result[hour] == rules.can_be_sunless(days, crop, night, hour)
   }
 
   screen = if night == 0 { first_night_screen(days, crop) } else { crop.screen }
-  sunless_under(days, night, screen, crop.dark_before else 0)
+  darkenable_under(days, night, screen, crop.dark_before else 0)
 }
 
-fn sunless_under(days: [Day], night: Int, screen: Screen?, dark_before: EveningHours) -> Hours {
-  var sunless = [false; 24]
+fn darkenable_under(days: [Day], night: Int, screen: Screen?, dark_before: EveningHours) -> Hours {
+  var darkenable = [false; 24]
   for hour in 0..24 {
-    sunless[hour] = if hour >= midnight {
+    darkenable[hour] = if hour >= midnight {
       days[min(night, days.size - 1)].sun[hour - 12] == 0 or may_close(screen, hour - 12)
     } else if night > 0 {
       days[night - 1].sun[hour + 12] == 0 or may_close(screen, hour + 12)
@@ -45,7 +44,7 @@ fn sunless_under(days: [Day], night: Int, screen: Screen?, dark_before: EveningH
     }
   }
 
-  sunless
+  darkenable
 }
 
 // Returns the screen that the first night is planned with. That's none if the grower has to be
@@ -55,7 +54,8 @@ fn first_night_screen(days: [Day], crop: Crop) -> Screen? {
   claim result == if rules.goes_unscreened(days, crop, 0) { none } else { crop.screen }
 
   screen = try crop.screen
-  if crop.dark_before is not none or has_room(sunless_under(days, 0, screen, 0), crop.dark_hours) {
+  if crop.dark_before is not none
+      or has_room(darkenable_under(days, 0, screen, 0), crop.dark_hours) {
     return screen
   }
 
@@ -64,40 +64,41 @@ fn first_night_screen(days: [Day], crop: Crop) -> Screen? {
   if has_room(sunless, crop.dark_hours) { none } else { screen }
 }
 
-fn has_room(sunless: Hours, dark_hours: Int) -> Bool {
+fn has_room(darkenable: Hours, dark_hours: Int) -> Bool {
   require 0 <= dark_hours <= 24
-  claim result == any start in 0..25 - dark_hours { fits(sunless, start, start + dark_hours) }
+  claim result == any start in 0..25 - dark_hours { fits(darkenable, start, start + dark_hours) }
 
-  any start in 0..25 - dark_hours { not sunless[start..start + dark_hours].has(false) }
+  any start in 0..25 - dark_hours { not darkenable[start..start + dark_hours].has(false) }
 }
 
-pub spec fn fits(sunless: Hours, start: Int, end: Int) -> Bool {
-  0 <= start <= end <= 24 and every hour in start..end { sunless[hour] }
+pub spec fn fits(darkenable: Hours, start: Int, end: Int) -> Bool {
+  0 <= start <= end <= 24 and every hour in start..end { darkenable[hour] }
 }
 
 pub spec fn is_stretch(dark: Darkness, start: Int, end: Int) -> Bool {
   dark.start == start
     and dark.end == end
-    and every hour in 0..24 { dark.lamps_off[hour] == (start <= hour < end) }
+    and every hour in 0..24 { dark.kept_dark[hour] == (start <= hour < end) }
 }
 
-// Of the sunless stretches that are over by `until`, this is the longest, and the first on a tie.
-pub spec fn is_longest(sunless: Hours, start: Int, end: Int, until: Int) -> Bool {
+// Of the darkenable stretches that are over by `until`, this is the longest, and the first on a
+// tie.
+pub spec fn is_longest(darkenable: Hours, start: Int, end: Int, until: Int) -> Bool {
   every from in 0..until + 1 {
     every to in from..until + 1 {
-      if fits(sunless, from, to) {
+      if fits(darkenable, from, to) {
         to - from < end - start or (to - from == end - start and start <= from)
       }
     }
   }
 }
 
-pub spec fn is_choice(sunless: Hours, dark_hours: Int, dark: Darkness) -> Bool {
-  fits(sunless, dark.start, dark.end)
-    and if any start in 0..25 - dark_hours { fits(sunless, start, start + dark_hours) } {
+pub spec fn is_choice(darkenable: Hours, dark_hours: Int, dark: Darkness) -> Bool {
+  fits(darkenable, dark.start, dark.end)
+    and if any start in 0..25 - dark_hours { fits(darkenable, start, start + dark_hours) } {
       is_stretch(dark, dark.start, dark.start + dark_hours)
     } else {
-      dark.lamps_off == sunless and is_longest(sunless, dark.start, dark.end, 24)
+      dark.kept_dark == darkenable and is_longest(darkenable, dark.start, dark.end, 24)
     }
 }
 
@@ -108,12 +109,12 @@ pub spec fn is_in_order(darks: [Darkness]) -> Bool {
 }
 
 // Returns the earliest first, and always at least one.
-pub fn choices(sunless: Hours, dark_hours: Int) -> List<Darkness> {
+pub fn choices(darkenable: Hours, dark_hours: Int) -> List<Darkness> {
   require 0 <= dark_hours <= 24
-  claim result.size > 0 and every dark in result { is_choice(sunless, dark_hours, dark) }
+  claim result.size > 0 and every dark in result { is_choice(darkenable, dark_hours, dark) }
   claim is_in_order(result)
   claim every start in 0..25 - dark_hours {
-    if fits(sunless, start, start + dark_hours) {
+    if fits(darkenable, start, start + dark_hours) {
       any dark in result { dark.start == start }
     }
   }
@@ -121,34 +122,38 @@ pub fn choices(sunless: Hours, dark_hours: Int) -> List<Darkness> {
   var found = List<Darkness>()
   for start in 0..25 - dark_hours {
     end = start + dark_hours
-    if every hour in start..end { sunless[hour] } { found.push(stretch(start, end)) }
+    if every hour in start..end { darkenable[hour] } { found.push(stretch(start, end)) }
   }
 
-  if found.is_empty() { found.push(all_there_is(sunless)) }
+  if found.is_empty() { found.push(all_there_is(darkenable)) }
   found
 }
 
 fn stretch(start: Int, end: Int) -> Darkness {
   claim is_stretch(result, start, end)
 
-  var lamps_off = [false; 24]
-  for hour in 0..24 { lamps_off[hour] = start <= hour < end }
-  Darkness { start, end, lamps_off }
+  var kept_dark = [false; 24]
+  for hour in 0..24 { kept_dark[hour] = start <= hour < end }
+  Darkness { start, end, kept_dark }
 }
 
-// When a night is too short, all of its sunless hours stay dark, and the longest run is reported.
-fn all_there_is(sunless: Hours) -> Darkness {
-  claim fits(sunless, result.start, result.end) and result.lamps_off == sunless
-  claim is_longest(sunless, result.start, result.end, 24)
+// When a night is too short, all of its darkenable hours stay dark, and the longest run is
+// reported.
+fn all_there_is(darkenable: Hours) -> Darkness {
+  claim fits(darkenable, result.start, result.end) and result.kept_dark == darkenable
+  claim is_longest(darkenable, result.start, result.end, 24)
 
   var start = 0, end = 0, run_start = 0
   for hour in 0..24 {
-    invariant fits(sunless, run_start, hour) and (run_start == 0 or not sunless[run_start - 1])
+    invariant fits(darkenable, run_start, hour)
+      and (run_start == 0 or not darkenable[run_start - 1])
 
     // Any stretch that ends here is part of the current run, so only that run can take the lead.
-    invariant fits(sunless, start, end) and end <= hour and is_longest(sunless, start, end, hour)
+    invariant fits(darkenable, start, end)
+      and end <= hour
+      and is_longest(darkenable, start, end, hour)
 
-    if not sunless[hour] {
+    if not darkenable[hour] {
       run_start = hour + 1
     } else if hour + 1 - run_start > end - start {
       start = run_start
@@ -156,7 +161,7 @@ fn all_there_is(sunless: Hours) -> Darkness {
     }
   }
 
-  Darkness { start, end, lamps_off: sunless }
+  Darkness { start, end, kept_dark: darkenable }
 }
 
 pub spec fn work_in(crop: Crop, night: Int, dark: Darkness) -> Int {
@@ -222,8 +227,8 @@ pub fn evening_needed(days: [Day], crop: Crop) -> EveningHours? {
 
   screen = first_night_screen(days, crop)
   for hours in 0..13 {
-    sunless = sunless_hours(days, Crop { ..crop, dark_before: hours, screen }, 0)
-    if has_room(sunless, crop.dark_hours) { return hours }
+    darkenable = darkenable_hours(days, Crop { ..crop, dark_before: hours, screen }, 0)
+    if has_room(darkenable, crop.dark_hours) { return hours }
   }
 
   none
@@ -268,8 +273,8 @@ proof fn room_is_in_morning(days: [Day], crop: Crop, evening: EveningHours) {
 }
 
 pub spec fn is_allowed(before: Darkness, after: Darkness, hour: Int) -> Bool {
-  (0 <= hour < 12 and not before.lamps_off[hour + 12])
-    or (12 <= hour < 24 and not after.lamps_off[hour - 12])
+  (0 <= hour < 12 and not before.kept_dark[hour + 12])
+    or (12 <= hour < 24 and not after.kept_dark[hour - 12])
 }
 
 // Returns the hours of a day in which the nights on either side of it let the lamps burn.
@@ -278,7 +283,7 @@ pub fn allowed_between(before: Darkness, after: Darkness) -> Hours {
 
   var allowed = [false; 24]
   for hour in 0..24 {
-    is_off = if hour < 12 { before.lamps_off[hour + 12] } else { after.lamps_off[hour - 12] }
+    is_off = if hour < 12 { before.kept_dark[hour + 12] } else { after.kept_dark[hour - 12] }
     allowed[hour] = not is_off
   }
 
@@ -297,14 +302,14 @@ pub fn screen_hours(day: Day, allowed: Hours) -> Hours {
 
 pub spec fn is_screen_after(last_day: Day, last_night: Darkness, screen: Hours) -> Bool {
   every hour in 0..24 {
-    screen[hour] == (hour < 12 and last_night.lamps_off[hour + 12] and last_day.sun[hour] > 0)
+    screen[hour] == (hour < 12 and last_night.kept_dark[hour + 12] and last_day.sun[hour] > 0)
   }
 }
 
 // Returns the hours that may be light on the morning after the forecast. The plan ends at its noon.
 pub fn allowed_after_forecast(last_night: Darkness) -> Hours {
   var allowed = [false; 24]
-  for hour in 0..12 { allowed[hour] = not last_night.lamps_off[hour + 12] }
+  for hour in 0..12 { allowed[hour] = not last_night.kept_dark[hour + 12] }
   allowed
 }
 

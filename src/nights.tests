@@ -1,40 +1,40 @@
 import ./samples { crop, day, hours, screened, span, worked }
 
 test "a night joins one day's evening to the next day's morning" {
-  expect sunless_hours([day(8, 16), day(7, 18)], crop(0), 1) == span(4, 19)
+  expect darkenable_hours([day(8, 16), day(7, 18)], crop(0), 1) == span(4, 19)
 }
 
 test "the evening before the forecast is dark only if the grower says so" {
-  expect sunless_hours([day(8, 16)], crop(0), 0) == span(12, 20)
-  expect sunless_hours([day(8, 16)], Crop { ..crop(0), dark_before: 3 }, 0) == span(9, 20)
+  expect darkenable_hours([day(8, 16)], crop(0), 0) == span(12, 20)
+  expect darkenable_hours([day(8, 16)], Crop { ..crop(0), dark_before: 3 }, 0) == span(9, 20)
 }
 
 test "the morning after the forecast is like the last one" {
-  expect sunless_hours([day(8, 16), day(7, 18)], crop(0), 2) == span(6, 19)
+  expect darkenable_hours([day(8, 16), day(7, 18)], crop(0), 2) == span(6, 19)
 }
 
-test "an hour that the screen may cover counts as sunless, but not before the forecast" {
-  expect sunless_hours([day(4, 22)], screened(crop(0), 17, 8), 1) == span(5, 20)
-  expect sunless_hours([day(4, 22)], screened(crop(0), 17, 8), 0) == span(12, 20)
-  expect sunless_hours([day(0, 24)], screened(crop(0), 12, 12), 1) == span(0, 24)
-  expect sunless_hours([day(0, 24)], screened(crop(0), 24, 0), 1) == hours([])
+test "an hour that the screen may cover is darkenable, but not before the forecast" {
+  expect darkenable_hours([day(4, 22)], screened(crop(0), 17, 8), 1) == span(5, 20)
+  expect darkenable_hours([day(4, 22)], screened(crop(0), 17, 8), 0) == span(12, 20)
+  expect darkenable_hours([day(0, 24)], screened(crop(0), 12, 12), 1) == span(0, 24)
+  expect darkenable_hours([day(0, 24)], screened(crop(0), 24, 0), 1) == hours([])
 }
 
 test "the faintest sun isn't darkness" {
   var dim = day(0, 0)
   dim.sun[2] = 0.000001
-  expect not sunless_hours([dim], crop(0), 1)[14]
+  expect not darkenable_hours([dim], crop(0), 1)[14]
 }
 
 test "the dark period can go wherever it fits whole" {
   expect choices(span(4, 19), 13).map(dark => (dark.start, dark.end)) == [(4, 17), (5, 18), (6, 19)]
-  expect choices(span(0, 24), 24) == [Darkness { start: 0, end: 24, lamps_off: span(0, 24) }]
-  expect choices(hours([]), 0).all(dark => dark.lamps_off == hours([]))
+  expect choices(span(0, 24), 24) == [Darkness { start: 0, end: 24, kept_dark: span(0, 24) }]
+  expect choices(hours([]), 0).all(dark => dark.kept_dark == hours([]))
 }
 
-test "a night that's too short keeps every sunless hour, and two runs don't add up" {
+test "a night that's too short keeps every darkenable hour, and two runs don't add up" {
   broken = hours([8, 9, 11, 12, 13])
-  expect choices(broken, 4) == [Darkness { start: 11, end: 14, lamps_off: broken }]
+  expect choices(broken, 4) == [Darkness { start: 11, end: 14, kept_dark: broken }]
   expect choices(hours([]), 1).map(dark => dark.length()) == [0]
 }
 

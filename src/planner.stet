@@ -53,7 +53,7 @@ fn step_toward(day: Day, crop: Crop, darkness: Darkness, later: [Step], next: Si
 // the later one only needs trying if its total is better.
 fn is_outdone(step: Step, earlier: Step) -> Bool {
   not step.total.is_better_than(earlier.total) and every hour in 0..nights.midnight {
-    step.darkness.lamps_off[hour] == earlier.darkness.lamps_off[hour]
+    step.darkness.kept_dark[hour] == earlier.darkness.kept_dark[hour]
   }
 }
 
@@ -83,12 +83,12 @@ fn choices_for(days: [Day], crop: Crop, night: Int) -> List<Darkness> {
   claim every dark in result { is_choice_for(days, crop, night, dark) }
   claim has_every_choice(days, crop, night, result) and nights.is_in_order(result)
 
-  sunless = nights.sunless_hours(days, crop, night)
-  darks = nights.choices(sunless, crop.dark_hours)
+  darkenable = nights.darkenable_hours(days, crop, night)
+  darks = nights.choices(darkenable, crop.dark_hours)
   prove every dark in darks {
     if nights.takes_least(crop, night, dark, darks) { is_choice_for(days, crop, night, dark) }
   } by {
-    least_work_is_choice(days, crop, night, sunless, darks, dark)
+    least_work_is_choice(days, crop, night, darkenable, darks, dark)
   }
 
   nights.sparing_work(crop, night, darks)

@@ -31,7 +31,7 @@ pub fn of_plans(days: [Day], plans: [(Crop, Plan)], unused_columns: [UnusedColum
   var text = "", warning_count = 0, cost: i128 = 0
   for (crop, plan) in plans {
     text.add(heading(crop))
-    text.add(schedule(days, crop, plan))
+    text.add(plan_table(days, crop, plan))
     for warning in warnings(days, crop, plan) {
       text.add("Warning: {warning}\n")
       warning_count += 1
@@ -65,7 +65,7 @@ fn heading(crop: Crop) -> Text {
   "{name}: a light target of {light(crop.target.units)} a day, and {darkness} a night\n"
 }
 
-fn schedule(days: [Day], crop: Crop, plan: Plan) -> Text {
+fn plan_table(days: [Day], crop: Crop, plan: Plan) -> Text {
   var rows: List<List<Text>> = [
     ["Date", "Lamps on", "Dark that night", "Sunlight", "Lamplight", "Short", "Cost"],
     ["Night before", "", dark_period(days, plan, 0)],
@@ -101,7 +101,7 @@ fn schedule(days: [Day], crop: Crop, plan: Plan) -> Text {
   unicode.format_table(rows, alignments)
 }
 
-// Returns a cell for each row of the schedule.
+// Returns a cell for each row of the table.
 fn screen_column(screen: [Hours]) -> List<Text> {
   var cells: List<Text> = ["Screen closed", ""]
   for hours in screen { cells.push(hour_runs(hours)) }

@@ -124,8 +124,8 @@ spec fn leaves_dark(
   dark: Darkness,
 ) -> Bool {
   every hour in 0..24 {
-    if dark.lamps_off[hour] or rules.is_work_hour(crop, night, hour) {
-      dark.lamps_off[hour] == rules.is_dark_hour(days, crop, schedule, night, hour)
+    if dark.kept_dark[hour] or rules.is_work_hour(crop, night, hour) {
+      dark.kept_dark[hour] == rules.is_dark_hour(days, crop, schedule, night, hour)
     }
   }
 }

@@ -9,7 +9,7 @@ spec fn is_choice_for(days: [Day], crop: Crop, night: Int, dark: Darkness) -> Bo
         and rules.has_to_take(days, crop, night, nights.work_in(crop, night, dark))
     } else {
       rules.is_longest_sunless(days, crop, night, dark.start, dark.end) and every hour in 0..24 {
-        dark.lamps_off[hour] == rules.can_be_sunless(days, crop, night, hour)
+        dark.kept_dark[hour] == rules.can_be_sunless(days, crop, night, hour)
       }
     }
 }
@@ -52,7 +52,7 @@ spec fn just_stays_between(
 spec fn lights_last_morning(last_day: Day, crop: Crop, last_night: Darkness, lamps: Hours) -> Bool {
   every hour in 0..12 {
     lamps[hour]
-      == (not last_night.lamps_off[hour + 12] and rules.is_sunless_work(last_day, crop, hour))
+      == (not last_night.kept_dark[hour + 12] and rules.is_sunless_work(last_day, crop, hour))
   }
 }
 

@@ -8,27 +8,27 @@ proof fn least_work_is_choice(
   days: [Day],
   crop: Crop,
   night: Int,
-  sunless: Hours,
+  darkenable: Hours,
   darks: [Darkness],
   dark: Darkness,
 ) {
   require every hour in 0..24 {
-    sunless[hour] == rules.can_be_sunless(days, crop, night, hour)
+    darkenable[hour] == rules.can_be_sunless(days, crop, night, hour)
   }
 
-  require every one in darks { nights.is_choice(sunless, crop.dark_hours, one) }
+  require every one in darks { nights.is_choice(darkenable, crop.dark_hours, one) }
   require every start in 0..25 - crop.dark_hours {
-    if nights.fits(sunless, start, start + crop.dark_hours) {
+    if nights.fits(darkenable, start, start + crop.dark_hours) {
       any one in darks { one.start == start }
     }
   }
 
-  require nights.is_choice(sunless, crop.dark_hours, dark)
+  require nights.is_choice(darkenable, crop.dark_hours, dark)
     and nights.takes_least(crop, night, dark, darks)
   claim is_choice_for(days, crop, night, dark)
 
   prove every start in 0..25 - crop.dark_hours {
-    nights.fits(sunless, start, start + crop.dark_hours)
+    nights.fits(darkenable, start, start + crop.dark_hours)
       == rules.can_be_sunless_from(days, crop, night, start, start + crop.dark_hours)
   }
 }
