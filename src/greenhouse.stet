@@ -16,7 +16,8 @@ pub type EveningHours = Int where 0 <= it <= 12
 pub type MorningHour = Int where 0 <= it <= 12
 pub type AfternoonHour = Int where 12 <= it <= 24
 
-// Some of the hours of a day, or of a night.
+// Some of the hours of a day, or of a night. In every module, an `hour` counts from midnight, as on
+// the clock, and a `night_hour` counts from noon.
 pub type Hours = [Bool; 24]
 
 // One calendar day of the forecast, hour by hour from midnight.
@@ -41,8 +42,8 @@ pub data Crop {
   work: Work? = none,
 }
 
-pub fn Crop.has_work_at(self, clock_hour: Int) -> Bool {
-  @work is some(work) and work.from <= clock_hour < work.until
+pub fn Crop.has_work_at(self, hour: Int) -> Bool {
+  @work is some(work) and work.from <= hour < work.until
 }
 
 // A column of the crops file that the plan takes nothing from. Columns are counted from 1.

@@ -1,31 +1,40 @@
 // Finds where in a night the dark period can go.
 //
-// A night runs from noon to noon, so its hour 0 begins at noon and its hour 12 at midnight. Night n
-// is the one that ends on day n, and one more follows the last day.
+// A night runs from noon to noon. Night n is the one that ends on day n, and one more follows the
+// last day.
 //
 // An hour is darkenable if it has no sun, or if the crop's screen may be closed in it.
 import ./greenhouse { Crop, Day, EveningHours, Hours, Screen }
 import ./rules
 
-pub const midnight = 12
+pub const noon = 12             // as an hour of the day
+pub const midnight = 24 - noon  // as a night hour
 
-// One way to keep a night dark. The stretch from `start` up to `end` is shorter than the crop needs
-// only if the night has no room for a whole one. In the hours of `kept_dark`, the lamps are off,
-// and the screen is closed if there's sun.
+pub fn to_hour(night_hour: Int) -> Int {
+  if night_hour < midnight { night_hour + noon } else { night_hour - midnight }
+}
+
+fn to_night_hour(hour: Int) -> Int {
+  if hour < noon { hour + midnight } else { hour - noon }
+}
+
+// One way to keep a night dark, in night hours. The stretch from `start` up to `end` is shorter
+// than the crop needs only if the night has no room for a whole one. In the hours of `kept_dark`,
+// the lamps are off, and the screen is closed if there's sun.
 pub data Darkness { start: Int, end: Int, kept_dark: Hours }
 
 pub fn Darkness.length(self) -> Int { @end - @start }
 
-fn may_close(screen: Screen?, clock_hour: Int) -> Bool {
-  screen is some(hours) and (clock_hour >= hours.from or clock_hour < hours.until)
+fn may_close(screen: Screen?, hour: Int) -> Bool {
+  screen is some(hours) and (hour >= hours.from or hour < hours.until)
 }
 
 // Of the evening before the forecast, only the hours that the grower vouches for are darkenable.
 // The morning after it is taken to be like the last morning.
 pub fn darkenable_hours(days: [Day], crop: Crop, night: Int) -> Hours {
   require days.size > 0 and 0 <= night <= days.size
-  claim every hour in 0..24 {
-    result[hour] == rules.can_be_sunless(days, crop, night, hour)
+  claim every night_hour in 0..24 {
+    result[night_hour] == rules.can_be_sunless(days, crop, night, night_hour)
   }
 
   screen = if night == 0 { first_night_screen(days, crop) } else { crop.screen }
@@ -34,13 +43,14 @@ pub fn darkenable_hours(days: [Day], crop: Crop, night: Int) -> Hours {
 
 fn darkenable_under(days: [Day], night: Int, screen: Screen?, dark_before: EveningHours) -> Hours {
   var darkenable = [false; 24]
-  for hour in 0..24 {
-    darkenable[hour] = if hour >= midnight {
-      days[min(night, days.size - 1)].sun[hour - 12] == 0 or may_close(screen, hour - 12)
+  for night_hour in 0..24 {
+    hour = to_hour(night_hour)
+    darkenable[night_hour] = if night_hour >= midnight {
+      days[min(night, days.size - 1)].sun[hour] == 0 or may_close(screen, hour)
     } else if night > 0 {
-      days[night - 1].sun[hour + 12] == 0 or may_close(screen, hour + 12)
+      days[night - 1].sun[hour] == 0 or may_close(screen, hour)
     } else {
-      midnight - hour <= dark_before
+      midnight - night_hour <= dark_before
     }
   }
 
@@ -60,7 +70,7 @@ fn first_night_screen(days: [Day], crop: Crop) -> Screen? {
   }
 
   var sunless = [false; 24]
-  for hour in 0..24 { sunless[hour] = days[0].sun[(hour + 12) % 24] == 0 }
+  for night_hour in 0..24 { sunless[night_hour] = days[0].sun[to_hour(night_hour)] == 0 }
   if has_room(sunless, crop.dark_hours) { none } else { screen }
 }
 
@@ -72,13 +82,13 @@ fn has_room(darkenable: Hours, dark_hours: Int) -> Bool {
 }
 
 pub spec fn fits(darkenable: Hours, start: Int, end: Int) -> Bool {
-  0 <= start <= end <= 24 and every hour in start..end { darkenable[hour] }
+  0 <= start <= end <= 24 and every night_hour in start..end { darkenable[night_hour] }
 }
 
 pub spec fn is_stretch(dark: Darkness, start: Int, end: Int) -> Bool {
   dark.start == start
     and dark.end == end
-    and every hour in 0..24 { dark.kept_dark[hour] == (start <= hour < end) }
+    and every night_hour in 0..24 { dark.kept_dark[night_hour] == (start <= night_hour < end) }
 }
 
 // Of the darkenable stretches that are over by `until`, this is the longest, and the first on a
@@ -122,7 +132,7 @@ pub fn choices(darkenable: Hours, dark_hours: Int) -> List<Darkness> {
   var found = List<Darkness>()
   for start in 0..25 - dark_hours {
     end = start + dark_hours
-    if every hour in start..end { darkenable[hour] } { found.push(stretch(start, end)) }
+    if every night_hour in start..end { darkenable[night_hour] } { found.push(stretch(start, end)) }
   }
 
   if found.is_empty() { found.push(all_there_is(darkenable)) }
@@ -133,7 +143,7 @@ fn stretch(start: Int, end: Int) -> Darkness {
   claim is_stretch(result, start, end)
 
   var kept_dark = [false; 24]
-  for hour in 0..24 { kept_dark[hour] = start <= hour < end }
+  for night_hour in 0..24 { kept_dark[night_hour] = start <= night_hour < end }
   Darkness { start, end, kept_dark }
 }
 
@@ -144,20 +154,20 @@ fn all_there_is(darkenable: Hours) -> Darkness {
   claim is_longest(darkenable, result.start, result.end, 24)
 
   var start = 0, end = 0, run_start = 0
-  for hour in 0..24 {
-    invariant fits(darkenable, run_start, hour)
+  for night_hour in 0..24 {
+    invariant fits(darkenable, run_start, night_hour)
       and (run_start == 0 or not darkenable[run_start - 1])
 
     // Any stretch that ends here is part of the current run, so only that run can take the lead.
     invariant fits(darkenable, start, end)
-      and end <= hour
-      and is_longest(darkenable, start, end, hour)
+      and end <= night_hour
+      and is_longest(darkenable, start, end, night_hour)
 
-    if not darkenable[hour] {
-      run_start = hour + 1
-    } else if hour + 1 - run_start > end - start {
+    if not darkenable[night_hour] {
+      run_start = night_hour + 1
+    } else if night_hour + 1 - run_start > end - start {
       start = run_start
-      end = hour + 1
+      end = night_hour + 1
     }
   }
 
@@ -178,10 +188,12 @@ fn work_taken(crop: Crop, night: Int, dark: Darkness) -> Int {
   claim result == work_in(crop, night, dark)
 
   var count = 0
-  for hour in dark.start..dark.end {
-    invariant count == rules.work_between(crop, night, dark.start, hour)
+  for night_hour in dark.start..dark.end {
+    invariant count == rules.work_between(crop, night, dark.start, night_hour)
 
-    if (night > 0 or hour >= midnight) and crop.has_work_at((hour + 12) % 24) { count += 1 }
+    if (night > 0 or night_hour >= midnight) and crop.has_work_at(to_hour(night_hour)) {
+      count += 1
+    }
   }
 
   count
@@ -273,8 +285,8 @@ proof fn room_is_in_morning(days: [Day], crop: Crop, evening: EveningHours) {
 }
 
 pub spec fn is_allowed(before: Darkness, after: Darkness, hour: Int) -> Bool {
-  (0 <= hour < 12 and not before.kept_dark[hour + 12])
-    or (12 <= hour < 24 and not after.kept_dark[hour - 12])
+  (0 <= hour < noon and not before.kept_dark[hour + midnight])
+    or (noon <= hour < 24 and not after.kept_dark[hour - noon])
 }
 
 // Returns the hours of a day in which the nights on either side of it let the lamps burn.
@@ -283,8 +295,8 @@ pub fn allowed_between(before: Darkness, after: Darkness) -> Hours {
 
   var allowed = [false; 24]
   for hour in 0..24 {
-    is_off = if hour < 12 { before.kept_dark[hour + 12] } else { after.kept_dark[hour - 12] }
-    allowed[hour] = not is_off
+    night = if hour < noon { before } else { after }
+    allowed[hour] = not night.kept_dark[to_night_hour(hour)]
   }
 
   allowed
@@ -302,14 +314,18 @@ pub fn screen_hours(day: Day, allowed: Hours) -> Hours {
 
 pub spec fn is_screen_after(last_day: Day, last_night: Darkness, screen: Hours) -> Bool {
   every hour in 0..24 {
-    screen[hour] == (hour < 12 and last_night.kept_dark[hour + 12] and last_day.sun[hour] > 0)
+    screen[hour]
+      == (hour < noon and last_night.kept_dark[hour + midnight] and last_day.sun[hour] > 0)
   }
 }
 
 // Returns the hours that may be light on the morning after the forecast. The plan ends at its noon.
 pub fn allowed_after_forecast(last_night: Darkness) -> Hours {
   var allowed = [false; 24]
-  for hour in 0..12 { allowed[hour] = not last_night.kept_dark[hour + 12] }
+  for hour in 0..noon {
+    allowed[hour] = not last_night.kept_dark[to_night_hour(hour)]
+  }
+
   allowed
 }
 

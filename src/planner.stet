@@ -52,8 +52,8 @@ fn step_toward(day: Day, crop: Crop, darkness: Darkness, later: [Step], next: Si
 // Two steps that keep the same evening hours dark leave the day before them the same choices, so
 // the later one only needs trying if its total is better.
 fn is_outdone(step: Step, earlier: Step) -> Bool {
-  not step.total.is_better_than(earlier.total) and every hour in 0..nights.midnight {
-    step.darkness.kept_dark[hour] == earlier.darkness.kept_dark[hour]
+  not step.total.is_better_than(earlier.total) and every night_hour in 0..nights.midnight {
+    step.darkness.kept_dark[night_hour] == earlier.darkness.kept_dark[night_hour]
   }
 }
 
@@ -151,13 +151,13 @@ pub spec fn closes_for(
   night: Int,
   dark: Darkness,
 ) -> Bool {
-  every hour in 0..24 {
-    rules.is_closed(schedule, night, hour)
-      == (not rules.is_sunless(days, crop, night, hour)
+  every night_hour in 0..24 {
+    rules.is_closed(schedule, night, night_hour)
+      == (not rules.is_sunless(days, crop, night, night_hour)
         and if rules.has_room(days, crop, night) {
-          dark.start <= hour < dark.end
+          dark.start <= night_hour < dark.end
         } else {
-          rules.may_close(crop, night, hour) and not rules.goes_unscreened(days, crop, night)
+          rules.may_close(crop, night, night_hour) and not rules.goes_unscreened(days, crop, night)
         })
   }
 }
@@ -207,7 +207,7 @@ pub fn plan(days: [Day], crop: Crop) -> Plan {
   }
 
   claim result.screen.size == days.size + 1
-    and every hour in 12..24 { not result.screen[days.size][hour] }
+    and every hour in rules.noon..24 { not result.screen[days.size][hour] }
 
   // A whole dark period is the earliest that the lamp and screen hours allow.
   claim every night, dark in result.nights {

@@ -4,7 +4,7 @@ import time
 import unicode
 import ./daily
 import ./greenhouse { Amount, Crop, Day, Hours, UnusedColumn }
-import ./nights { Darkness, midnight }
+import ./nights { Darkness, midnight, noon }
 import ./planner { Plan }
 import ./rules
 
@@ -151,8 +151,9 @@ fn work_in_the_dark(day: Day, crop: Crop, lamps: Hours, screen: Hours) -> Hours 
 // Returns the work hours that a night's dark stretch takes before midnight.
 fn evening_work(crop: Crop, night: Darkness) -> Hours {
   var dark = [false; 24]
-  for hour in night.start..min(night.end, midnight) {
-    dark[hour + 12] = crop.has_work_at(hour + 12)
+  for night_hour in night.start..min(night.end, midnight) {
+    hour = nights.to_hour(night_hour)
+    dark[hour] = crop.has_work_at(hour)
   }
 
   dark
@@ -175,7 +176,7 @@ fn notes(days: [Day], crop: Crop, plan: Plan) -> List<Text> {
   for at in 0..=days.size {
     day = days[min(at, days.size - 1)]
     var dark = work_in_the_dark(day, crop, plan.lamps[at], plan.screen[at])
-    if at == days.size { dark[12..].fill(false) }
+    if at == days.size { dark[noon..].fill(false) }
     if not dark.has(true) { continue }
     when = if at < days.size { date_name(day.date) } else { "the morning after the forecast" }
     found.push("on {when}, the crop has to stay dark in the work hours {hour_runs(dark)}.")
@@ -216,7 +217,7 @@ fn first_morning_note(days: [Day], crop: Crop, shown: Darkness, whole: Darkness)
 fn may_gain_by_dark_before(days: [Day], crop: Crop, plan: Plan) -> Bool {
   dark_work = work_in_the_dark(days[0], crop, plan.lamps[0], plan.screen[0])
   crop.dark_before is none
-    and (plan.screen[0][..12].has(true) or dark_work[..12].has(true))
+    and (plan.screen[0][..noon].has(true) or dark_work[..noon].has(true))
     and nights.evening_needed(days, crop) is not none
 }
 
@@ -243,13 +244,10 @@ fn dark_period(days: [Day], plan: Plan, night: Int) -> Text {
   "{night_time(days, night, dark.start)} to {night_time(days, night, dark.end)}"
 }
 
-fn night_time(days: [Day], night: Int, hour: Int) -> Text {
+fn night_time(days: [Day], night: Int, night_hour: Int) -> Text {
   morning = days[0].date.weekday() + night
-  if hour < midnight {
-    "{weekday_name(morning - 1)} {clock(hour + 12)}"
-  } else {
-    "{weekday_name(morning)} {clock(hour - 12)}"
-  }
+  weekday = if night_hour < midnight { morning - 1 } else { morning }
+  "{weekday_name(weekday)} {clock(nights.to_hour(night_hour))}"
 }
 
 const weekday_names = ["Sun", "Mon", "Tue", "Wed", "Thu", "Fri", "Sat"]

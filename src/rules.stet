@@ -6,32 +6,38 @@ import ./greenhouse { Crop, Day, EveningHours, Hours }
 // after the forecast.
 pub spec data Schedule { lamps: List<Hours>, screen: List<Hours> }
 
-// Counts hours from the start of the forecast. A night begins at the noon before its day.
-spec fn time_of(night: Int, hour: Int) -> Int { 24 * night - 12 + hour }
+// The planner has its own copies of these, so that one slip can't change both it and its rules.
+pub const noon = 12      // as an hour of the day
+pub const midnight = 12  // as a night hour
 
-pub spec fn is_sunless(days: [Day], crop: Crop, night: Int, hour: Int) -> Bool {
-  time = time_of(night, hour)
+// Counts hours from the start of the forecast. A night begins at the noon before its day.
+spec fn time_of(night: Int, night_hour: Int) -> Int { 24 * night - midnight + night_hour }
+
+pub spec fn is_sunless(days: [Day], crop: Crop, night: Int, night_hour: Int) -> Bool {
+  time = time_of(night, night_hour)
   if time < 0 { return crop.dark_before is some(hours) and time >= -hours }
   days.size > 0 and days[min(time / 24, days.size - 1)].sun[time % 24] == 0
 }
 
 // Whether the grower lets the screen close. It can't change the evening before the forecast.
-pub spec fn may_close(crop: Crop, night: Int, hour: Int) -> Bool {
-  time_of(night, hour) >= 0
+pub spec fn may_close(crop: Crop, night: Int, night_hour: Int) -> Bool {
+  time_of(night, night_hour) >= 0
     and crop.screen is some(screen)
-    and screen.from - 12 <= hour < screen.until + 12
+    and screen.from - noon <= night_hour < screen.until + midnight
 }
 
 pub spec fn fits_under_screen(days: [Day], crop: Crop, night: Int, start: Int) -> Bool {
-  every hour in start..start + crop.dark_hours {
-    is_sunless(days, crop, night, hour) or may_close(crop, night, hour)
+  every night_hour in start..start + crop.dark_hours {
+    is_sunless(days, crop, night, night_hour) or may_close(crop, night, night_hour)
   }
 }
 
 // Whether the dark period would be sunless in a night whose evening and morning are both like
 // `day`.
 pub spec fn fits_night_like(day: Day, crop: Crop, start: Int) -> Bool {
-  start >= 0 and every hour in start..start + crop.dark_hours { day.sun[(hour + 12) % 24] == 0 }
+  start >= 0 and every night_hour in start..start + crop.dark_hours {
+    day.sun[(night_hour + noon) % 24] == 0
+  }
 }
 
 // Without dark_before, a first night that doesn't fit even under the screen is planned with none,
@@ -44,18 +50,18 @@ pub spec fn goes_unscreened(days: [Day], crop: Crop, night: Int) -> Bool {
     and any start in 0..25 - crop.dark_hours { fits_night_like(days[0], crop, start) }
 }
 
-pub spec fn can_be_sunless(days: [Day], crop: Crop, night: Int, hour: Int) -> Bool {
-  is_sunless(days, crop, night, hour)
-    or (may_close(crop, night, hour) and not goes_unscreened(days, crop, night))
+pub spec fn can_be_sunless(days: [Day], crop: Crop, night: Int, night_hour: Int) -> Bool {
+  is_sunless(days, crop, night, night_hour)
+    or (may_close(crop, night, night_hour) and not goes_unscreened(days, crop, night))
 }
 
-pub spec fn is_lit(schedule: Schedule, night: Int, hour: Int) -> Bool {
-  time = time_of(night, hour)
+pub spec fn is_lit(schedule: Schedule, night: Int, night_hour: Int) -> Bool {
+  time = time_of(night, night_hour)
   0 <= time < 24 * schedule.lamps.size and schedule.lamps[time / 24][time % 24]
 }
 
-pub spec fn is_closed(schedule: Schedule, night: Int, hour: Int) -> Bool {
-  time = time_of(night, hour)
+pub spec fn is_closed(schedule: Schedule, night: Int, night_hour: Int) -> Bool {
+  time = time_of(night, night_hour)
   0 <= time < 24 * schedule.screen.size and schedule.screen[time / 24][time % 24]
 }
 
@@ -64,14 +70,14 @@ pub spec fn is_dark_hour(
   crop: Crop,
   schedule: Schedule,
   night: Int,
-  hour: Int,
+  night_hour: Int,
 ) -> Bool {
-  (is_sunless(days, crop, night, hour) or is_closed(schedule, night, hour))
-    and not is_lit(schedule, night, hour)
+  (is_sunless(days, crop, night, night_hour) or is_closed(schedule, night, night_hour))
+    and not is_lit(schedule, night, night_hour)
 }
 
 pub spec fn can_be_sunless_from(days: [Day], crop: Crop, night: Int, start: Int, end: Int) -> Bool {
-  every hour in start..end { can_be_sunless(days, crop, night, hour) }
+  every night_hour in start..end { can_be_sunless(days, crop, night, night_hour) }
 }
 
 pub spec fn is_dark(
@@ -82,7 +88,7 @@ pub spec fn is_dark(
   start: Int,
   end: Int,
 ) -> Bool {
-  every hour in start..end { is_dark_hour(days, crop, schedule, night, hour) }
+  every night_hour in start..end { is_dark_hour(days, crop, schedule, night, night_hour) }
 }
 
 // Whether the sun leaves room for the crop's dark period, or the screen can make it.
@@ -125,8 +131,8 @@ pub spec fn is_longest_sunless(days: [Day], crop: Crop, night: Int, start: Int, 
 }
 
 pub spec fn keeps_screen_hours(crop: Crop, schedule: Schedule, night: Int) -> Bool {
-  every hour in 0..24 {
-    if is_closed(schedule, night, hour) { may_close(crop, night, hour) }
+  every night_hour in 0..24 {
+    if is_closed(schedule, night, night_hour) { may_close(crop, night, night_hour) }
   }
 }
 
@@ -137,11 +143,11 @@ pub spec fn keeps_night(days: [Day], crop: Crop, schedule: Schedule, night: Int)
         is_dark(days, crop, schedule, night, start, start + crop.dark_hours)
       }
     } else {
-      every hour in 0..24 {
-        if can_be_sunless(days, crop, night, hour) {
-          is_dark_hour(days, crop, schedule, night, hour)
+      every night_hour in 0..24 {
+        if can_be_sunless(days, crop, night, night_hour) {
+          is_dark_hour(days, crop, schedule, night, night_hour)
         } else {
-          not is_closed(schedule, night, hour)
+          not is_closed(schedule, night, night_hour)
         }
       }
     }
@@ -159,18 +165,20 @@ pub spec fn keeps_darkness(days: [Day], crop: Crop, schedule: Schedule) -> Bool 
 }
 
 // The evening before the forecast is past, so its work doesn't count.
-pub spec fn is_work_hour(crop: Crop, night: Int, hour: Int) -> Bool {
-  time = time_of(night, hour)
+pub spec fn is_work_hour(crop: Crop, night: Int, night_hour: Int) -> Bool {
+  time = time_of(night, night_hour)
   time >= 0 and crop.work is some(work) and work.from <= time % 24 < work.until
 }
 
 pub spec fn work_between(crop: Crop, night: Int, start: Int, end: Int) -> Int {
-  range_list(0, 24).count(hour => start <= hour < end and is_work_hour(crop, night, hour))
+  range_list(0, 24)
+    .count(night_hour => start <= night_hour < end and is_work_hour(crop, night, night_hour))
 }
 
 pub spec fn work_left_dark(days: [Day], crop: Crop, schedule: Schedule, night: Int) -> Int {
   range_list(0, 24).count(
-    hour => is_work_hour(crop, night, hour) and is_dark_hour(days, crop, schedule, night, hour)
+    night_hour => is_work_hour(crop, night, night_hour)
+      and is_dark_hour(days, crop, schedule, night, night_hour)
   )
 }
 

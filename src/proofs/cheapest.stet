@@ -123,9 +123,9 @@ spec fn leaves_dark(
   night: Int,
   dark: Darkness,
 ) -> Bool {
-  every hour in 0..24 {
-    if dark.kept_dark[hour] or rules.is_work_hour(crop, night, hour) {
-      dark.kept_dark[hour] == rules.is_dark_hour(days, crop, schedule, night, hour)
+  every night_hour in 0..24 {
+    if dark.kept_dark[night_hour] or rules.is_work_hour(crop, night, night_hour) {
+      dark.kept_dark[night_hour] == rules.is_dark_hour(days, crop, schedule, night, night_hour)
     }
   }
 }
@@ -197,8 +197,10 @@ proof fn last_morning_is_screened(days: [Day], crop: Crop, other: Schedule, step
     and leaves_dark(days, crop, other, days.size, step.darkness)
   claim beats_from(days, crop, step.total, other, days.size)
 
-  prove every hour in 0..12 {
-    if step.screen[hour] { rules.is_dark_hour(days, crop, other, days.size, hour + 12) }
+  prove every hour in 0..rules.noon {
+    if step.screen[hour] {
+      rules.is_dark_hour(days, crop, other, days.size, hour + rules.midnight)
+    }
   }
 }
 

@@ -8,9 +8,10 @@ spec fn is_choice_for(days: [Day], crop: Crop, night: Int, dark: Darkness) -> Bo
       nights.is_stretch(dark, dark.start, dark.start + crop.dark_hours)
         and rules.has_to_take(days, crop, night, nights.work_in(crop, night, dark))
     } else {
-      rules.is_longest_sunless(days, crop, night, dark.start, dark.end) and every hour in 0..24 {
-        dark.kept_dark[hour] == rules.can_be_sunless(days, crop, night, hour)
-      }
+      rules.is_longest_sunless(days, crop, night, dark.start, dark.end)
+        and every night_hour in 0..24 {
+          dark.kept_dark[night_hour] == rules.can_be_sunless(days, crop, night, night_hour)
+        }
     }
 }
 
@@ -50,9 +51,10 @@ spec fn just_stays_between(
 }
 
 spec fn lights_last_morning(last_day: Day, crop: Crop, last_night: Darkness, lamps: Hours) -> Bool {
-  every hour in 0..12 {
+  every hour in 0..rules.noon {
     lamps[hour]
-      == (not last_night.kept_dark[hour + 12] and rules.is_sunless_work(last_day, crop, hour))
+      == (not last_night.kept_dark[hour + rules.midnight]
+        and rules.is_sunless_work(last_day, crop, hour))
   }
 }
 

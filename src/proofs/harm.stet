@@ -43,9 +43,12 @@ pub proof fn never_closes_out_of_hours(days: [Day], crop: Crop, at: Int, hour: I
 // like the first day's would have made it whole with no screen.
 pub proof fn never_screens_first_morning_for_nothing(days: [Day], crop: Crop, start: Int) {
   require days.size > 0 and crop.dark_before is none and 0 <= start <= 24 - crop.dark_hours
-  require every hour in start..start + crop.dark_hours { days[0].sun[(hour + 12) % 24] == 0 }
+  require every night_hour in start..start + crop.dark_hours {
+    days[0].sun[(night_hour + rules.noon) % 24] == 0
+  }
+
   claim if plan(days, crop) returns planned and planned.nights[0].length() < crop.dark_hours {
-    every hour in 0..12 { not planned.screen[0][hour] }
+    every hour in 0..rules.noon { not planned.screen[0][hour] }
   }
 }
 
@@ -97,12 +100,12 @@ pub proof fn never_darkens_work_for_nothing(
   hour: Int,
   start: Int,
 ) {
-  require days.size > 0 and 0 <= at <= days.size and at + hour / 12 <= days.size
+  require days.size > 0 and 0 <= at <= days.size and at + hour / rules.noon <= days.size
   require crop.work is some(work) and work.from <= hour < work.until
   require 0 <= start <= 24 - crop.dark_hours
-  require every dark in start..start + crop.dark_hours {
-    rules.can_be_sunless(days, crop, at + hour / 12, dark)
-      and not rules.is_work_hour(crop, at + hour / 12, dark)
+  require every night_hour in start..start + crop.dark_hours {
+    rules.can_be_sunless(days, crop, at + hour / rules.noon, night_hour)
+      and not rules.is_work_hour(crop, at + hour / rules.noon, night_hour)
   }
 
   claim if plan(days, crop) returns planned {
@@ -111,12 +114,12 @@ pub proof fn never_darkens_work_for_nothing(
   }
 
   if plan(days, crop) returns planned {
-    night = at + hour / 12
+    night = at + hour / rules.noon
     prove rules.can_be_sunless_from(days, crop, night, start, start + crop.dark_hours)
     prove rules.work_between(crop, night, start, start + crop.dark_hours) == 0
     prove rules.work_left_dark(days, crop, planned.schedule(), night) == 0
     count_dark_work(days, crop, planned.schedule(), night, 0, 0, 24)
-    prove rules.is_work_hour(crop, night, (hour + 12) % 24)
+    prove rules.is_work_hour(crop, night, (hour + rules.midnight) % 24)
   }
 }
 
@@ -172,8 +175,8 @@ spec fn unlit(planned: Plan) -> Schedule {
 }
 
 spec fn is_unlit_under_screen(schedule: Schedule, night: Int) -> Bool {
-  every hour in 0..24 {
-    not (rules.is_closed(schedule, night, hour) and rules.is_lit(schedule, night, hour))
+  every night_hour in 0..24 {
+    not (rules.is_closed(schedule, night, night_hour) and rules.is_lit(schedule, night, night_hour))
   }
 }
 
@@ -215,9 +218,9 @@ proof fn work_needs_no_lamps(days: [Day], crop: Crop, planned: Plan, night: Int)
   require every day in days { has_sun_for_work(day, crop) }
   claim rules.keeps_work(days, crop, unlit(planned), night)
 
-  prove every hour in 0..24 {
-    is_dark_work(days, crop, unlit(planned), night, hour)
-      == is_dark_work(days, crop, planned.schedule(), night, hour)
+  prove every night_hour in 0..24 {
+    is_dark_work(days, crop, unlit(planned), night, night_hour)
+      == is_dark_work(days, crop, planned.schedule(), night, night_hour)
   }
 }
 

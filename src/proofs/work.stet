@@ -12,8 +12,8 @@ proof fn least_work_is_choice(
   darks: [Darkness],
   dark: Darkness,
 ) {
-  require every hour in 0..24 {
-    darkenable[hour] == rules.can_be_sunless(days, crop, night, hour)
+  require every night_hour in 0..24 {
+    darkenable[night_hour] == rules.can_be_sunless(days, crop, night, night_hour)
   }
 
   require every one in darks { nights.is_choice(darkenable, crop.dark_hours, one) }
@@ -35,11 +35,19 @@ proof fn least_work_is_choice(
 
 spec fn between_until(crop: Crop, night: Int, start: Int, end: Int, until: Int) -> Int {
   if not 0 <= until <= 24 { return 0 }
-  range_list(0, until).count(hour => start <= hour < end and rules.is_work_hour(crop, night, hour))
+  range_list(0, until)
+    .count(night_hour => start <= night_hour < end and rules.is_work_hour(crop, night, night_hour))
 }
 
-spec fn is_dark_work(days: [Day], crop: Crop, schedule: Schedule, night: Int, hour: Int) -> Bool {
-  rules.is_work_hour(crop, night, hour) and rules.is_dark_hour(days, crop, schedule, night, hour)
+spec fn is_dark_work(
+  days: [Day],
+  crop: Crop,
+  schedule: Schedule,
+  night: Int,
+  night_hour: Int,
+) -> Bool {
+  rules.is_work_hour(crop, night, night_hour)
+    and rules.is_dark_hour(days, crop, schedule, night, night_hour)
 }
 
 spec fn left_dark_until(
@@ -50,7 +58,7 @@ spec fn left_dark_until(
   until: Int,
 ) -> Int {
   if not 0 <= until <= 24 { return 0 }
-  range_list(0, until).count(hour => is_dark_work(days, crop, schedule, night, hour))
+  range_list(0, until).count(night_hour => is_dark_work(days, crop, schedule, night, night_hour))
 }
 
 proof fn count_dark_work(
@@ -67,8 +75,8 @@ proof fn count_dark_work(
     >= between_until(crop, night, start, end, until)
   claim (left_dark_until(days, crop, schedule, night, until)
       == between_until(crop, night, start, end, until))
-    == every hour in 0..until {
-      if is_dark_work(days, crop, schedule, night, hour) { start <= hour < end }
+    == every night_hour in 0..until {
+      if is_dark_work(days, crop, schedule, night, night_hour) { start <= night_hour < end }
     }
 
   if until > 0 {
@@ -88,8 +96,10 @@ proof fn takes_all_dark_work(days: [Day], crop: Crop, other: Schedule, night: In
     night,
     rules.work_between(crop, night, start, start + crop.dark_hours),
   )
-  claim every hour in 0..24 {
-    if is_dark_work(days, crop, other, night, hour) { start <= hour < start + crop.dark_hours }
+  claim every night_hour in 0..24 {
+    if is_dark_work(days, crop, other, night, night_hour) {
+      start <= night_hour < start + crop.dark_hours
+    }
   }
 
   // The dark work hours include the stretch's own, and are no more in number, so they're the same.
