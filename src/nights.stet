@@ -7,6 +7,8 @@
 import ./greenhouse { Crop, Day, EveningHours, Hours, Screen }
 import ./rules
 
+part first_night
+
 pub const noon = 12             // as an hour of the day
 pub const midnight = 24 - noon  // as a night hour
 
@@ -55,23 +57,6 @@ fn darkenable_under(days: [Day], night: Int, screen: Screen?, dark_before: Eveni
   }
 
   darkenable
-}
-
-// Returns the screen that the first night is planned with. That's none if the grower has to be
-// asked for a dark evening anyway, and one with the first day's sun would be enough by itself.
-fn first_night_screen(days: [Day], crop: Crop) -> Screen? {
-  require days.size > 0
-  claim result == if rules.goes_unscreened(days, crop, 0) { none } else { crop.screen }
-
-  screen = try crop.screen
-  if crop.dark_before is not none
-      or has_room(darkenable_under(days, 0, screen, 0), crop.dark_hours) {
-    return screen
-  }
-
-  var sunless = [false; 24]
-  for night_hour in 0..24 { sunless[night_hour] = days[0].sun[to_hour(night_hour)] == 0 }
-  if has_room(sunless, crop.dark_hours) { none } else { screen }
 }
 
 fn has_room(darkenable: Hours, dark_hours: Int) -> Bool {
@@ -226,62 +211,6 @@ pub fn sparing_work(crop: Crop, night: Int, darks: [Darkness]) -> List<Darkness>
   }
 
   kept
-}
-
-// Returns the fewest dark hours before the forecast that leave room for the first night's dark
-// period, or none if even the whole evening isn't enough.
-pub fn evening_needed(days: [Day], crop: Crop) -> EveningHours? {
-  require days.size > 0
-  claim if result is some(hours) { rules.has_room_after(days, crop, hours) }
-  claim every hours in 0..13 {
-    if rules.has_room_after(days, crop, hours) { result is some(fewest) and fewest <= hours }
-  }
-
-  screen = first_night_screen(days, crop)
-  for hours in 0..13 {
-    darkenable = darkenable_hours(days, Crop { ..crop, dark_before: hours, screen }, 0)
-    if has_room(darkenable, crop.dark_hours) { return hours }
-  }
-
-  none
-}
-
-// Returns the first night's whole dark period, if that needs some of an evening that the grower has
-// said nothing about.
-pub fn asked_for(days: [Day], crop: Crop) -> Darkness? {
-  require days.size > 0
-  claim (result is not none)
-    == (crop.dark_before is none
-      and not rules.has_room(days, crop, 0)
-      and rules.has_room_after(days, crop, 12))
-  claim if result is some(whole) {
-    0 <= whole.start < midnight
-      and whole.end == whole.start + crop.dark_hours
-      and whole.end <= 24
-      and rules.can_be_sunless_from(days, crop, 0, midnight, whole.end)
-  }
-
-  if crop.dark_before is not none { return none }
-  prove every hours in 0..13 {
-    rules.has_room_after(days, crop, hours) == has_morning_for(days, crop, hours)
-  } by {
-    room_is_in_morning(days, crop, hours)
-  }
-
-  start = midnight - try evening_needed(days, crop)
-  if start < midnight { stretch(start, start + crop.dark_hours) } else { none }
-}
-
-// Some dark period begins at most `evening` hours before midnight, and the first morning can hold
-// the rest of it.
-spec fn has_morning_for(days: [Day], crop: Crop, evening: Int) -> Bool {
-  any start in midnight - evening..25 - crop.dark_hours {
-    rules.can_be_sunless_from(days, crop, 0, max(start, midnight), start + crop.dark_hours)
-  }
-}
-
-proof fn room_is_in_morning(days: [Day], crop: Crop, evening: EveningHours) {
-  claim rules.has_room_after(days, crop, evening) == has_morning_for(days, crop, evening)
 }
 
 pub spec fn is_allowed(before: Darkness, after: Darkness, hour: Int) -> Bool {

@@ -9,6 +9,20 @@ test "the evening before the forecast is dark only if the grower says so" {
   expect darkenable_hours([day(8, 16)], Crop { ..crop(0), dark_before: 3 }, 0) == span(9, 20)
 }
 
+test "without dark_before, the first night fits, needs an evening, or is beyond any" {
+  days = [day(8, 16)]
+  expect first_night(days, crop(0, dark_hours: 8)) == :fits
+  expect first_night(days, crop(0, dark_hours: 9)) == :needs_evening(stretch(11, 20))
+  expect first_night(days, crop(0, dark_hours: 20)) == :needs_evening(stretch(0, 20))
+  expect first_night(days, crop(0, dark_hours: 21)) == :beyond_any_evening
+}
+
+test "with dark_before, the first night either fits or is short" {
+  basil = crop(0, dark_hours: 10)
+  expect first_night([day(8, 16)], Crop { ..basil, dark_before: 2 }) == :fits
+  expect first_night([day(8, 16)], Crop { ..basil, dark_before: 1 }) == :short_despite_dark_before
+}
+
 test "the morning after the forecast is like the last one" {
   expect darkenable_hours([day(8, 16), day(7, 18)], crop(0), 2) == span(6, 19)
 }

@@ -4,7 +4,7 @@ import time
 import unicode
 import ./daily
 import ./greenhouse { Amount, Crop, Day, Hours, UnusedColumn }
-import ./nights { Darkness, midnight, noon }
+import ./nights { Darkness, FirstNight, midnight, noon }
 import ./planner { Plan }
 import ./rules
 
@@ -30,14 +30,15 @@ pub fn of_plans(days: [Day], plans: [(Crop, Plan)], unused_columns: [UnusedColum
 
   var text = "", warning_count = 0, cost: i128 = 0
   for (crop, plan) in plans {
+    first_night = nights.first_night(days, crop)
     text.add(heading(crop))
     text.add(plan_table(days, crop, plan))
-    for warning in warnings(days, crop, plan) {
+    for warning in warnings(days, crop, plan, first_night) {
       text.add("Warning: {warning}\n")
       warning_count += 1
     }
 
-    for note in notes(days, crop, plan) { text.add("Note: {note}\n") }
+    for note in notes(days, crop, plan, first_night) { text.add("Note: {note}\n") }
     text.add("\n")
     cost += plan.total.cost
   }
@@ -109,21 +110,19 @@ fn screen_column(screen: [Hours]) -> List<Text> {
   cells
 }
 
-fn warnings(days: [Day], crop: Crop, plan: Plan) -> List<Text> {
+fn warnings(days: [Day], crop: Crop, plan: Plan, first_night: FirstNight) -> List<Text> {
   proved require shows_short_nights(days, crop, plan)
+  proved require nights.is_first_night(days, crop, first_night)
   claim result.is_empty() == rules.is_all_well(days, crop, plan.schedule(), days.size)
 
   var found = List<Text>()
-  first = plan.nights[0]
-  if crop.dark_before is not none and first.length() < crop.dark_hours {
-    found.push("the night before {date_name(days[0].date)} has {too_few(crop, first)}.")
-  }
-
-  if crop.dark_before is none and nights.evening_needed(days, crop) is none {
-    found.push("the first morning has {too_few(crop, first)}, and no evening could make that up.")
+  if first_night_warning(days, crop, plan.nights[0], first_night) is some(warning) {
+    found.push(warning)
   }
 
   for at, day in days {
+    invariant found.is_empty() == rules.is_all_well(days, crop, plan.schedule(), at)
+
     shortfall = Int(daily.tally(day, crop, plan.lamps[at], plan.screen[at]).shortfall)
     if shortfall > 0 {
       found.push("{date_name(day.date)} is {light(shortfall)} short of the light target.")
@@ -138,65 +137,47 @@ fn warnings(days: [Day], crop: Crop, plan: Plan) -> List<Text> {
   found
 }
 
-// Returns the hours of a day in which people would work with neither sun nor lamps.
-fn work_in_the_dark(day: Day, crop: Crop, lamps: Hours, screen: Hours) -> Hours {
-  var dark = [false; 24]
-  for hour in 0..24 {
-    dark[hour] = crop.has_work_at(hour) and not lamps[hour] and (screen[hour] or day.sun[hour] == 0)
+fn first_night_warning(days: [Day], crop: Crop, shown: Darkness, first_night: FirstNight) -> Text? {
+  proved require nights.is_first_night(days, crop, first_night)
+  claim (result is none) == rules.has_room_after(days, crop, crop.dark_before else 12)
+
+  match first_night {
+    :fits | :needs_evening(_) => none
+    :short_despite_dark_before =>
+      "the night before {date_name(days[0].date)} has {too_few(crop, shown)}."
+    :beyond_any_evening =>
+      "the first morning has {too_few(crop, shown)}, and no evening could make that up."
   }
-
-  dark
-}
-
-// Returns the work hours that a night's dark stretch takes before midnight.
-fn evening_work(crop: Crop, night: Darkness) -> Hours {
-  var dark = [false; 24]
-  for night_hour in night.start..min(night.end, midnight) {
-    hour = nights.to_hour(night_hour)
-    dark[hour] = crop.has_work_at(hour)
-  }
-
-  dark
 }
 
 // Says where the darkness takes work hours, or depends on hours that the forecast doesn't cover.
-fn notes(days: [Day], crop: Crop, plan: Plan) -> List<Text> {
-  var found = List<Text>()
-  asked = nights.asked_for(days, crop)
-  if asked is some(whole) {
-    found.push(first_morning_note(days, crop, plan.nights[0], whole))
+fn notes(days: [Day], crop: Crop, plan: Plan, first_night: FirstNight) -> List<Text> {
+  var found = evening_before_notes(days, crop, plan.nights[0], first_night)
+  found.append(dark_work_notes(days, crop, plan))
+  found.append(morning_after_notes(days, plan))
+  if may_gain_by_dark_before(days, crop, plan, first_night) {
+    found.push("giving dark_before may spare the first morning's sun or work hours.")
   }
 
-  work_before = evening_work(crop, asked else plan.nights[0])
+  found
+}
+
+fn evening_before_notes(
+  days: [Day],
+  crop: Crop,
+  shown: Darkness,
+  first_night: FirstNight,
+) -> List<Text> {
+  var found = List<Text>(), counted_on = shown
+  if first_night is :needs_evening(whole) {
+    found.push(first_morning_note(days, crop, shown, whole))
+    counted_on = whole
+  }
+
+  work_before = evening_work(crop, counted_on)
   if work_before.has(true) {
     hours = hour_runs(work_before)
     found.push("the plan counts on darkness in the work hours {hours} of the evening before.")
-  }
-
-  for at in 0..=days.size {
-    day = days[min(at, days.size - 1)]
-    var dark = work_in_the_dark(day, crop, plan.lamps[at], plan.screen[at])
-    if at == days.size { dark[noon..].fill(false) }
-    if not dark.has(true) { continue }
-    when = if at < days.size { date_name(day.date) } else { "the morning after the forecast" }
-    found.push("on {when}, the crop has to stay dark in the work hours {hour_runs(dark)}.")
-  }
-
-  last = plan.nights[days.size]
-  if last.length() > 0 and last.end > midnight {
-    until = night_time(days, days.size, last.end)
-    found.push(
-      "the last dark period ends after the forecast, and needs no sun or lamps until {until}."
-    )
-  }
-
-  if plan.screen[days.size].has(true) {
-    closed = hour_runs(plan.screen[days.size])
-    found.push("on the morning after the forecast, the screen has to be closed {closed}.")
-  }
-
-  if may_gain_by_dark_before(days, crop, plan) {
-    found.push("giving dark_before may spare the first morning's sun or work hours.")
   }
 
   found
@@ -213,12 +194,64 @@ fn first_morning_note(days: [Day], crop: Crop, shown: Darkness, whole: Darkness)
   "the first morning has {too_few(crop, shown)}, so the evening before has to be dark from {from}."
 }
 
+// Returns the work hours that a night's dark stretch takes before midnight.
+fn evening_work(crop: Crop, night: Darkness) -> Hours {
+  var dark = [false; 24]
+  for night_hour in night.start..min(night.end, midnight) {
+    hour = nights.to_hour(night_hour)
+    dark[hour] = crop.has_work_at(hour)
+  }
+
+  dark
+}
+
+fn dark_work_notes(days: [Day], crop: Crop, plan: Plan) -> List<Text> {
+  var found = List<Text>()
+  for at in 0..=days.size {
+    day = days[min(at, days.size - 1)]
+    var dark = work_in_the_dark(day, crop, plan.lamps[at], plan.screen[at])
+    if at == days.size { dark[noon..].fill(false) }
+    if not dark.has(true) { continue }
+    when = if at < days.size { date_name(day.date) } else { "the morning after the forecast" }
+    found.push("on {when}, the crop has to stay dark in the work hours {hour_runs(dark)}.")
+  }
+
+  found
+}
+
+// Returns the hours of a day in which people would work with neither sun nor lamps.
+fn work_in_the_dark(day: Day, crop: Crop, lamps: Hours, screen: Hours) -> Hours {
+  var dark = [false; 24]
+  for hour in 0..24 {
+    dark[hour] = crop.has_work_at(hour) and not lamps[hour] and (screen[hour] or day.sun[hour] == 0)
+  }
+
+  dark
+}
+
+fn morning_after_notes(days: [Day], plan: Plan) -> List<Text> {
+  var found = List<Text>()
+  last = plan.nights[days.size]
+  if last.length() > 0 and last.end > midnight {
+    until = night_time(days, days.size, last.end)
+    found.push(
+      "the last dark period ends after the forecast, and needs no sun or lamps until {until}."
+    )
+  }
+
+  if plan.screen[days.size].has(true) {
+    closed = hour_runs(plan.screen[days.size])
+    found.push("on the morning after the forecast, the screen has to be closed {closed}.")
+  }
+
+  found
+}
+
 // Whether the first morning gives up sun or work hours, in a night that a dark evening could help.
-fn may_gain_by_dark_before(days: [Day], crop: Crop, plan: Plan) -> Bool {
+fn may_gain_by_dark_before(days: [Day], crop: Crop, plan: Plan, first_night: FirstNight) -> Bool {
+  if crop.dark_before is not none or first_night is :beyond_any_evening { return false }
   dark_work = work_in_the_dark(days[0], crop, plan.lamps[0], plan.screen[0])
-  crop.dark_before is none
-    and (plan.screen[0][..noon].has(true) or dark_work[..noon].has(true))
-    and nights.evening_needed(days, crop) is not none
+  plan.screen[0][..noon].has(true) or dark_work[..noon].has(true)
 }
 
 fn too_few(crop: Crop, night: Darkness) -> Text {

@@ -57,7 +57,7 @@ pub proof fn never_screens_first_morning_for_nothing(days: [Day], crop: Crop, st
 pub proof fn never_asks_for_too_little(days: [Day], crop: Crop, evening: EveningHours) {
   require days.size > 0
   claim if plan(days, crop) returns planned
-      and nights.asked_for(days, crop) is some(whole)
+      and nights.first_night(days, crop) is :needs_evening(whole)
       and whole.start == nights.midnight - evening {
     whole.end - whole.start == crop.dark_hours
       and rules.is_dark(
