@@ -20,6 +20,13 @@ fn to_night_hour(hour: Int) -> Int {
   if hour < noon { hour + midnight } else { hour - noon }
 }
 
+// Returns those of a day's `hours` that are before noon.
+pub fn morning_of(hours: Hours) -> Hours {
+  var morning = [false; 24]
+  for hour in 0..noon { morning[hour] = hours[hour] }
+  morning
+}
+
 // One way to keep a night dark, in night hours. The stretch from `start` up to `end` is shorter
 // than the crop needs only if the night has no room for a whole one. In the hours of `kept_dark`,
 // the lamps are off, and the screen is closed if there's sun.
@@ -218,16 +225,20 @@ pub spec fn is_allowed(before: Darkness, after: Darkness, hour: Int) -> Bool {
     or (noon <= hour < 24 and not after.kept_dark[hour - noon])
 }
 
-// Returns the hours of a day in which the nights on either side of it let the lamps burn.
+// Returns the hours of a day that the night before it allows to be light, which include the whole
+// afternoon.
+pub fn allowed_after(night: Darkness) -> Hours {
+  var allowed = [true; 24]
+  for hour in 0..noon { allowed[hour] = not night.kept_dark[to_night_hour(hour)] }
+  allowed
+}
+
+// Returns the hours of a day that the nights on both sides of it allow to be light.
 pub fn allowed_between(before: Darkness, after: Darkness) -> Hours {
   claim every hour in 0..24 { result[hour] == is_allowed(before, after, hour) }
 
-  var allowed = [false; 24]
-  for hour in 0..24 {
-    night = if hour < noon { before } else { after }
-    allowed[hour] = not night.kept_dark[to_night_hour(hour)]
-  }
-
+  var allowed = allowed_after(before)
+  for hour in noon..24 { allowed[hour] = not after.kept_dark[to_night_hour(hour)] }
   allowed
 }
 
@@ -239,29 +250,4 @@ pub fn screen_hours(day: Day, allowed: Hours) -> Hours {
   var screen = [false; 24]
   for hour in 0..24 { screen[hour] = not allowed[hour] and day.sun[hour] > 0 }
   screen
-}
-
-pub spec fn is_screen_after(last_day: Day, last_night: Darkness, screen: Hours) -> Bool {
-  every hour in 0..24 {
-    screen[hour]
-      == (hour < noon and last_night.kept_dark[hour + midnight] and last_day.sun[hour] > 0)
-  }
-}
-
-// Returns the hours that may be light on the morning after the forecast. The plan ends at its noon.
-pub fn allowed_after_forecast(last_night: Darkness) -> Hours {
-  var allowed = [false; 24]
-  for hour in 0..noon {
-    allowed[hour] = not last_night.kept_dark[to_night_hour(hour)]
-  }
-
-  allowed
-}
-
-// Returns the screen's hours on the morning after the forecast, which has the last day's sun and no
-// night after it.
-pub fn screen_after_forecast(last_day: Day, last_night: Darkness) -> Hours {
-  claim is_screen_after(last_day, last_night, result)
-
-  screen_hours(last_day, allowed_between(last_night, stretch(0, 0)))
 }

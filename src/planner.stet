@@ -28,8 +28,9 @@ data Step { darkness: Darkness, lamps: Hours, screen: Hours, next: Size = 0, tot
 fn last_step(last_day: Day, crop: Crop, darkness: Darkness) -> Step {
   claim result.darkness == darkness and is_last_step(last_day, crop, result)
 
-  lamps = daily.work_lamps(last_day, crop, nights.allowed_after_forecast(darkness))
-  screen = nights.screen_after_forecast(last_day, darkness)
+  allowed = nights.allowed_after(darkness)
+  screen = nights.screen_hours(last_day, allowed)
+  lamps = nights.morning_of(daily.work_lamps(last_day, crop, allowed))
   Step { darkness, lamps, screen, total: Tally { shut_out: daily.shut_out(last_day, screen) } }
 }
 

@@ -155,7 +155,7 @@ fn notes(days: [Day], crop: Crop, plan: Plan, first_night: FirstNight) -> List<T
   var found = evening_before_notes(days, crop, plan.nights[0], first_night)
   found.append(dark_work_notes(days, crop, plan))
   found.append(morning_after_notes(days, plan))
-  if may_gain_by_dark_before(days, crop, plan, first_night) {
+  if may_gain_by_dark_before(crop, plan, first_night) {
     found.push("giving dark_before may spare the first morning's sun or work hours.")
   }
 
@@ -208,24 +208,26 @@ fn evening_work(crop: Crop, night: Darkness) -> Hours {
 fn dark_work_notes(days: [Day], crop: Crop, plan: Plan) -> List<Text> {
   var found = List<Text>()
   for at in 0..=days.size {
-    day = days[min(at, days.size - 1)]
-    var dark = work_in_the_dark(day, crop, plan.lamps[at], plan.screen[at])
-    if at == days.size { dark[noon..].fill(false) }
+    dark = work_in_the_dark(crop, plan, at)
     if not dark.has(true) { continue }
-    when = if at < days.size { date_name(day.date) } else { "the morning after the forecast" }
+    when = if at < days.size { date_name(days[at].date) } else { "the morning after the forecast" }
     found.push("on {when}, the crop has to stay dark in the work hours {hour_runs(dark)}.")
   }
 
   found
 }
 
-// Returns the hours of a day in which people would work with neither sun nor lamps.
-fn work_in_the_dark(day: Day, crop: Crop, lamps: Hours, screen: Hours) -> Hours {
-  var dark = [false; 24]
-  for hour in 0..24 {
-    dark[hour] = crop.has_work_at(hour) and not lamps[hour] and (screen[hour] or day.sun[hour] == 0)
+// Returns the work hours of day `at` that its nights keep dark. The morning after the forecast has
+// no night after it.
+fn work_in_the_dark(crop: Crop, plan: Plan, at: Int) -> Hours {
+  allowed = if plan.nights.get(at + 1) is some(after) {
+    nights.allowed_between(plan.nights[at], after)
+  } else {
+    nights.allowed_after(plan.nights[at])
   }
 
+  var dark = [false; 24]
+  for hour in 0..24 { dark[hour] = crop.has_work_at(hour) and not allowed[hour] }
   dark
 }
 
@@ -248,9 +250,9 @@ fn morning_after_notes(days: [Day], plan: Plan) -> List<Text> {
 }
 
 // Whether the first morning gives up sun or work hours, in a night that a dark evening could help.
-fn may_gain_by_dark_before(days: [Day], crop: Crop, plan: Plan, first_night: FirstNight) -> Bool {
+fn may_gain_by_dark_before(crop: Crop, plan: Plan, first_night: FirstNight) -> Bool {
   if crop.dark_before is not none or first_night is :beyond_any_evening { return false }
-  dark_work = work_in_the_dark(days[0], crop, plan.lamps[0], plan.screen[0])
+  dark_work = work_in_the_dark(crop, plan, 0)
   plan.screen[0][..noon].has(true) or dark_work[..noon].has(true)
 }
 

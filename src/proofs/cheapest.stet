@@ -25,7 +25,7 @@ spec fn adds_up(day: Day, crop: Crop, step: Step, later: [Step]) -> Bool {
 }
 
 spec fn is_last_step(last_day: Day, crop: Crop, step: Step) -> Bool {
-  nights.is_screen_after(last_day, step.darkness, step.screen)
+  is_screen_after(last_day, step.darkness, step.screen)
     and lights_last_morning(last_day, crop, step.darkness, step.lamps)
     and step.total.score() == Score {
       shortfall: 0,

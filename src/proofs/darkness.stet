@@ -50,6 +50,15 @@ spec fn just_stays_between(
   }
 }
 
+spec fn is_screen_after(last_day: Day, last_night: Darkness, screen: Hours) -> Bool {
+  every hour in 0..24 {
+    screen[hour]
+      == (hour < rules.noon
+        and last_night.kept_dark[hour + rules.midnight]
+        and last_day.sun[hour] > 0)
+  }
+}
+
 spec fn lights_last_morning(last_day: Day, crop: Crop, last_night: Darkness, lamps: Hours) -> Bool {
   every hour in 0..rules.noon {
     lamps[hour]
@@ -90,7 +99,7 @@ proof fn night_is_kept(days: [Day], crop: Crop, schedule: Schedule, darks: [Dark
     just_stays_between(day, crop, schedule.lamps[at], schedule.screen[at], darks[at], darks[at + 1])
   }
 
-  require nights.is_screen_after(days[days.size - 1], darks[days.size], schedule.screen[days.size])
+  require is_screen_after(days[days.size - 1], darks[days.size], schedule.screen[days.size])
   require lights_last_morning(
     days[days.size - 1],
     crop,
