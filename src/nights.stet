@@ -66,11 +66,17 @@ fn darkenable_under(days: [Day], night: Int, screen: Screen?, dark_before: Eveni
   darkenable
 }
 
+fn can_darken(darkenable: Hours, start: Int, end: Int) -> Bool {
+  every night_hour in start..end { darkenable[night_hour] }
+}
+
+// Whether `choices` would find a whole dark period. This builds no list and stops at the first,
+// because a crop's first night is tried with up to 13 evenings.
 fn has_room(darkenable: Hours, dark_hours: Int) -> Bool {
   require 0 <= dark_hours <= 24
   claim result == any start in 0..25 - dark_hours { fits(darkenable, start, start + dark_hours) }
 
-  any start in 0..25 - dark_hours { not darkenable[start..start + dark_hours].has(false) }
+  any start in 0..25 - dark_hours { can_darken(darkenable, start, start + dark_hours) }
 }
 
 pub spec fn fits(darkenable: Hours, start: Int, end: Int) -> Bool {
@@ -124,7 +130,7 @@ pub fn choices(darkenable: Hours, dark_hours: Int) -> List<Darkness> {
   var found = List<Darkness>()
   for start in 0..25 - dark_hours {
     end = start + dark_hours
-    if every night_hour in start..end { darkenable[night_hour] } { found.push(stretch(start, end)) }
+    if can_darken(darkenable, start, end) { found.push(stretch(start, end)) }
   }
 
   if found.is_empty() { found.push(all_there_is(darkenable)) }
