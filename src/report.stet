@@ -66,48 +66,60 @@ fn heading(crop: Crop) -> Text {
   "{name}: a light target of {light(crop.target.units)} a day, and {darkness} a night\n"
 }
 
-fn plan_table(days: [Day], crop: Crop, plan: Plan) -> Text {
-  var rows: List<List<Text>> = [
-    ["Date", "Lamps on", "Dark that night", "Sunlight", "Lamplight", "Short", "Cost"],
-    ["Night before", "", dark_period(days, plan, 0)],
-  ]
-  for at, day in days {
-    tally = daily.tally(day, crop, plan.lamps[at], plan.screen[at])
-    rows.push([
-      date_name(day.date),
-      hour_runs(plan.lamps[at]),
-      dark_period(days, plan, at + 1),
-      light(daily.sunlight(day, plan.screen[at])),
-      light(daily.lamplight(crop, tally.lamp_hours)),
-      light(Int(tally.shortfall)),
-      money(tally.cost),
-    ])
-  }
-
-  rows.push([
-    "Total",
-    plan.total.lamp_hours.with_noun("hour", "hours"),
-    "",
-    "",
-    "",
-    "",
-    money(plan.total.cost),
-  ])
-  var alignments: List<unicode.Align> = [:left, :left, :left, :right, :right, :right, :right]
-  if crop.screen is not none {
-    for at, cell in screen_column(plan.screen[..days.size]) { rows[at].insert(2, cell) }
-    alignments.insert(2, :left)
-  }
-
-  unicode.format_table(rows, alignments)
+table Column | heading: Str      | alignment: unicode.Align {
+  date       | "Date"            | :left
+  lamps      | "Lamps on"        | :left
+  screen     | "Screen closed"   | :left
+  darkness   | "Dark that night" | :left
+  sunlight   | "Sunlight"        | :right
+  lamplight  | "Lamplight"       | :right
+  shortfall  | "Short"           | :right
+  cost       | "Cost"            | :right
 }
 
-// Returns a cell for each row of the table.
-fn screen_column(screen: [Hours]) -> List<Text> {
-  var cells: List<Text> = ["Screen closed", ""]
-  for hours in screen { cells.push(hour_runs(hours)) }
-  cells.push(screen.sum(hours => hours.count(is_closed => is_closed)).with_noun("hour", "hours"))
-  cells
+fn plan_table(days: [Day], crop: Crop, plan: Plan) -> Text {
+  columns = Column.all.filter(column => column is not :screen or crop.screen is not none)
+  var rows = List<List<Text>>()
+  rows.push(columns.map(column => "{column.heading}"))
+  rows.push(night_before_row(columns, days, plan))
+  for at in 0..days.size { rows.push(day_row(columns, days, crop, plan, at)) }
+  rows.push(total_row(columns, days, plan))
+  unicode.format_table(rows, columns.map(column => column.alignment))
+}
+
+fn night_before_row(columns: [Column], days: [Day], plan: Plan) -> List<Text> {
+  columns.map(column => match column {
+    :date => "Night before"
+    :darkness => dark_period(days, plan, 0)
+    :lamps | :screen | :sunlight | :lamplight | :shortfall | :cost => ""
+  })
+}
+
+fn day_row(columns: [Column], days: [Day], crop: Crop, plan: Plan, at: Int) -> List<Text> {
+  tally = daily.tally(days[at], crop, plan.lamps[at], plan.screen[at])
+  columns.map(column => match column {
+    :date => date_name(days[at].date)
+    :lamps => hour_runs(plan.lamps[at])
+    :screen => hour_runs(plan.screen[at])
+    :darkness => dark_period(days, plan, at + 1)
+    :sunlight => light(daily.sunlight(days[at], plan.screen[at]))
+    :lamplight => light(daily.lamplight(crop, tally.lamp_hours))
+    :shortfall => light(Int(tally.shortfall))
+    :cost => money(tally.cost)
+  })
+}
+
+fn total_row(columns: [Column], days: [Day], plan: Plan) -> List<Text> {
+  columns.map(column => match column {
+    :date => "Total"
+    :lamps => plan.total.lamp_hours.with_noun("hour", "hours")
+    :screen => {
+      closed = plan.screen[..days.size].sum(hours => hours.count(is_closed => is_closed))
+      closed.with_noun("hour", "hours")
+    }
+    :cost => money(plan.total.cost)
+    :darkness | :sunlight | :lamplight | :shortfall => ""
+  })
 }
 
 fn warnings(days: [Day], crop: Crop, plan: Plan, first_night: FirstNight) -> List<Text> {
