@@ -126,68 +126,6 @@ fn find_best(steps: [Step]) -> Size {
   best
 }
 
-pub spec fn is_true_stretch(
-  days: [Day],
-  crop: Crop,
-  schedule: Schedule,
-  night: Int,
-  dark: Darkness,
-) -> Bool {
-  0 <= dark.start <= dark.end <= 24
-    and rules.is_dark(days, crop, schedule, night, dark.start, dark.end)
-    and if rules.has_room(days, crop, night) {
-      dark.end - dark.start == crop.dark_hours
-    } else {
-      dark.end - dark.start < crop.dark_hours
-        and rules.is_longest_sunless(days, crop, night, dark.start, dark.end)
-    }
-}
-
-// The screen is closed in just the sunny hours of the dark period. If the night has no room for
-// one, it's closed in all the sunny hours that the grower allows, unless the night goes unscreened.
-pub spec fn closes_for(
-  days: [Day],
-  crop: Crop,
-  schedule: Schedule,
-  night: Int,
-  dark: Darkness,
-) -> Bool {
-  every night_hour in 0..24 {
-    rules.is_closed(schedule, night, night_hour)
-      == (not rules.is_sunless(days, crop, night, night_hour)
-        and if rules.has_room(days, crop, night) {
-          dark.start <= night_hour < dark.end
-        } else {
-          rules.may_close(crop, night, night_hour) and not rules.goes_unscreened(days, crop, night)
-        })
-  }
-}
-
-// `other` is as good as the plan, and has the plan's dark periods in the nights before `night`.
-pub spec fn ties_until(
-  days: [Day],
-  crop: Crop,
-  planned: Plan,
-  other: Schedule,
-  night: Int,
-) -> Bool {
-  rules.keeps_darkness_and_work(days, crop, other)
-    and rules.whole_score(days, crop, other) == planned.total.score()
-    and night <= planned.nights.size
-    and every past in 0..night {
-      rules.is_dark(days, crop, other, past, planned.nights[past].start, planned.nights[past].end)
-    }
-}
-
-// Nothing that ties with the plan until `night` has an earlier dark period in that night.
-pub spec fn wins_ties(days: [Day], crop: Crop, planned: Plan, night: Int) -> Bool {
-  0 <= night < planned.nights.size and every other: Schedule {
-    if ties_until(days, crop, planned, other, night) and rules.has_room(days, crop, night) {
-      rules.is_earliest_dark(days, crop, other, night, planned.nights[night].start)
-    }
-  }
-}
-
 pub fn plan(days: [Day], crop: Crop) -> Plan {
   require days.size > 0
   claim rules.keeps_darkness(days, crop, result.schedule())
@@ -199,12 +137,12 @@ pub fn plan(days: [Day], crop: Crop) -> Plan {
   // for that. Then it's the longest that there can be.
   claim result.nights.size == days.size + 1
   claim every night, dark in result.nights {
-    is_true_stretch(days, crop, result.schedule(), night, dark)
+    rules.is_true_stretch(days, crop, result.schedule(), night, dark)
   }
 
   // The screen closes for nothing else, and isn't planned beyond the last night.
   claim every night, dark in result.nights {
-    closes_for(days, crop, result.schedule(), night, dark)
+    rules.closes_for(days, crop, result.schedule(), night, dark)
   }
 
   claim result.screen.size == days.size + 1
@@ -230,7 +168,7 @@ pub fn plan(days: [Day], crop: Crop) -> Plan {
   }
 
   // Of the schedules that tie on all four, it has the earliest dark periods, first night first.
-  claim every night in 0..days.size + 1 { wins_ties(days, crop, result, night) }
+  claim every night in 0..days.size + 1 { rules.wins_ties(days, crop, result, night) }
 
   steps = all_steps(days, crop)
   var at = find_best(steps[0])
@@ -267,8 +205,8 @@ pub fn plan(days: [Day], crop: Crop) -> Plan {
   prove every night in 0..days.size + 1 {
     rules.keeps_night(days, crop, planned.schedule(), night)
       and rules.keeps_work(days, crop, planned.schedule(), night)
-      and is_true_stretch(days, crop, planned.schedule(), night, planned.nights[night])
-      and closes_for(days, crop, planned.schedule(), night, planned.nights[night])
+      and rules.is_true_stretch(days, crop, planned.schedule(), night, planned.nights[night])
+      and rules.closes_for(days, crop, planned.schedule(), night, planned.nights[night])
   } by {
     night_is_kept(days, crop, planned.schedule(), planned.nights, night)
     work_is_kept(days, crop, planned.schedule(), night, planned.nights[night])
@@ -282,7 +220,7 @@ pub fn plan(days: [Day], crop: Crop) -> Plan {
     night_is_earliest(days, crop, planned, steps, route, planned.schedule(), night)
   }
 
-  prove every night in 0..days.size + 1 { wins_ties(days, crop, planned, night) } by {
+  prove every night in 0..days.size + 1 { rules.wins_ties(days, crop, planned, night) } by {
     night_wins_ties(days, crop, planned, steps, route, night)
   }
 

@@ -1,6 +1,8 @@
 // The grower's rules, as the planner's claims use them. Nothing here runs, and nothing here calls
-// the planner's code.
+// the planner's code. It only uses the planner's types, to speak of a finished plan.
 import ./greenhouse { Crop, Day, EveningHours, Hours }
+import ./nights { Darkness }
+import ./planner { Plan }
 
 // When the lamps burn and the screen is closed, day by day. Each has one more item, for the morning
 // after the forecast.
@@ -304,4 +306,67 @@ pub spec fn is_no_worse(score: Score, other: Score) -> Bool {
   if score.cost != other.cost { return score.cost < other.cost }
   if score.lamp_hours != other.lamp_hours { return score.lamp_hours < other.lamp_hours }
   score.shut_out <= other.shut_out
+}
+
+// The stretch is dark, and it's whole if the night has room, or else the longest that there can be.
+pub spec fn is_true_stretch(
+  days: [Day],
+  crop: Crop,
+  schedule: Schedule,
+  night: Int,
+  dark: Darkness,
+) -> Bool {
+  0 <= dark.start <= dark.end <= 24
+    and is_dark(days, crop, schedule, night, dark.start, dark.end)
+    and if has_room(days, crop, night) {
+      dark.end - dark.start == crop.dark_hours
+    } else {
+      dark.end - dark.start < crop.dark_hours
+        and is_longest_sunless(days, crop, night, dark.start, dark.end)
+    }
+}
+
+// The screen is closed in just the sunny hours of the dark period. If the night has no room for
+// one, it's closed in all the sunny hours that the grower allows, unless the night goes unscreened.
+pub spec fn closes_for(
+  days: [Day],
+  crop: Crop,
+  schedule: Schedule,
+  night: Int,
+  dark: Darkness,
+) -> Bool {
+  every night_hour in 0..24 {
+    is_closed(schedule, night, night_hour)
+      == (not is_sunless(days, crop, night, night_hour)
+        and if has_room(days, crop, night) {
+          dark.start <= night_hour < dark.end
+        } else {
+          may_close(crop, night, night_hour) and not goes_unscreened(days, crop, night)
+        })
+  }
+}
+
+// `other` is as good as the plan, and has the plan's dark periods in the nights before `night`.
+pub spec fn ties_until(
+  days: [Day],
+  crop: Crop,
+  planned: Plan,
+  other: Schedule,
+  night: Int,
+) -> Bool {
+  keeps_darkness_and_work(days, crop, other)
+    and whole_score(days, crop, other) == planned.total.score()
+    and night <= planned.nights.size
+    and every past in 0..night {
+      is_dark(days, crop, other, past, planned.nights[past].start, planned.nights[past].end)
+    }
+}
+
+// Nothing that ties with the plan until `night` has an earlier dark period in that night.
+pub spec fn wins_ties(days: [Day], crop: Crop, planned: Plan, night: Int) -> Bool {
+  0 <= night < planned.nights.size and every other: Schedule {
+    if ties_until(days, crop, planned, other, night) and has_room(days, crop, night) {
+      is_earliest_dark(days, crop, other, night, planned.nights[night].start)
+    }
+  }
 }

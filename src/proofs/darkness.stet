@@ -108,8 +108,8 @@ proof fn night_is_kept(days: [Day], crop: Crop, schedule: Schedule, darks: [Dark
   )
   claim rules.keeps_night(days, crop, schedule, night)
   claim leaves_dark(days, crop, schedule, night, darks[night])
-  claim is_true_stretch(days, crop, schedule, night, darks[night])
-  claim closes_for(days, crop, schedule, night, darks[night])
+  claim rules.is_true_stretch(days, crop, schedule, night, darks[night])
+  claim rules.closes_for(days, crop, schedule, night, darks[night])
 
   spec start = darks[night].start
   prove if rules.has_room(days, crop, night) {

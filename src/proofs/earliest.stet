@@ -94,7 +94,7 @@ proof fn earlier_step_is_lit(
 ) {
   require is_read_from(days, crop, planned, steps, route)
   require 0 <= night <= days.size and 0 <= earlier < route[night]
-  require ties_until(days, crop, planned, other, night)
+  require rules.ties_until(days, crop, planned, other, night)
   claim not leaves_dark(days, crop, other, night, steps[night][earlier].darkness)
 
   prove every past in 0..night { leaves_dark(days, crop, other, past, planned.nights[past]) } by {
@@ -124,7 +124,7 @@ proof fn night_is_earliest(
   night: Int,
 ) {
   require is_read_from(days, crop, planned, steps, route) and 0 <= night <= days.size
-  require ties_until(days, crop, planned, other, night)
+  require rules.ties_until(days, crop, planned, other, night)
   claim if rules.has_room(days, crop, night) {
     rules.is_earliest_dark(days, crop, other, night, planned.nights[night].start)
   }
@@ -156,10 +156,10 @@ proof fn night_wins_ties(
   night: Int,
 ) {
   require is_read_from(days, crop, planned, steps, route) and 0 <= night <= days.size
-  claim wins_ties(days, crop, planned, night)
+  claim rules.wins_ties(days, crop, planned, night)
 
   prove every other: Schedule {
-    if ties_until(days, crop, planned, other, night) and rules.has_room(days, crop, night) {
+    if rules.ties_until(days, crop, planned, other, night) and rules.has_room(days, crop, night) {
       rules.is_earliest_dark(days, crop, other, night, planned.nights[night].start)
     }
   } by {
