@@ -10,7 +10,7 @@ import ./greenhouse { Crop, Day, EveningHours, Hours }
 import ./nights { Darkness }
 import ./rules { Schedule, Score }
 
-part proofs/darkness, proofs/work, proofs/cheapest, proofs/earliest, proofs/harm
+part proofs/darkness, proofs/work, proofs/cheapest, proofs/earliest, proofs/route, proofs/harm
 
 // Each list has one more item than there are days. The last of `lamps` and of `screen` is for the
 // morning after the forecast.
@@ -126,6 +126,38 @@ fn find_best(steps: [Step]) -> Size {
   best
 }
 
+// Returns the number of the step to take in each night: the first night's best, and then whichever
+// each step leads to.
+fn best_route(steps: [List<Step>]) -> List<Int> {
+  claim is_route(steps, result) and is_first_best(steps[0], result[0])
+  claim every step in steps[0] { is_no_worse(steps[0][result[0]].total, step.total) }
+
+  var route = List.filled(steps.size, 0)
+  route[0] = find_best(steps[0])
+  for night in 0..steps.size - 1 { route[night + 1] = steps[night][route[night]].next }
+  route
+}
+
+fn plan_along(steps: [List<Step>], route: [Int]) -> Plan {
+  proved require is_route(steps, route)
+  claim follows(result, steps, route)
+
+  var planned = Plan { lamps: [], screen: [], nights: [], total: steps[0][route[0]].total }
+  for night, at in route {
+    invariant planned.lamps.size == night
+      and planned.screen.size == night
+      and planned.nights.size == night
+    invariant every past in 0..night { takes_step(planned, steps, past, route[past]) }
+
+    step = steps[night][at]
+    planned.lamps.push(step.lamps)
+    planned.screen.push(step.screen)
+    planned.nights.push(step.darkness)
+  }
+
+  planned
+}
+
 pub fn plan(days: [Day], crop: Crop) -> Plan {
   require days.size > 0
   claim rules.keeps_darkness(days, crop, result.schedule())
@@ -171,58 +203,8 @@ pub fn plan(days: [Day], crop: Crop) -> Plan {
   claim every night in 0..days.size + 1 { rules.wins_ties(days, crop, result, night) }
 
   steps = all_steps(days, crop)
-  var at = find_best(steps[0])
-  prove every other: Schedule {
-    if rules.keeps_darkness_and_work(days, crop, other) {
-      beats_from(days, crop, steps[0][at].total, other, 0)
-    }
-  } by {
-    nothing_is_better(days, crop, steps, other, steps[0][at].total)
-  }
-
-  var planned = Plan {
-    lamps: [steps[0][at].lamps],
-    screen: [steps[0][at].screen],
-    nights: [steps[0][at].darkness],
-    total: steps[0][at].total,
-  }
-
-  spec var route: List<Int> = [Int(at)]
-  for night in 0..days.size {
-    invariant planned.lamps.size == night + 1
-      and follows(planned, steps, route)
-      and route[night] == at
-    invariant is_first_best(steps[0], route[0])
-
-    at = steps[night][at].next
-    planned.lamps.push(steps[night + 1][at].lamps)
-    planned.screen.push(steps[night + 1][at].screen)
-    planned.nights.push(steps[night + 1][at].darkness)
-    spec route = route + [Int(at)]
-  }
-
-  proof route_adds_up(days, crop, planned, steps, route, days.size)
-  prove every night in 0..days.size + 1 {
-    rules.keeps_night(days, crop, planned.schedule(), night)
-      and rules.keeps_work(days, crop, planned.schedule(), night)
-      and rules.is_true_stretch(days, crop, planned.schedule(), night, planned.nights[night])
-      and rules.closes_for(days, crop, planned.schedule(), night, planned.nights[night])
-  } by {
-    night_is_kept(days, crop, planned.schedule(), planned.nights, night)
-    work_is_kept(days, crop, planned.schedule(), night, planned.nights[night])
-  }
-
-  prove every night in 0..days.size + 1 {
-    if rules.has_room(days, crop, night) {
-      rules.is_earliest_dark(days, crop, planned.schedule(), night, planned.nights[night].start)
-    }
-  } by {
-    night_is_earliest(days, crop, planned, steps, route, planned.schedule(), night)
-  }
-
-  prove every night in 0..days.size + 1 { rules.wins_ties(days, crop, planned, night) } by {
-    night_wins_ties(days, crop, planned, steps, route, night)
-  }
-
+  route = best_route(steps)
+  planned = plan_along(steps, route)
+  proof best_route_is_best_plan(days, crop, planned, steps, route)
   planned
 }

@@ -285,18 +285,23 @@ proof fn nothing_is_better(
   }
 }
 
-// The plan so far takes step number `route[night]` in each night.
+spec fn takes_step(planned: Plan, steps: [List<Step>], night: Int, at: Int) -> Bool {
+  require 0 <= night < steps.size and night < planned.nights.size
+  require night < planned.screen.size and night < planned.lamps.size
+
+  0 <= at < steps[night].size
+    and planned.nights[night] == steps[night][at].darkness
+    and planned.screen[night] == steps[night][at].screen
+    and planned.lamps[night] == steps[night][at].lamps
+}
+
+// The plan takes step number `route[night]` in each night.
 spec fn follows(planned: Plan, steps: [List<Step>], route: [Int]) -> Bool {
   route.size == planned.lamps.size
     and route.size == planned.nights.size
     and route.size == planned.screen.size
     and route.size <= steps.size
-    and every night in 0..route.size {
-      0 <= route[night] < steps[night].size
-        and planned.nights[night] == steps[night][route[night]].darkness
-        and planned.screen[night] == steps[night][route[night]].screen
-        and planned.lamps[night] == steps[night][route[night]].lamps
-    }
+    and every night in 0..route.size { takes_step(planned, steps, night, route[night]) }
     and every night in 0..route.size - 1 { route[night + 1] == steps[night][route[night]].next }
     and planned.total == steps[0][route[0]].total
 }
