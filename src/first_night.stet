@@ -22,6 +22,7 @@ pub fn first_night(days: [Day], crop: Crop) -> FirstNight {
       and whole.end == whole.start + crop.dark_hours
       and whole.end <= 24
       and rules.can_be_sunless_from(days, crop, 0, midnight, whole.end)
+      and every fewer in 0..midnight - whole.start { not rules.has_room_after(days, crop, fewer) }
   }
 
   if crop.dark_before is not none {
