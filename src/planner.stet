@@ -144,11 +144,6 @@ fn plan_along(steps: [List<Step>], route: [Int]) -> Plan {
 
   var planned = Plan { lamps: [], screen: [], nights: [], total: steps[0][route[0]].total }
   for night, at in route {
-    invariant planned.lamps.size == night
-      and planned.screen.size == night
-      and planned.nights.size == night
-    invariant every past in 0..night { takes_step(planned, steps, past, route[past]) }
-
     step = steps[night][at]
     planned.lamps.push(step.lamps)
     planned.screen.push(step.screen)

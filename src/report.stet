@@ -133,6 +133,7 @@ fn warnings(days: [Day], crop: Crop, plan: Plan, first_night: FirstNight) -> Lis
   }
 
   for at, day in days {
+    // Each day adds a warning just when it, or the night after it, falls short.
     invariant found.is_empty() == rules.is_all_well(days, crop, plan.schedule(), at)
 
     shortfall = Int(daily.tally(day, crop, plan.lamps[at], plan.screen[at]).shortfall)

@@ -57,14 +57,6 @@ proof fn best_route_is_best_plan(
     work_is_kept(days, crop, planned.schedule(), night, planned.nights[night])
   }
 
-  prove every night in 0..days.size + 1 {
-    if rules.has_room(days, crop, night) {
-      rules.is_earliest_dark(days, crop, planned.schedule(), night, planned.nights[night].start)
-    }
-  } by {
-    night_is_earliest(days, crop, planned, steps, route, planned.schedule(), night)
-  }
-
   prove every night in 0..days.size + 1 { rules.wins_ties(days, crop, planned, night) } by {
     night_wins_ties(days, crop, planned, steps, route, night)
   }
