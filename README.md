@@ -79,7 +79,7 @@ Any other column of the crops file that has a name gets a note above the total c
     Note: the crops file's column 6 has no name, and isn't used.
 
 ## Which plan is chosen
-Of the schedules that keep a crop's darkness, the command picks the one with the least total shortfall, and then the lowest cost. Ties go to the fewest lamp hours, then to the least sun shut out by a screen, and then to the earliest dark periods, first night first.
+Of the schedules that keep a crop's darkness and its work hours, the command picks the one with the least total shortfall, and then the lowest cost. Ties go to the fewest lamp hours, then to the least sun shut out by a screen, and then to the earliest dark periods, first night first.
 
 ## Nights
 A night runs from noon to noon, so a dark period never crosses noon, even where a day with no sun would make that cheaper. If the sun leaves it no room for the whole dark period, and no screen can make room, the lamps stay off in all of its sunless hours, and the plan warns you.
@@ -148,7 +148,7 @@ The first night turns out in one of four ways:
 - **It needs a dark evening,** and you haven't given `dark_before`. A note says from when that evening has to be dark, as for the chrysanthemums above. The forecast doesn't give that evening's sun, so check that it can be dark by then.
 - **No evening could make it up,** even one that's dark from noon, and the plan warns you.
 
-Unless it fits, that morning's sunless hours all stay unlit. If it needs a dark evening, and the table shows a stretch that doesn't begin at midnight, the two can't join up. The note then names the whole dark period:
+Unless the night fits, the first morning's sunless hours all stay unlit. If it needs a dark evening, and the table shows a stretch that doesn't begin at midnight, the two can't join up. The note then names the whole dark period:
 
     Note: sun breaks up the first morning, so the crop has to be dark from Tue 14:00 to Wed 02:00.
 
